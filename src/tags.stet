@@ -1,0 +1,156 @@
+// The syntax of the markup: reads and writes one tag, or one run of text.
+
+import scan { Scanner }
+import ./problems { Finding }
+
+pub type TagKind = open | close | point
+
+// What a span is called. Only tags with the same label can belong to the same span.
+pub data Label { layer: Text, name: Text }
+
+// Says which span a tag belongs to. An id, as in `<q#a>`, is kept in the document. A mark, as in
+// `<q~1>`, only pairs tags, so the writer can add one without changing the document.
+pub type Identifier = id(Text) | mark(Text)
+
+pub data Tag {
+  kind: TagKind,
+  label: Label,
+  identifier: Identifier? = none,
+  attributes: Map<Text, Text> = Map(),
+}
+
+const spaces = ascii_set(" \t\r\n")
+
+// Reads up to the next tag or the end, and appends the text that it stands for.
+pub fn read_text(edit scanner: Scanner, edit text: Text) {
+  text.add(scanner.eat_until('<'))
+  while scanner.eat("<<") {
+    text.push('<')
+    text.add(scanner.eat_until('<'))
+  }
+}
+
+pub fn write_text(edit markup: Text, text: Str) { markup.add(text.replace("<", "<<")) }
+
+pub fn read_tag(edit scanner: Scanner) -> Tag fails Finding {
+  kind: TagKind = if scanner.eat("</") {
+    :close
+  } else if scanner.eat("<") {
+    :open
+  } else {
+    fail expected(scanner, "a tag")
+  }
+
+  label = read_label(edit scanner)
+  var tag = Tag { kind, label, identifier: read_identifier(edit scanner) }
+  scanner.skip_while(spaces)
+  if kind == :open {
+    while scanner.peek() is some(next) and (next == '"' or is_name_char(next)) {
+      read_attribute(edit scanner, edit tag)
+      scanner.skip_while(spaces)
+    }
+
+    if scanner.eat("/") { tag.kind = :point }
+  }
+
+  if not scanner.eat(">") { fail expected(scanner, "`>` to end the tag") }
+  tag
+}
+
+fn read_label(edit scanner: Scanner) -> Label fails Finding {
+  first = read_name(edit scanner, "a tag's name (in text, write `<` as `<<`)")
+  if not scanner.eat(":") { return Label { layer: "", name: first } }
+  Label { layer: first, name: read_name(edit scanner, "a name after the layer") }
+}
+
+fn read_identifier(edit scanner: Scanner) -> Identifier? fails Finding {
+  if scanner.eat("#") { return :id(read_name(edit scanner, "an id after `#`")) }
+  if scanner.eat("~") { return :mark(read_name(edit scanner, "a mark after `~`")) }
+  none
+}
+
+fn read_attribute(edit scanner: Scanner, edit tag: Tag) fails Finding {
+  at = scanner.offset()
+  name = read_name(edit scanner, "an attribute's name")
+  scanner.skip_while(spaces)
+  if not scanner.eat("=") { fail expected(scanner, "`=` after the attribute's name") }
+  scanner.skip_while(spaces)
+
+  // A bare value is refused, since one in curly quotes would silently keep them.
+  value = read_quoted(edit scanner) else fail expected(scanner, "a value in double quotes")
+  if tag.attributes.has(name) {
+    fail Finding { kind: :repeated_attribute, message: "the attribute {name} is given twice", at }
+  }
+
+  tag.attributes.put(name, value)
+}
+
+// Reads a bare or a quoted name. `what` describes it, in case there is none.
+fn read_name(edit scanner: Scanner, what: Str) -> Text fails Finding {
+  if read_quoted(edit scanner) is some(name) { return name }
+  bare = scanner.eat_chars_while(is_name_char)
+  if bare.is_empty() { fail expected(scanner, what) }
+  bare
+}
+
+// Returns none if no quote comes next.
+fn read_quoted(edit scanner: Scanner) -> Text? fails Finding {
+  at = scanner.offset()
+  if not scanner.eat(`"`) { return none }
+  var text = ""
+  text.add(scanner.eat_until('"'))
+  while scanner.eat(`""`) {
+    text.push('"')
+    text.add(scanner.eat_until('"'))
+  }
+
+  if not scanner.eat(`"`) {
+    fail Finding { kind: :syntax, message: "this quote is never closed", at }
+  }
+
+  text
+}
+
+fn is_name_char(c: Char) -> Bool {
+  c is 'a'..='z' | 'A'..='Z' | '0'..='9' | '_' | '-' | '.' or Int(c) > 127
+}
+
+fn expected(scanner: Scanner, what: Str) -> Finding {
+  Finding { kind: :syntax, message: "expected {what}", at: scanner.offset() }
+}
+
+pub fn write_tag(edit markup: Text, tag: Tag) {
+  markup.add(match tag.kind {
+    :open | :point => "<"
+    :close => "</"
+  })
+
+  if not tag.label.layer.is_empty() { write_name(edit markup, "", tag.label.layer, ":") }
+  write_name(edit markup, "", tag.label.name, "")
+  match tag.identifier {
+    some(:id(id)) => write_name(edit markup, "#", id, "")
+    some(:mark(mark)) => write_name(edit markup, "~", mark, "")
+    none => {}
+  }
+
+  for name, value in tag.attributes {
+    write_name(edit markup, " ", name, "=")
+    write_quoted(edit markup, value)
+  }
+
+  markup.add(if tag.kind == :point { "/>" } else { ">" })
+}
+
+fn write_name(edit markup: Text, before: Str, name: Str, after: Str) {
+  markup.add(before)
+  if can_be_bare(name) { markup.add(name) } else { write_quoted(edit markup, name) }
+  markup.add(after)
+}
+
+fn can_be_bare(name: Str) -> Bool { not name.is_empty() and name.chars.all(is_name_char) }
+
+fn write_quoted(edit markup: Text, text: Str) {
+  markup.push('"')
+  markup.add(text.replace(`"`, `""`))
+  markup.push('"')
+}
