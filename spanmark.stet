@@ -7,12 +7,21 @@ must only panic explicitly
 
 import ./src/checking
 import ./src/document as model
+import ./src/parsing
+import ./src/problems
 
 pub type Document = model.Document
 pub type Span = model.Span
 pub type Piece = model.Piece
 pub type Flaw = checking.Flaw
 pub type InvalidDocument = checking.InvalidDocument
+pub type InvalidMarkup = problems.InvalidMarkup
+pub type Problem = problems.Problem
+pub type ProblemKind = problems.ProblemKind
+pub type Place = problems.Place
+
+// Returns the bare text and its spans, which are in the order of their opening tags.
+pub fn parse(markup: Str) -> Document fails InvalidMarkup { parsing.parse(markup) }
 
 // Checks a document that you built or edited, and fails with all of its flaws.
 pub fn check(document: Document) fails InvalidDocument {

@@ -4,7 +4,77 @@ pub type ProblemKind =
   // A tag is malformed, or a `<` starts no tag.
   | syntax
   | repeated_attribute
+  // Two spans have the same id, or two unfinished ones have the same label and mark.
+  | repeated_identifier
+  // A tag belongs to no span.
+  | unmatched
+  // A tag could belong to several spans.
+  | ambiguous
+  | never_closed
+
+// A place in the markup. `offset` counts bytes from 0. Lines and columns count from 1, and a column
+// is one Char.
+pub data Place { offset: Size, line: Int, column: Int }
+
+// `related` has the other tags that are involved, such as those that an ambiguous one could close.
+pub data Problem { kind: ProblemKind, message: Text, place: Place, related: List<Place> }
+
+// The failure for markup that can't be parsed. Its problems are in the order of the markup.
+pub data InvalidMarkup { problems: List<Problem> }
 
 // A problem as it's first found. `at` is a byte offset in the markup, and `related` has the offsets
 // of the other tags that are involved.
 pub data Finding { kind: ProblemKind, message: Text, at: Size, related: List<Size> = [] }
+
+Place is Shown {
+  fn text(self) -> Text { "{@line}:{@column}" }
+}
+
+Problem is Shown {
+  fn text(self) -> Text {
+    if @related.is_empty() { return "{@place}: {@message}" }
+    "{@place}: {@message} (see {@related.map(place => "{place}").join(", ")})"
+  }
+}
+
+InvalidMarkup is Shown {
+  fn text(self) -> Text { @problems.map(problem => "{problem}").join("\n") }
+}
+
+// Puts findings in order, and gives them lines and columns.
+pub fn locate(markup: Str, take findings: List<Finding>) -> InvalidMarkup {
+  findings.sort_by_int(finding => finding.at)
+  places = places_of(markup, findings.flat_map(finding => finding.related + [finding.at]))
+  InvalidMarkup {
+    problems: findings.map(finding => Problem {
+      kind: finding.kind,
+      message: finding.message,
+      place: place_at(places, finding.at),
+      related: finding.related.map(offset => place_at(places, offset)),
+    }),
+  }
+}
+
+// This makes one pass, since looking up each offset would be quadratic on a single long line.
+fn places_of(markup: Str, offsets: [Size]) -> Map<Size, Place> {
+  var places = Map<Size, Place>(), place = Place { offset: 0, line: 1, column: 1 }
+  for offset in offsets.sorted() {
+    passed = markup.slice(place.offset, offset) else panic("a finding is at a place in the markup")
+    place = match passed.cut_last('\n') {
+      (_, some(last_line)) => Place {
+        offset,
+        line: place.line + passed.count("\n"),
+        column: 1 + last_line.char_count(),
+      }
+      (_, none) => Place { offset, line: place.line, column: place.column + passed.char_count() }
+    }
+
+    places[offset] = place
+  }
+
+  places
+}
+
+fn place_at(places: Map<Size, Place>, offset: Size) -> Place {
+  places.get(offset) else panic("each finding's offsets were located")
+}

@@ -19,6 +19,15 @@ pub data Tag {
   attributes: Map<Text, Text> = Map(),
 }
 
+// A message shows a tag as it's written.
+pub Tag is Shown {
+  fn text(self) -> Text {
+    var markup = ""
+    write_tag(edit markup, self)
+    markup
+  }
+}
+
 const spaces = ascii_set(" \t\r\n")
 
 // Reads up to the next tag or the end, and appends the text that it stands for.

@@ -3,13 +3,7 @@ fn tag_in(markup: Str) -> Tag {
   read_tag(edit scanner)
 }
 
-fn written(tag: Tag) -> Text {
-  var markup = ""
-  write_tag(edit markup, tag)
-  markup
-}
-
-fn tidied(markup: Str) -> Text { written(tag_in(markup)) }
+fn tidied(markup: Str) -> Text { "{tag_in(markup)}" }
 
 fn complaint(markup: Str) -> Text {
   _ = tag_in(markup) catch e { return "{e.at}: {e.message}" }

@@ -1,0 +1,124 @@
+// Decides which span each tag belongs to, and builds the spans.
+
+import ./document { Piece, Span }
+import ./problems { Finding }
+import ./tags { Identifier, Label, Tag }
+
+pub type State = open | closed
+
+// Tells apart the unfinished spans that have one label.
+type Handle = given(Identifier) | position(Size)
+
+// A span as far as it has been read. `opened_at` is the offset of its first tag in the markup.
+pub data Draft { span: Span, handle: Handle, state: State, opened_at: Size }
+
+pub type Pairing {
+  // These are in the order of their first tags.
+  pub readonly drafts: List<Draft> = [],
+  // The position of each unfinished draft, so that a tag finds its span without a search.
+  waiting: Map<(Label, State), Map<Handle, Size>> = Map(),
+}
+
+pub fn Pairing.new() -> Pairing { Pairing {} }
+
+// Takes the next tag, which is at `at` in the markup, and at `offset` in the plain text.
+pub fn Pairing.add(edit self, take tag: Tag, at: Size, offset: Size) fails Finding {
+  match tag.kind {
+    :open => @begin(tag, :open, at, offset)
+    :point => @begin(tag, :closed, at, offset)
+    :close => @advance(@owner(tag, :open, at), :closed, offset)
+  }
+}
+
+fn Pairing.begin(edit self, take tag: Tag, state: State, at: Size, offset: Size) fails Finding {
+  index = @drafts.size
+  handle: Handle = if tag.identifier is some(identifier) {
+    :given(identifier)
+  } else {
+    :position(index)
+  }
+
+  if @lookup(tag.label, :open, handle) is some(earlier) {
+    fail Finding {
+      kind: :repeated_identifier,
+      message: "{tag} repeats the identifier of an unfinished span",
+      at,
+      related: [@drafts[earlier].opened_at],
+    }
+  }
+
+  if state != :closed {
+    @waiting.get_or_insert((tag.label, state), Map())[handle] = index
+  }
+
+  span = Span {
+    name: take tag.label.name,
+    layer: take tag.label.layer,
+    id: if tag.identifier is some(:id(id)) { id } else { none },
+    pieces: [Piece { start: offset, end: offset }],
+    attributes: take tag.attributes,
+  }
+
+  @drafts.push(Draft { span, handle, state, opened_at: at })
+}
+
+// Returns the position of the one draft in this state that the tag can belong to.
+fn Pairing.owner(self, tag: Tag, state: State, at: Size) -> Size fails Finding {
+  if tag.identifier is some(identifier) {
+    return @lookup(tag.label, state, :given(identifier)) else fail unmatched(tag, state, at)
+  }
+
+  group = @waiting.get((tag.label, state)) else fail unmatched(tag, state, at)
+  if group.is_empty() { fail unmatched(tag, state, at) }
+  if group.size > 1 {
+    fail Finding {
+      kind: :ambiguous,
+      message: "{tag} could belong to {group.size} {state} spans, so it needs an identifier",
+      at,
+      related: group.map((_, index) => @drafts[index].opened_at).sorted(),
+    }
+  }
+
+  group.value_at(0)
+}
+
+fn Pairing.lookup(self, label: Label, state: State, handle: Handle) -> Size? {
+  group = try @waiting.get((label, state))
+  group.get(handle)
+}
+
+fn unmatched(tag: Tag, state: State, at: Size) -> Finding {
+  Finding { kind: :unmatched, message: "{tag} belongs to no {state} span", at }
+}
+
+fn Pairing.advance(edit self, index: Size, state: State, offset: Size) {
+  edit draft = @drafts[index]
+  edit group = @waiting.get((draft.label(), draft.state)) else panic("the draft is unfinished")
+  group.swap_remove(draft.handle)
+  edit piece = draft.span.pieces.last() else panic("a draft begins with one piece")
+  piece.end = offset
+  draft.state = state
+}
+
+// Returns a finding for each span that the markup has left unfinished.
+pub fn Pairing.unfinished(self) -> List<Finding> {
+  @drafts.filter_map(draft => match draft.state {
+    :open => Finding {
+      kind: :never_closed,
+      message: "{draft} is never closed",
+      at: draft.opened_at,
+    }
+    :closed => none
+  })
+}
+
+pub fn Pairing.into_drafts(take self) -> List<Draft> { take @drafts }
+
+fn Draft.label(self) -> Label { Label { layer: @span.layer, name: @span.name } }
+
+pub Draft is Shown {
+  fn text(self) -> Text {
+    identifier: Identifier? = if @handle is :given(given) { given } else { none }
+    "{Tag { kind: :open, label: @label(), identifier }}"
+  }
+}

@@ -1,0 +1,51 @@
+// Turns markup into a document.
+
+import scan
+import ./checking { Flaw }
+import ./document { Document }
+import ./pairing { Pairing }
+import ./problems { Finding, InvalidMarkup }
+import ./tags
+
+pub fn parse(markup: Str) -> Document fails InvalidMarkup {
+  // Reading stops at the first bad tag, since how the later ones pair would be a guess.
+  (text, paired) = read_all(markup) catch finding { fail problems.locate(markup, [finding]) }
+  var findings = paired.unfinished()
+
+  var document = Document { text }, opened_at = List<Size>()
+  for draft in take paired.into_drafts() {
+    opened_at.push(draft.opened_at)
+    document.spans.push(take draft.span)
+  }
+
+  for flaw in checking.find_flaws(document) { findings.push(finding_for(flaw, opened_at)) }
+  if not findings.is_empty() { fail problems.locate(markup, findings) }
+  document
+}
+
+fn read_all(markup: Str) -> (Text, Pairing) fails Finding {
+  var scanner = scan.new(markup), text = "", paired = Pairing.new()
+  loop {
+    tags.read_text(edit scanner, edit text)
+    if scanner.is_at_end() { return (text, paired) }
+    at = scanner.offset()
+    paired.add(tags.read_tag(edit scanner), at, text.size)
+  }
+}
+
+// Restates a flaw in terms of the markup. `opened_at` has the offset of each span's first tag.
+fn finding_for(flaw: Flaw, opened_at: [Size]) -> Finding {
+  match flaw {
+    :bad_pieces(_) => panic("the parser only makes pieces that fit its text")
+    :repeated_id(span, earlier) => Finding {
+      kind: :repeated_identifier,
+      message: "an earlier span has the same id",
+      at: first_tag(opened_at, span),
+      related: [first_tag(opened_at, earlier)],
+    }
+  }
+}
+
+fn first_tag(opened_at: [Size], span: Size) -> Size {
+  opened_at.get(span) else panic("a flaw names one of the document's spans")
+}
