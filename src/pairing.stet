@@ -4,13 +4,20 @@ import ./document { Piece, Span }
 import ./problems { Finding }
 import ./tags { Identifier, Label, Tag }
 
-pub type State = open | closed
+pub type State = open | paused | closed
 
 // Tells apart the unfinished spans that have one label.
 type Handle = given(Identifier) | position(Size)
 
-// A span as far as it has been read. `opened_at` is the offset of its first tag in the markup.
-pub data Draft { span: Span, handle: Handle, state: State, opened_at: Size }
+// A span as far as it has been read.
+pub data Draft {
+  span: Span,
+  handle: Handle,
+  state: State,
+  // The offsets in the markup of its first tag and its latest one.
+  opened_at: Size,
+  changed_at: Size,
+}
 
 pub type Pairing {
   // These are in the order of their first tags.
@@ -26,7 +33,9 @@ pub fn Pairing.add(edit self, take tag: Tag, at: Size, offset: Size) fails Findi
   match tag.kind {
     :open => @begin(tag, :open, at, offset)
     :point => @begin(tag, :closed, at, offset)
-    :close => @advance(@owner(tag, :open, at), :closed, offset)
+    :pause => @advance(@owner(tag, :open, at), :paused, at, offset)
+    :resume => @advance(@owner(tag, :paused, at), :open, at, offset)
+    :close => @advance(@owner(tag, :open, at), :closed, at, offset)
   }
 }
 
@@ -38,7 +47,7 @@ fn Pairing.begin(edit self, take tag: Tag, state: State, at: Size, offset: Size)
     :position(index)
   }
 
-  if @lookup(tag.label, :open, handle) is some(earlier) {
+  if (@lookup(tag.label, :open, handle) else @lookup(tag.label, :paused, handle)) is some(earlier) {
     fail Finding {
       kind: :repeated_identifier,
       message: "{tag} repeats the identifier of an unfinished span",
@@ -59,27 +68,33 @@ fn Pairing.begin(edit self, take tag: Tag, state: State, at: Size, offset: Size)
     attributes: take tag.attributes,
   }
 
-  @drafts.push(Draft { span, handle, state, opened_at: at })
+  @drafts.push(Draft { span, handle, state, opened_at: at, changed_at: at })
 }
 
 // Returns the position of the one draft in this state that the tag can belong to.
 fn Pairing.owner(self, tag: Tag, state: State, at: Size) -> Size fails Finding {
-  if tag.identifier is some(identifier) {
-    return @lookup(tag.label, state, :given(identifier)) else fail unmatched(tag, state, at)
-  }
-
-  group = @waiting.get((tag.label, state)) else fail unmatched(tag, state, at)
-  if group.is_empty() { fail unmatched(tag, state, at) }
-  if group.size > 1 {
+  found = @candidates(tag, state)
+  if found.is_empty() { fail @unmatched(tag, state, at) }
+  if found.size > 1 {
     fail Finding {
       kind: :ambiguous,
-      message: "{tag} could belong to {group.size} {state} spans, so it needs an identifier",
+      message: "{tag} could belong to {found.size} {state} spans, so it needs an identifier",
       at,
-      related: group.map((_, index) => @drafts[index].opened_at).sorted(),
+      related: @latest_tags(found),
     }
   }
 
-  group.value_at(0)
+  found[0]
+}
+
+fn Pairing.candidates(self, tag: Tag, state: State) -> List<Size> {
+  if tag.identifier is some(identifier) {
+    index = @lookup(tag.label, state, :given(identifier)) else return []
+    return [index]
+  }
+
+  group = @waiting.get((tag.label, state)) else return []
+  group.values()
 }
 
 fn Pairing.lookup(self, label: Label, state: State, handle: Handle) -> Size? {
@@ -87,17 +102,43 @@ fn Pairing.lookup(self, label: Label, state: State, handle: Handle) -> Size? {
   group.get(handle)
 }
 
-fn unmatched(tag: Tag, state: State, at: Size) -> Finding {
-  Finding { kind: :unmatched, message: "{tag} belongs to no {state} span", at }
+fn Pairing.unmatched(self, tag: Tag, state: State, at: Size) -> Finding {
+  paused = @candidates(tag, :paused)
+  if paused.is_empty() {
+    return Finding { kind: :unmatched, message: "{tag} belongs to no {state} span", at }
+  }
+
+  Finding {
+    kind: :never_resumed,
+    message: "a paused span has to be resumed before {tag}",
+    at,
+    related: @latest_tags(paused),
+  }
 }
 
-fn Pairing.advance(edit self, index: Size, state: State, offset: Size) {
+fn Pairing.latest_tags(self, indexes: [Size]) -> List<Size> {
+  indexes.map(index => @drafts[index].changed_at).sorted()
+}
+
+// Moves an unfinished draft to its next state, which starts or ends a piece at `offset`.
+fn Pairing.advance(edit self, index: Size, state: State, at: Size, offset: Size) {
   edit draft = @drafts[index]
-  edit group = @waiting.get((draft.label(), draft.state)) else panic("the draft is unfinished")
+  label = draft.label()
+  edit group = @waiting.get((label, draft.state)) else panic("the draft is unfinished")
   group.swap_remove(draft.handle)
-  edit piece = draft.span.pieces.last() else panic("a draft begins with one piece")
-  piece.end = offset
+  if state != :closed {
+    @waiting.get_or_insert((label, state), Map())[draft.handle] = index
+  }
+
+  if state == :open {
+    draft.span.pieces.push(Piece { start: offset, end: offset })
+  } else {
+    edit piece = draft.span.pieces.last() else panic("a draft begins with one piece")
+    piece.end = offset
+  }
+
   draft.state = state
+  draft.changed_at = at
 }
 
 // Returns a finding for each span that the markup has left unfinished.
@@ -107,6 +148,12 @@ pub fn Pairing.unfinished(self) -> List<Finding> {
       kind: :never_closed,
       message: "{draft} is never closed",
       at: draft.opened_at,
+    }
+    :paused => Finding {
+      kind: :never_resumed,
+      message: "{draft} is paused and never resumed",
+      at: draft.changed_at,
+      related: [draft.opened_at],
     }
     :closed => none
   })

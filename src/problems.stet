@@ -11,6 +11,8 @@ pub type ProblemKind =
   // A tag could belong to several spans.
   | ambiguous
   | never_closed
+  // A span is still paused at its closing tag, or at the end of the markup.
+  | never_resumed
 
 // A place in the markup. `offset` counts bytes from 0. Lines and columns count from 1, and a column
 // is one Char.

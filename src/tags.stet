@@ -3,7 +3,7 @@
 import scan { Scanner }
 import ./problems { Finding }
 
-pub type TagKind = open | close | point
+pub type TagKind = open | pause | resume | close | point
 
 // What a span is called. Only tags with the same label can belong to the same span.
 pub data Label { layer: Text, name: Text }
@@ -44,6 +44,10 @@ pub fn write_text(edit markup: Text, text: Str) { markup.add(text.replace("<", "
 pub fn read_tag(edit scanner: Scanner) -> Tag fails Finding {
   kind: TagKind = if scanner.eat("</") {
     :close
+  } else if scanner.eat("<-") {
+    :pause
+  } else if scanner.eat("<+") {
+    :resume
   } else if scanner.eat("<") {
     :open
   } else {
@@ -131,6 +135,8 @@ fn expected(scanner: Scanner, what: Str) -> Finding {
 pub fn write_tag(edit markup: Text, tag: Tag) {
   markup.add(match tag.kind {
     :open | :point => "<"
+    :pause => "<-"
+    :resume => "<+"
     :close => "</"
   })
 
@@ -156,7 +162,10 @@ fn write_name(edit markup: Text, before: Str, name: Str, after: Str) {
   markup.add(after)
 }
 
-fn can_be_bare(name: Str) -> Bool { not name.is_empty() and name.chars.all(is_name_char) }
+// A leading hyphen would make an opening tag read as a pause.
+fn can_be_bare(name: Str) -> Bool {
+  not name.is_empty() and not name.starts_with("-") and name.chars.all(is_name_char)
+}
 
 fn write_quoted(edit markup: Text, text: Str) {
   markup.push('"')

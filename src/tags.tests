@@ -24,6 +24,9 @@ test "a tag has a layer, a name, an identifier and attributes" {
 
 test tidied {
   "<pb\r\n\tn = \"2\" />" => `<pb n="2"/>`
+  "<-q#a >"               => "<-q#a>"
+  "<+s:q~1>"              => "<+s:q~1>"
+  `<"-LRB-">`             => `<"-LRB-">`
   "</q >"                 => "</q>"
   `<"":"q">`              => "<q>"
   `<pos:"PRP$">`          => `<pos:"PRP$">`
