@@ -13,6 +13,7 @@ import ./src/problems
 pub type Document = model.Document
 pub type Span = model.Span
 pub type Piece = model.Piece
+pub type Link = model.Link
 pub type Flaw = checking.Flaw
 pub type InvalidDocument = checking.InvalidDocument
 pub type InvalidMarkup = problems.InvalidMarkup

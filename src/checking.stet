@@ -1,6 +1,6 @@
 // Finds what's wrong with a document, whether it was parsed or built by hand.
 
-import ./document { Document, Piece }
+import ./document { Document, Piece, Span }
 
 // One thing that's wrong with a document. Each number is a position in its list of spans.
 pub type Flaw =
@@ -8,6 +8,8 @@ pub type Flaw =
   | bad_pieces(Size)
   // The first span has an id that the second, earlier one already has.
   | repeated_id(Size, Size)
+  // The span has a link to this id, which no span has.
+  | broken_link(Size, Text)
 
 Flaw is Shown {
   fn text(self) -> Text {
@@ -15,6 +17,7 @@ Flaw is Shown {
       :bad_pieces(span) =>
         "span {span} needs pieces that are in order, inside the text and between characters"
       :repeated_id(span, earlier) => "span {span} has the same id as span {earlier}"
+      :broken_link(span, target) => "span {span} links to #{target}, but no span has that id"
     }
   }
 }
@@ -27,7 +30,10 @@ InvalidDocument is Shown {
 }
 
 pub fn find_flaws(document: Document) -> List<Flaw> {
-  bad_pieces(document) + repeated_ids(document)
+  first_with = document.index_by_id()
+  bad_pieces(document)
+    + repeated_ids(document.spans, first_with)
+    + broken_links(document.spans, first_with)
 }
 
 fn bad_pieces(document: Document) -> List<Flaw> {
@@ -50,14 +56,22 @@ fn pieces_fit(pieces: [Piece], text: Str) -> Bool {
   not pieces.is_empty()
 }
 
-fn repeated_ids(document: Document) -> List<Flaw> {
-  var flaws = List<Flaw>(), first_with = Map<Text, Size>()
-  for index, span in document.spans {
-    id = span.id else continue
-    if first_with.get(id) is some(earlier) {
-      flaws.push(:repeated_id(index, earlier))
-    } else {
-      first_with[id] = index
+fn repeated_ids(spans: [Span], first_with: Map<Text, Size>) -> List<Flaw> {
+  var flaws = List<Flaw>()
+  for index, span in spans {
+    if span.id is some(id) and first_with.get(id) is some(first) and first != index {
+      flaws.push(:repeated_id(index, first))
+    }
+  }
+
+  flaws
+}
+
+fn broken_links(spans: [Span], first_with: Map<Text, Size>) -> List<Flaw> {
+  var flaws = List<Flaw>()
+  for index, span in spans {
+    for link in span.links {
+      if not first_with.has(link.target) { flaws.push(:broken_link(index, link.target)) }
     }
   }
 

@@ -3,6 +3,9 @@
 // The text from `start` up to `end`, counted in bytes of UTF-8.
 pub data Piece { start: Int, end: Int }
 
+// Points to the span whose id is `target`. The role says why, as in "answers".
+pub data Link { role: Text, target: Text }
+
 // A labeled part of the text.
 pub data Span {
   name: Text,
@@ -12,6 +15,8 @@ pub data Span {
   layer: Text = "",
   id: Text? = none,
   attributes: Map<Text, Text> = Map(),
+  // Several links may have the same role.
+  links: List<Link> = [],
 }
 
 pub data Document { text: Text, spans: List<Span> = [] }
@@ -24,4 +29,14 @@ pub fn Document.excerpts(self, span: Span) -> List<Str> {
   span.pieces.map(piece => {
     @text.slice(piece.start, piece.end) else panic("the span doesn't fit this document's text")
   })
+}
+
+// Returns the position in `spans` of the first span with each id. Use it to follow links.
+pub fn Document.index_by_id(self) -> Map<Text, Size> {
+  var positions = Map<Text, Size>()
+  for index, span in @spans {
+    if span.id is some(id) and not positions.has(id) { positions[id] = index }
+  }
+
+  positions
 }

@@ -66,6 +66,7 @@ fn Pairing.begin(edit self, take tag: Tag, state: State, at: Size, offset: Size)
     id: if tag.identifier is some(:id(id)) { id } else { none },
     pieces: [Piece { start: offset, end: offset }],
     attributes: take tag.attributes,
+    links: take tag.links,
   }
 
   @drafts.push(Draft { span, handle, state, opened_at: at, changed_at: at })

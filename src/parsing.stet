@@ -43,6 +43,11 @@ fn finding_for(flaw: Flaw, opened_at: [Size]) -> Finding {
       at: first_tag(opened_at, span),
       related: [first_tag(opened_at, earlier)],
     }
+    :broken_link(span, target) => Finding {
+      kind: :broken_link,
+      message: "there is a link to #{target}, but no span has that id",
+      at: first_tag(opened_at, span),
+    }
   }
 }
 

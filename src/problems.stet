@@ -13,6 +13,7 @@ pub type ProblemKind =
   | never_closed
   // A span is still paused at its closing tag, or at the end of the markup.
   | never_resumed
+  | broken_link
 
 // A place in the markup. `offset` counts bytes from 0. Lines and columns count from 1, and a column
 // is one Char.

@@ -1,6 +1,7 @@
 // The syntax of the markup: reads and writes one tag, or one run of text.
 
 import scan { Scanner }
+import ./document { Link }
 import ./problems { Finding }
 
 pub type TagKind = open | pause | resume | close | point
@@ -17,6 +18,7 @@ pub data Tag {
   label: Label,
   identifier: Identifier? = none,
   attributes: Map<Text, Text> = Map(),
+  links: List<Link> = [],
 }
 
 // A message shows a tag as it's written.
@@ -59,7 +61,7 @@ pub fn read_tag(edit scanner: Scanner) -> Tag fails Finding {
   scanner.skip_while(spaces)
   if kind == :open {
     while scanner.peek() is some(next) and (next == '"' or is_name_char(next)) {
-      read_attribute(edit scanner, edit tag)
+      read_attribute_or_link(edit scanner, edit tag)
       scanner.skip_while(spaces)
     }
 
@@ -82,12 +84,16 @@ fn read_identifier(edit scanner: Scanner) -> Identifier? fails Finding {
   none
 }
 
-fn read_attribute(edit scanner: Scanner, edit tag: Tag) fails Finding {
+fn read_attribute_or_link(edit scanner: Scanner, edit tag: Tag) fails Finding {
   at = scanner.offset()
   name = read_name(edit scanner, "an attribute's name")
   scanner.skip_while(spaces)
   if not scanner.eat("=") { fail expected(scanner, "`=` after the attribute's name") }
   scanner.skip_while(spaces)
+  if scanner.eat("#") {
+    tag.links.push(Link { role: name, target: read_name(edit scanner, "an id after `#`") })
+    return
+  }
 
   // A bare value is refused, since one in curly quotes would silently keep them.
   value = read_quoted(edit scanner) else fail expected(scanner, "a value in double quotes")
@@ -151,6 +157,11 @@ pub fn write_tag(edit markup: Text, tag: Tag) {
   for name, value in tag.attributes {
     write_name(edit markup, " ", name, "=")
     write_quoted(edit markup, value)
+  }
+
+  for link in tag.links {
+    write_name(edit markup, " ", link.role, "=")
+    write_name(edit markup, "#", link.target, "")
   }
 
   markup.add(if tag.kind == :point { "/>" } else { ">" })

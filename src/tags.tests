@@ -23,21 +23,23 @@ test "a tag has a layer, a name, an identifier and attributes" {
 }
 
 test tidied {
-  "<pb\r\n\tn = \"2\" />" => `<pb n="2"/>`
-  "<-q#a >"               => "<-q#a>"
-  "<+s:q~1>"              => "<+s:q~1>"
-  `<"-LRB-">`             => `<"-LRB-">`
-  "</q >"                 => "</q>"
-  `<"":"q">`              => "<q>"
-  `<pos:"PRP$">`          => `<pos:"PRP$">`
-  `<""#"" ""="">`         => `<""#"" ""="">`
-  "<詩:行#é-1.2>"         => "<詩:行#é-1.2>"
+  "<pb\r\n\tn = \"2\" />"         => `<pb n="2"/>`
+  "<-q#a >"                       => "<-q#a>"
+  "<+s:q~1>"                      => "<+s:q~1>"
+  `<"-LRB-">`                     => `<"-LRB-">`
+  `<q to=#a to="#a" to = #"b c">` => `<q to="#a" to=#a to=#"b c">`
+  "</q >"                         => "</q>"
+  `<"":"q">`                      => "<q>"
+  `<pos:"PRP$">`                  => `<pos:"PRP$">`
+  `<""#"" ""="">`                 => `<""#"" ""="">`
+  "<詩:行#é-1.2>"                 => "<詩:行#é-1.2>"
 }
 
 test complaint {
   "< 3"             => "1: expected a tag's name (in text, write `<` as `<<`)"
   "<a:>"            => "3: expected a name after the layer"
   "<q#>"            => "3: expected an id after `#`"
+  "<q to=#>"        => "7: expected an id after `#`"
   "<q~>"            => "3: expected a mark after `~`"
   "<q#a~1>"         => "4: expected `>` to end the tag"
   "<q"              => "2: expected `>` to end the tag"
@@ -50,7 +52,7 @@ test complaint {
 }
 
 test "text and a tag read back as they were written" (text: Text, given: Tag) {
-  // Only the first tag of a span has attributes.
+  // Only the first tag of a span has attributes and links.
   tag = if given.kind is :open | :point {
     given
   } else {
