@@ -9,6 +9,7 @@ import ./src/checking
 import ./src/document as model
 import ./src/parsing
 import ./src/problems
+import ./src/writing
 
 pub type Document = model.Document
 pub type Span = model.Span
@@ -23,6 +24,13 @@ pub type Place = problems.Place
 
 // Returns the bare text and its spans, which are in the order of their opening tags.
 pub fn parse(markup: Str) -> Document fails InvalidMarkup { parsing.parse(markup) }
+
+// Returns markup that parses to the same document, with its spans sorted by their starts. Spans
+// that start together stay in their order. It fails exactly when `check` does.
+pub fn write(document: Document) -> Text fails InvalidDocument {
+  check(document)
+  writing.write(document)
+}
 
 // Checks a document that you built or edited, and fails with all of its flaws.
 pub fn check(document: Document) fails InvalidDocument {

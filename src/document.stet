@@ -24,6 +24,9 @@ pub data Document { text: Text, spans: List<Span> = [] }
 // Returns whether the span marks a place between characters, such as a page break.
 pub fn Span.is_point(self) -> Bool { @pieces is [piece] and piece.start == piece.end }
 
+// Returns where the first piece starts. The span has to have one, as a parsed span does.
+pub fn Span.start(self) -> Int { @pieces.first()?.start else panic("the span has no pieces") }
+
 // Returns the text of each piece of a span. The span has to fit the text, as a parsed one does.
 pub fn Document.excerpts(self, span: Span) -> List<Str> {
   span.pieces.map(piece => {

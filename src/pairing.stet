@@ -124,7 +124,7 @@ fn Pairing.latest_tags(self, indexes: [Size]) -> List<Size> {
 // Moves an unfinished draft to its next state, which starts or ends a piece at `offset`.
 fn Pairing.advance(edit self, index: Size, state: State, at: Size, offset: Size) {
   edit draft = @drafts[index]
-  label = draft.label()
+  label = Label.of(draft.span)
   edit group = @waiting.get((label, draft.state)) else panic("the draft is unfinished")
   group.swap_remove(draft.handle)
   if state != :closed {
@@ -162,11 +162,9 @@ pub fn Pairing.unfinished(self) -> List<Finding> {
 
 pub fn Pairing.into_drafts(take self) -> List<Draft> { take @drafts }
 
-fn Draft.label(self) -> Label { Label { layer: @span.layer, name: @span.name } }
-
 pub Draft is Shown {
   fn text(self) -> Text {
     identifier: Identifier? = if @handle is :given(given) { given } else { none }
-    "{Tag { kind: :open, label: @label(), identifier }}"
+    "{Tag { kind: :open, label: Label.of(@span), identifier }}"
   }
 }

@@ -1,13 +1,15 @@
 // The syntax of the markup: reads and writes one tag, or one run of text.
 
 import scan { Scanner }
-import ./document { Link }
+import ./document { Link, Span }
 import ./problems { Finding }
 
 pub type TagKind = open | pause | resume | close | point
 
 // What a span is called. Only tags with the same label can belong to the same span.
 pub data Label { layer: Text, name: Text }
+
+pub fn Label.of(span: Span) -> Label { Label { layer: span.layer, name: span.name } }
 
 // Says which span a tag belongs to. An id, as in `<q#a>`, is kept in the document. A mark, as in
 // `<q~1>`, only pairs tags, so the writer can add one without changing the document.

@@ -1,5 +1,5 @@
-import spanmark { Document, Link, Span, parse }
-import ./helpers { flaws_of, messages, span }
+import spanmark { Link, parse }
+import ./helpers { flaws_of, messages }
 
 test "a link may reach an earlier span, a later one, a point or its own span" {
   document = parse("<q#ask>Why?</q><q#reply to=#ask see=#note see=#reply>So.</q><n#note/>")
