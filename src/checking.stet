@@ -1,6 +1,7 @@
 // Finds what's wrong with a document, whether it was parsed or built by hand.
 
 import ./document { Document, Piece, Span }
+import ./nesting
 
 // One thing that's wrong with a document. Each number is a position in its list of spans.
 pub type Flaw =
@@ -10,6 +11,9 @@ pub type Flaw =
   | repeated_id(Size, Size)
   // The span has a link to this id, which no span has.
   | broken_link(Size, Text)
+  // The spans are in a nested layer and share text, but neither holds the other. Only one such pair
+  // is reported for each layer, with the later span first.
+  | crossing(Size, Size)
 
 Flaw is Shown {
   fn text(self) -> Text {
@@ -18,6 +22,7 @@ Flaw is Shown {
         "span {span} needs pieces that are in order, inside the text and between characters"
       :repeated_id(span, earlier) => "span {span} has the same id as span {earlier}"
       :broken_link(span, target) => "span {span} links to #{target}, but no span has that id"
+      :crossing(span, earlier) => "span {span} crosses span {earlier} in a nested layer"
     }
   }
 }
@@ -30,10 +35,12 @@ InvalidDocument is Shown {
 }
 
 pub fn find_flaws(document: Document) -> List<Flaw> {
+  // Nesting has no meaning until all the pieces are sound.
+  var flaws = bad_pieces(document)
+  if flaws.is_empty() { flaws = crossings(document) }
+
   first_with = document.index_by_id()
-  bad_pieces(document)
-    + repeated_ids(document.spans, first_with)
-    + broken_links(document.spans, first_with)
+  flaws + repeated_ids(document.spans, first_with) + broken_links(document.spans, first_with)
 }
 
 fn bad_pieces(document: Document) -> List<Flaw> {
@@ -54,6 +61,22 @@ fn pieces_fit(pieces: [Piece], text: Str) -> Bool {
   }
 
   not pieces.is_empty()
+}
+
+fn crossings(document: Document) -> List<Flaw> {
+  var layers = Map<Text, List<Size>>()
+  for index, span in document.spans {
+    if document.nested_layers.has(span.layer) { layers.get_or_insert(span.layer, []).push(index) }
+  }
+
+  var flaws = List<Flaw>()
+  for _, members in layers {
+    if nesting.find_crossing(document.spans, members) is some((one, other)) {
+      flaws.push(:crossing(max(one, other), min(one, other)))
+    }
+  }
+
+  flaws
 }
 
 fn repeated_ids(spans: [Span], first_with: Map<Text, Size>) -> List<Flaw> {

@@ -19,7 +19,12 @@ pub data Span {
   links: List<Link> = [],
 }
 
-pub data Document { text: Text, spans: List<Span> = [] }
+pub data Document {
+  text: Text,
+  spans: List<Span> = [],
+  // In each of these layers, two spans either share no text, or one has all of the other's.
+  nested_layers: Set<Text> = Set(),
+}
 
 // Returns whether the span marks a place between characters, such as a page break.
 pub fn Span.is_point(self) -> Bool { @pieces is [piece] and piece.start == piece.end }

@@ -48,6 +48,12 @@ fn finding_for(flaw: Flaw, opened_at: [Size]) -> Finding {
       message: "there is a link to #{target}, but no span has that id",
       at: first_tag(opened_at, span),
     }
+    :crossing(span, earlier) => Finding {
+      kind: :crossing,
+      message: "this span crosses another in a nested layer",
+      at: first_tag(opened_at, span),
+      related: [first_tag(opened_at, earlier)],
+    }
   }
 }
 

@@ -14,6 +14,8 @@ pub type ProblemKind =
   // A span is still paused at its closing tag, or at the end of the markup.
   | never_resumed
   | broken_link
+  // Two spans in a nested layer share text, but neither holds the other.
+  | crossing
 
 // A place in the markup. `offset` counts bytes from 0. Lines and columns count from 1, and a column
 // is one Char.
