@@ -7,13 +7,18 @@ import ./pairing { Pairing }
 import ./problems { Finding, InvalidMarkup }
 import ./tags
 
+// The markup once all its tags have been read. Some spans may be unfinished.
+data Reading { text: Text = "", nested_layers: Set<Text> = Set(), pairing: Pairing }
+
 pub fn parse(markup: Str) -> Document fails InvalidMarkup {
   // Reading stops at the first bad tag, since how the later ones pair would be a guess.
-  (text, paired) = read_all(markup) catch finding { fail problems.locate(markup, [finding]) }
-  var findings = paired.unfinished()
+  reading = read_all(markup) catch finding { fail problems.locate(markup, [finding]) }
+  var findings = reading.pairing.unfinished()
 
-  var document = Document { text }, opened_at = List<Size>()
-  for draft in take paired.into_drafts() {
+  // An unfinished span has no known extent, so it could seem to cross one that it doesn't.
+  var document = Document { text: take reading.text }, opened_at = List<Size>()
+  if findings.is_empty() { document.nested_layers = take reading.nested_layers }
+  for draft in take reading.pairing.into_drafts() {
     opened_at.push(draft.opened_at)
     document.spans.push(take draft.span)
   }
@@ -23,13 +28,17 @@ pub fn parse(markup: Str) -> Document fails InvalidMarkup {
   document
 }
 
-fn read_all(markup: Str) -> (Text, Pairing) fails Finding {
-  var scanner = scan.new(markup), text = "", paired = Pairing.new()
+fn read_all(markup: Str) -> Reading fails Finding {
+  var scanner = scan.new(markup), reading = Reading { pairing: Pairing.new() }
   loop {
-    tags.read_text(edit scanner, edit text)
-    if scanner.is_at_end() { return (text, paired) }
+    tags.read_text(edit scanner, edit reading.text)
+    if scanner.is_at_end() { return reading }
     at = scanner.offset()
-    paired.add(tags.read_tag(edit scanner), at, text.size)
+    if tags.read_declaration(edit scanner) is some(layer) {
+      reading.nested_layers.put(layer)
+    } else {
+      reading.pairing.add(tags.read_tag(edit scanner), at, reading.text.size)
+    }
   }
 }
 

@@ -1,4 +1,4 @@
-// The syntax of the markup: reads and writes one tag, or one run of text.
+// The syntax of the markup: reads and writes one tag, one declaration or one run of text.
 
 import scan { Scanner }
 import ./document { Link, Span }
@@ -44,6 +44,34 @@ pub fn read_text(edit scanner: Scanner, edit text: Text) {
 }
 
 pub fn write_text(edit markup: Text, text: Str) { markup.add(text.replace("<", "<<")) }
+
+// Reads a declaration such as `<!nested verse>` and returns its layer, or returns none if what
+// comes next isn't one. A declaration that has a line to itself leaves no blank line in the text.
+pub fn read_declaration(edit scanner: Scanner) -> Text? fails Finding {
+  at = scanner.offset()
+  if not scanner.eat("<!") { return none }
+  if scanner.eat_chars_while(is_name_char) != "nested" {
+    fail Finding { kind: :syntax, message: "expected `<!nested LAYER>`", at }
+  }
+
+  scanner.skip_while(spaces)
+  layer = if scanner.peek() == '>' { "" } else { read_name(edit scanner, "a layer's name") }
+  scanner.skip_while(spaces)
+  if not scanner.eat(">") { fail expected(scanner, "`>` to end the declaration") }
+
+  starts_line = at == 0 or scanner.text.get(at - 1) == '\n'
+  if starts_line { _ = scanner.eat("\n") or scanner.eat("\r\n") }
+  layer
+}
+
+// The markup has to be at the start of a line.
+pub fn write_declaration(edit markup: Text, layer: Str) {
+  if layer.is_empty() {
+    markup.add("<!nested>\n")
+  } else {
+    write_name(edit markup, "<!nested ", layer, ">\n")
+  }
+}
 
 pub fn read_tag(edit scanner: Scanner) -> Tag fails Finding {
   kind: TagKind = if scanner.eat("</") {

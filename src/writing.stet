@@ -14,6 +14,7 @@ pub fn write(document: Document) -> Text {
   pairing_identifiers = identifiers_needed(document.spans, events)
 
   var markup = "", written = 0
+  for layer in document.nested_layers { tags.write_declaration(edit markup, layer) }
   for event in events {
     tags.write_text(edit markup, text_between(document, written, event.offset))
     written = event.offset

@@ -1,0 +1,47 @@
+import spanmark { Document, parse, write }
+import ./helpers { messages }
+
+test "a declared layer is checked, wherever its declaration stands" {
+  crossing = "<v:a>1<v:b>2</v:a>3</v:b>"
+  expect messages(crossing) == []
+  expect messages("<!nested other><!nested>{crossing}") == []
+  expect messages("<!nested v>\n{crossing}")
+    == ["2:7: this span crosses another in a nested layer (see 2:1)"]
+  expect messages("{crossing}<!nested v>")
+    == ["1:7: this span crosses another in a nested layer (see 1:1)"]
+}
+
+test "nesting is about the text, and not the order of tags" {
+  expect messages("<!nested><a><b>x</a></b>") == []
+}
+
+test "declaring a layer doesn't settle an ambiguous tag" {
+  expect messages("<!nested><s>a<s>b</s></s>")
+    == ["1:18: </s> could belong to 2 open spans, so it needs an identifier (see 1:10, 1:14)"]
+}
+
+test "an unfinished span isn't reported as crossing too" {
+  expect messages("<!nested><a>1<b>2<-a><+a>3</b>") == ["1:10: <a> is never closed"]
+}
+
+test "a declaration takes its line break only if it has the line to itself" {
+  expect parse("<!nested a>\r\n<!nested  b >\n\nx").text == "\nx"
+  expect parse("x<!nested a>\ny").text == "x\ny"
+  expect parse("<!nested a> \ny").text == " \ny"
+}
+
+test "a malformed declaration is an error" {
+  expect messages("<!nestedv>") == ["1:1: expected `<!nested LAYER>`"]
+  expect messages("<!nested a b>") == ["1:12: expected `>` to end the declaration"]
+  expect messages("<!nested") == ["1:9: expected a layer's name"]
+}
+
+test "declarations are written first" {
+  expect write(parse(`x<!nested v><!nested><!nested "a b"><!nested v>`))
+    == "<!nested v>\n<!nested>\n<!nested \"a b\">\nx"
+}
+
+test "any declarations come back the same" (text: Text, nested_layers: Set<Text>) {
+  document = Document { text: "{each("", "\n", "\r\n")}{text}", nested_layers }
+  expect parse(write(document)) == document
+}
