@@ -1,0 +1,48 @@
+// Runs large documents through the built package. Each has a shape that would take hours if the
+// parser, the writer or a check were quadratic.
+
+import spanmark
+
+const count = 200_000
+
+data Mismatch { shape: Text }
+
+fn repeated(tag: fn(Int) -> Text) -> Text { List.filled_by(count, n => tag(n)).join("") }
+
+fn round_trip(shape: Str, markup: Str, spans: Int) {
+  start = Clock.monotonic()
+  document = spanmark.parse(markup)
+  parsed = Clock.monotonic()
+  written = spanmark.write(document)
+  Console.print(
+    "{shape}: {markup.size} bytes, parse {parsed - start}, write {Clock.monotonic() - parsed}"
+  )
+  if document.spans.size != spans or spanmark.parse(written) != document { fail Mismatch { shape } }
+}
+
+fn refuse(shape: Str, markup: Str, places: Int) {
+  start = Clock.monotonic()
+  _ = spanmark.parse(markup) catch failure {
+    Console.print("{shape}: {markup.size} bytes, refused in {Clock.monotonic() - start}")
+    if failure.problems.sum(problem => 1 + problem.related.size) == places { return }
+  }
+
+  fail Mismatch { shape }
+}
+
+fn main() {
+  turn = `<t:line><q who="Ann">Stay,<-q> she said, <+q>a</t:line><pb/><t:line>while.</q></t:line> `
+  round_trip("transcript", "<!nested t>\n{turn.repeat(count)}", 4 * count)
+  round_trip("all overlapping", repeated(n => "<q~{n}>a") + repeated(n => "b</q~{n}>"), count)
+  round_trip(
+    "deep",
+    "<!nested>" + repeated(n => "<q#{n}>a") + repeated(n => "b</q#{count - 1 - n}>"),
+    count,
+  )
+  round_trip("many pieces", "<!nested><q>{"a<-q>b<+q>".repeat(count)}</q>", 1)
+  round_trip("many layers", repeated(n => "<!nested {n}><{n}:q>a</{n}:q>"), count)
+  round_trip("chain of links", repeated(n => "<p#{n} next=#{(n + 1) % count}/>"), count)
+  round_trip("many attributes", "<p{repeated(n => " a{n}=\"\"")}/>", 1)
+  refuse("never resumed", "<q>é<-q>".repeat(count), 2 * count)
+  refuse("ambiguous", "{"<q>".repeat(count)}</q>", count + 1)
+}
