@@ -9,6 +9,7 @@ import ./src/checking
 import ./src/document as model
 import ./src/parsing
 import ./src/problems
+import ./src/rules
 import ./src/writing
 
 pub type Document = model.Document
@@ -23,17 +24,25 @@ pub type ProblemKind = problems.ProblemKind
 pub type Place = problems.Place
 
 // Returns the bare text and its spans, which are in the order of their opening tags.
-pub fn parse(markup: Str) -> Document fails InvalidMarkup { parsing.parse(markup) }
+pub fn parse(markup: Str) -> Document fails InvalidMarkup {
+  claim if succeeds { rules.is_valid(result) }
+
+  parsing.parse(markup)
+}
 
 // Returns markup that parses to the same document, with its spans sorted by their starts. Spans
 // that start together stay in their order. It fails exactly when `check` does.
 pub fn write(document: Document) -> Text fails InvalidDocument {
+  claim if succeeds { rules.is_valid(document) }
+
   check(document)
   writing.write(document)
 }
 
 // Checks a document that you built or edited, and fails with all of its flaws.
 pub fn check(document: Document) fails InvalidDocument {
+  claim if succeeds { rules.is_valid(document) }
+
   flaws = checking.find_flaws(document)
   if not flaws.is_empty() { fail InvalidDocument { flaws } }
 }

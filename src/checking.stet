@@ -1,7 +1,8 @@
 // Finds what's wrong with a document, whether it was parsed or built by hand.
 
-import ./document { Document, Piece, Span }
+import ./document { Document, Piece, Span, is_index_by_id }
 import ./nesting
+import ./rules
 
 // One thing that's wrong with a document. Each number is a position in its list of spans.
 pub type Flaw =
@@ -35,6 +36,8 @@ InvalidDocument is Shown {
 }
 
 pub fn find_flaws(document: Document) -> List<Flaw> {
+  claim if result.is_empty() { rules.is_valid(document) }
+
   // Nesting has no meaning until all the pieces are sound.
   var flaws = bad_pieces(document)
   if flaws.is_empty() { flaws = crossings(document) }
@@ -44,6 +47,8 @@ pub fn find_flaws(document: Document) -> List<Flaw> {
 }
 
 fn bad_pieces(document: Document) -> List<Flaw> {
+  claim result.is_empty() == rules.has_sound_pieces(document)
+
   var flaws = List<Flaw>()
   for index, span in document.spans {
     if not pieces_fit(span.pieces, document.text) { flaws.push(:bad_pieces(index)) }
@@ -53,8 +58,13 @@ fn bad_pieces(document: Document) -> List<Flaw> {
 }
 
 fn pieces_fit(pieces: [Piece], text: Str) -> Bool {
+  claim result == rules.fits(pieces, text)
+
   var previous_end = 0
-  for piece in pieces {
+  for at, piece in pieces {
+    invariant previous_end == if at == 0 { 0 } else { pieces[at - 1].end }
+    invariant at == 0 or rules.fits(pieces[..at], text)
+
     if not previous_end <= piece.start <= piece.end { return false }
     if not text.is_boundary(piece.start) or not text.is_boundary(piece.end) { return false }
     previous_end = piece.end
@@ -80,6 +90,9 @@ fn crossings(document: Document) -> List<Flaw> {
 }
 
 fn repeated_ids(spans: [Span], first_with: Map<Text, Size>) -> List<Flaw> {
+  proved require is_index_by_id(first_with, spans)
+  claim result.is_empty() == rules.has_unique_ids(spans)
+
   var flaws = List<Flaw>()
   for index, span in spans {
     if span.id is some(id) and first_with.get(id) is some(first) and first != index {
@@ -91,6 +104,9 @@ fn repeated_ids(spans: [Span], first_with: Map<Text, Size>) -> List<Flaw> {
 }
 
 fn broken_links(spans: [Span], first_with: Map<Text, Size>) -> List<Flaw> {
+  proved require is_index_by_id(first_with, spans)
+  claim result.is_empty() == rules.has_sound_links(spans)
+
   var flaws = List<Flaw>()
   for index, span in spans {
     for link in span.links {

@@ -41,10 +41,21 @@ pub fn Document.excerpts(self, span: Span) -> List<Str> {
 
 // Returns the position in `spans` of the first span with each id. Use it to follow links.
 pub fn Document.index_by_id(self) -> Map<Text, Size> {
+  claim is_index_by_id(result, @spans)
+
   var positions = Map<Text, Size>()
   for index, span in @spans {
+    invariant is_index_by_id(positions, @spans[..index])
+
     if span.id is some(id) and not positions.has(id) { positions[id] = index }
   }
 
   positions
+}
+
+pub spec fn is_index_by_id(positions: Map<Text, Size>, spans: [Span]) -> Bool {
+  (every id, index in positions { index < spans.size and spans[index].id == id })
+    and every index, span in spans {
+      if span.id is some(id) { positions.get(id) is some(first) and first <= index }
+    }
 }

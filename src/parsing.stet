@@ -5,12 +5,15 @@ import ./checking { Flaw }
 import ./document { Document }
 import ./pairing { Pairing }
 import ./problems { Finding, InvalidMarkup }
+import ./rules
 import ./tags
 
 // The markup once all its tags have been read. Some spans may be unfinished.
 data Reading { text: Text = "", nested_layers: Set<Text> = Set(), pairing: Pairing }
 
 pub fn parse(markup: Str) -> Document fails InvalidMarkup {
+  claim if succeeds { rules.is_valid(result) }
+
   // Reading stops at the first bad tag, since how the later ones pair would be a guess.
   reading = read_all(markup) catch finding { fail problems.locate(markup, [finding]) }
   var findings = reading.pairing.unfinished()

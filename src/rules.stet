@@ -1,0 +1,40 @@
+// What makes a document valid. Only claims use these, so they're written to be obvious and not
+// fast, and they call none of the code that they judge.
+
+import ./document { Document, Piece, Span }
+
+pub spec fn is_valid(document: Document) -> Bool {
+  has_sound_pieces(document) and has_unique_ids(document.spans) and has_sound_links(document.spans)
+}
+
+pub spec fn has_sound_pieces(document: Document) -> Bool {
+  every span in document.spans { fits(span.pieces, document.text) }
+}
+
+pub spec fn fits(pieces: [Piece], text: Str) -> Bool {
+  pieces.size > 0 and is_in_order(pieces) and every piece in pieces {
+    text.is_boundary(piece.start) and text.is_boundary(piece.end)
+  }
+}
+
+pub spec fn is_in_order(pieces: [Piece]) -> Bool {
+  every i, piece in pieces {
+    0 <= piece.start <= piece.end and every j in 0..i { pieces[j].end <= piece.start }
+  }
+}
+
+pub spec fn has_unique_ids(spans: [Span]) -> Bool {
+  every i, span in spans {
+    every j in 0..i { span.id is none or spans[j].id != span.id }
+  }
+}
+
+pub spec fn has_sound_links(spans: [Span]) -> Bool {
+  every span in spans {
+    every link in span.links { has_id(spans, link.target) }
+  }
+}
+
+pub spec fn has_id(spans: [Span], id: Str) -> Bool {
+  any span in spans { span.id is some(own) and own == id }
+}
