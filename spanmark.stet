@@ -42,6 +42,7 @@ pub fn write(document: Document) -> Text fails InvalidDocument {
 // Checks a document that you built or edited, and fails with all of its flaws.
 pub fn check(document: Document) fails InvalidDocument {
   claim if succeeds { rules.is_valid(document) }
+  claim if rules.is_valid(document) and document.nested_layers.is_empty() { succeeds }
 
   flaws = checking.find_flaws(document)
   if not flaws.is_empty() { fail InvalidDocument { flaws } }

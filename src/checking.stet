@@ -37,6 +37,7 @@ InvalidDocument is Shown {
 
 pub fn find_flaws(document: Document) -> List<Flaw> {
   claim if result.is_empty() { rules.is_valid(document) }
+  claim if rules.is_valid(document) and document.nested_layers.is_empty() { result.is_empty() }
 
   // Nesting has no meaning until all the pieces are sound.
   var flaws = bad_pieces(document)
@@ -74,19 +75,54 @@ fn pieces_fit(pieces: [Piece], text: Str) -> Bool {
 }
 
 fn crossings(document: Document) -> List<Flaw> {
-  var layers = Map<Text, List<Size>>()
-  for index, span in document.spans {
-    if document.nested_layers.has(span.layer) { layers.get_or_insert(span.layer, []).push(index) }
-  }
+  proved require rules.has_sound_pieces(document)
+  claim if result.is_empty() { rules.has_nested_layers(document) }
+  claim if document.nested_layers.is_empty() { result.is_empty() }
 
+  layers = members_by_layer(document)
   var flaws = List<Flaw>()
   for _, members in layers {
+    invariant every layer, done in layers {
+      if flaws.is_empty() and not _rest.has(layer) { nesting.never_cross(document.spans, done) }
+    }
+
     if nesting.find_crossing(document.spans, members) is some((one, other)) {
       flaws.push(:crossing(max(one, other), min(one, other)))
     }
   }
 
+  prove every i, a in document.spans {
+    every j, b in document.spans {
+      if flaws.is_empty() and a.layer == b.layer and document.nested_layers.has(a.layer) {
+        layers.get(a.layer) is some(members)
+          and members.has(i)
+          and members.has(j)
+          and nesting.never_cross(document.spans, members)
+      }
+    }
+  }
+
   flaws
+}
+
+// Returns the positions of the spans in each nested layer that has any.
+fn members_by_layer(document: Document) -> Map<Text, List<Size>> {
+  claim every layer, members in result {
+    document.nested_layers.has(layer) and every index in members { index < document.spans.size }
+  }
+
+  claim every index, span in document.spans {
+    if document.nested_layers.has(span.layer) {
+      result.get(span.layer) is some(members) and members.has(index)
+    }
+  }
+
+  var layers = Map<Text, List<Size>>()
+  for index, span in document.spans {
+    if document.nested_layers.has(span.layer) { layers.get_or_insert(span.layer, []).push(index) }
+  }
+
+  layers
 }
 
 fn repeated_ids(spans: [Span], first_with: Map<Text, Size>) -> List<Flaw> {

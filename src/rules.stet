@@ -4,7 +4,10 @@
 import ./document { Document, Piece, Span }
 
 pub spec fn is_valid(document: Document) -> Bool {
-  has_sound_pieces(document) and has_unique_ids(document.spans) and has_sound_links(document.spans)
+  has_sound_pieces(document)
+    and has_unique_ids(document.spans)
+    and has_sound_links(document.spans)
+    and has_nested_layers(document)
 }
 
 pub spec fn has_sound_pieces(document: Document) -> Bool {
@@ -37,4 +40,25 @@ pub spec fn has_sound_links(spans: [Span]) -> Bool {
 
 pub spec fn has_id(spans: [Span], id: Str) -> Bool {
   any span in spans { span.id is some(own) and own == id }
+}
+
+pub spec fn has_nested_layers(document: Document) -> Bool {
+  every a in document.spans {
+    every b in document.spans {
+      if a.layer == b.layer and document.nested_layers.has(a.layer) {
+        not cross(a.pieces, b.pieces)
+      }
+    }
+  }
+}
+
+// Two spans cross if they share a byte, and each has a byte that the other lacks.
+pub spec fn cross(a: [Piece], b: [Piece]) -> Bool {
+  (any at: Int { covers(a, at) and covers(b, at) })
+    and (any at: Int { covers(a, at) and not covers(b, at) })
+    and (any at: Int { covers(b, at) and not covers(a, at) })
+}
+
+pub spec fn covers(pieces: [Piece], at: Int) -> Bool {
+  any piece in pieces { piece.start <= at < piece.end }
 }
