@@ -2,12 +2,15 @@
 
 import ./document { Piece, Span }
 import ./problems { Finding }
-import ./tags { Identifier, Label, Tag }
+import ./tags { Identifier, Label, Tag, TagKind }
 
 pub type State = open | paused | closed
 
 // Tells apart the unfinished spans that have one label.
 type Handle = given(Identifier) | position(Size)
+
+// The position of each unfinished draft, so that a tag finds its span without a search.
+type Waiting { groups: Map<(Label, State), Map<Handle, Size>> = Map() }
 
 // A span as far as it has been read.
 pub data Draft {
@@ -22,14 +25,54 @@ pub data Draft {
 pub type Pairing {
   // These are in the order of their first tags.
   pub readonly drafts: List<Draft> = [],
-  // The position of each unfinished draft, so that a tag finds its span without a search.
-  waiting: Map<(Label, State), Map<Handle, Size>> = Map(),
+  waiting: Waiting = Waiting {},
 }
+  claim every index, draft in @drafts { is_listed(@waiting, draft, index) }
+  claim every key: (Label, State) {
+    every handle: Handle {
+      if @waiting.find(key, handle) is some(index) {
+        index < @drafts.size and is_entry_for(key, handle, @drafts[index])
+      }
+    }
+  }
+  // A pause or a resumption never takes the entry of another draft.
+  claim every label: Label {
+    every handle: Handle {
+      @waiting.find((label, :open), handle) is none
+        or @waiting.find((label, :paused), handle) is none
+    }
+  }
+  claim every index, draft in @drafts {
+    if draft.handle is :position(own) { own == index }
+  }
 
 pub fn Pairing.new() -> Pairing { Pairing {} }
 
 // Takes the next tag, which is at `at` in the markup, and at `offset` in the plain text.
 pub fn Pairing.add(edit self, take tag: Tag, at: Size, offset: Size) fails Finding {
+  // A tag that continues a span is accepted exactly when there's one that it could belong to.
+  claim if old tag.kind is :pause | :resume | :close {
+    succeeds == has_one_owner(old @drafts, old tag, state_before(old tag.kind))
+  }
+
+  // That span moves to its next state. No tag changes any other, so a paused span stays paused.
+  claim @drafts.size >= old @drafts.size
+  claim every index, draft in old @drafts {
+    if succeeds
+        and old tag.kind is :pause | :resume | :close
+        and could_own(draft, old tag, state_before(old tag.kind)) {
+      @drafts[index].state == state_after(old tag.kind)
+    } else {
+      identical(@drafts[index], draft)
+    }
+  }
+
+  // Any other tag begins a span.
+  claim if succeeds and old tag.kind is :open | :point {
+    @drafts.size == old @drafts.size + 1
+      and could_own(@drafts[old @drafts.size], old tag, state_after(old tag.kind))
+  }
+
   match tag.kind {
     :open => @begin(tag, :open, at, offset)
     :point => @begin(tag, :closed, at, offset)
@@ -47,7 +90,9 @@ fn Pairing.begin(edit self, take tag: Tag, state: State, at: Size, offset: Size)
     :position(index)
   }
 
-  if (@lookup(tag.label, :open, handle) else @lookup(tag.label, :paused, handle)) is some(earlier) {
+  namesake =
+    @waiting.find((tag.label, :open), handle) else @waiting.find((tag.label, :paused), handle)
+  if namesake is some(earlier) {
     fail Finding {
       kind: :repeated_identifier,
       message: "{tag} repeats the identifier of an unfinished span",
@@ -56,9 +101,7 @@ fn Pairing.begin(edit self, take tag: Tag, state: State, at: Size, offset: Size)
     }
   }
 
-  if state != :closed {
-    @waiting.get_or_insert((tag.label, state), Map())[handle] = index
-  }
+  if state != :closed { @waiting.put((tag.label, state), handle, index) }
 
   span = Span {
     name: take tag.label.name,
@@ -74,6 +117,12 @@ fn Pairing.begin(edit self, take tag: Tag, state: State, at: Size, offset: Size)
 
 // Returns the position of the one draft in this state that the tag can belong to.
 fn Pairing.owner(self, tag: Tag, state: State, at: Size) -> Size fails Finding {
+  proved require state != :closed
+  claim succeeds == has_one_owner(@drafts, tag, state)
+  claim if succeeds {
+    result < @drafts.size and is_only_owner(@drafts, result, tag, state)
+  }
+
   found = @candidates(tag, state)
   if found.is_empty() { fail @unmatched(tag, state, at) }
   if found.size > 1 {
@@ -89,18 +138,24 @@ fn Pairing.owner(self, tag: Tag, state: State, at: Size) -> Size fails Finding {
 }
 
 fn Pairing.candidates(self, tag: Tag, state: State) -> List<Size> {
+  proved require state != :closed
+  claim every index in result {
+    index < @drafts.size and could_own(@drafts[index], tag, state)
+  }
+
+  claim every index, draft in @drafts {
+    if could_own(draft, tag, state) { result.has(index) }
+  }
+
+  claim if result.size > 1 { result[0] != result[1] }
+
   if tag.identifier is some(identifier) {
-    index = @lookup(tag.label, state, :given(identifier)) else return []
+    index = @waiting.find((tag.label, state), :given(identifier)) else return []
     return [index]
   }
 
-  group = @waiting.get((tag.label, state)) else return []
+  group = @waiting.groups.get((tag.label, state)) else return []
   group.values()
-}
-
-fn Pairing.lookup(self, label: Label, state: State, handle: Handle) -> Size? {
-  group = try @waiting.get((label, state))
-  group.get(handle)
 }
 
 fn Pairing.unmatched(self, tag: Tag, state: State, at: Size) -> Finding {
@@ -118,18 +173,21 @@ fn Pairing.unmatched(self, tag: Tag, state: State, at: Size) -> Finding {
 }
 
 fn Pairing.latest_tags(self, indexes: [Size]) -> List<Size> {
+  proved require every index in indexes { index < @drafts.size }
+
   indexes.map(index => @drafts[index].changed_at).sorted()
 }
 
 // Moves an unfinished draft to its next state, which starts or ends a piece at `offset`.
 fn Pairing.advance(edit self, index: Size, state: State, at: Size, offset: Size) {
+  proved require index < @drafts.size and @drafts[index].state != :closed
+  claim @drafts.size == old @drafts.size and @drafts[index].state == state
+  claim every other, draft in old @drafts { other == index or identical(@drafts[other], draft) }
+
   edit draft = @drafts[index]
   label = Label.of(draft.span)
-  edit group = @waiting.get((label, draft.state)) else panic("the draft is unfinished")
-  group.swap_remove(draft.handle)
-  if state != :closed {
-    @waiting.get_or_insert((label, state), Map())[draft.handle] = index
-  }
+  @waiting.remove((label, draft.state), draft.handle)
+  if state != :closed { @waiting.put((label, state), draft.handle, index) }
 
   if state == :open {
     draft.span.pieces.push(Piece { start: offset, end: offset })
@@ -144,6 +202,21 @@ fn Pairing.advance(edit self, index: Size, state: State, at: Size, offset: Size)
 
 // Returns a finding for each span that the markup has left unfinished.
 pub fn Pairing.unfinished(self) -> List<Finding> {
+  claim result.is_empty() == every draft in @drafts { draft.state == :closed }
+  claim every draft in @drafts {
+    if draft.state == :paused {
+      any found in result {
+        found.kind == :never_resumed and found.at == draft.changed_at
+      }
+    }
+  }
+
+  claim every draft in @drafts {
+    if draft.state == :open {
+      any found in result { found.kind == :never_closed and found.at == draft.opened_at }
+    }
+  }
+
   @drafts.filter_map(draft => match draft.state {
     :open => Finding {
       kind: :never_closed,
@@ -162,9 +235,86 @@ pub fn Pairing.unfinished(self) -> List<Finding> {
 
 pub fn Pairing.into_drafts(take self) -> List<Draft> { take @drafts }
 
+fn Waiting.find(self, key: (Label, State), handle: Handle) -> Size? {
+  group = try @groups.get(key)
+  group.get(handle)
+}
+
+fn Waiting.put(edit self, key: (Label, State), handle: Handle, index: Size) {
+  claim @find(key, handle) == index
+  claim differs_only_at(self, old self, key, handle)
+
+  @groups.get_or_insert(key, Map())[handle] = index
+}
+
+fn Waiting.remove(edit self, key: (Label, State), handle: Handle) {
+  proved require @find(key, handle) is not none
+  claim @find(key, handle) is none
+  claim differs_only_at(self, old self, key, handle)
+
+  @groups[key].swap_remove(handle)
+}
+
 pub Draft is Shown {
   fn text(self) -> Text {
     identifier: Identifier? = if @handle is :given(given) { given } else { none }
     "{Tag { kind: :open, label: Label.of(@span), identifier }}"
   }
+}
+
+// The claims above are written in these terms.
+
+// Whether a tag that looks for a span in this state could belong to this one.
+pub spec fn could_own(draft: Draft, tag: Tag, state: State) -> Bool {
+  draft.state == state
+    and draft.span.layer == tag.label.layer
+    and draft.span.name == tag.label.name
+    and (tag.identifier is none or (draft.handle is :given(own) and tag.identifier == own))
+}
+
+pub spec fn is_only_owner(drafts: [Draft], owner: Int, tag: Tag, state: State) -> Bool {
+  every index, draft in drafts { could_own(draft, tag, state) == (index == owner) }
+}
+
+pub spec fn has_one_owner(drafts: [Draft], tag: Tag, state: State) -> Bool {
+  any owner in 0..drafts.size { is_only_owner(drafts, owner, tag, state) }
+}
+
+pub spec fn state_before(kind: TagKind) -> State {
+  if kind == :resume { :paused } else { :open }
+}
+
+pub spec fn state_after(kind: TagKind) -> State {
+  match kind {
+    :open | :resume => :open
+    :pause => :paused
+    :close | :point => :closed
+  }
+}
+
+spec fn is_listed(waiting: Waiting, draft: Draft, index: Int) -> Bool {
+  draft.state == :closed
+    or (waiting.find((Label.of(draft.span), draft.state), draft.handle) is some(found)
+      and found == index)
+}
+
+spec fn differs_only_at(
+  after: Waiting,
+  before: Waiting,
+  key: (Label, State),
+  handle: Handle,
+) -> Bool {
+  every other_key: (Label, State) {
+    every other: Handle {
+      (other_key == key and other == handle)
+        or after.find(other_key, other) == before.find(other_key, other)
+    }
+  }
+}
+
+spec fn is_entry_for(key: (Label, State), handle: Handle, draft: Draft) -> Bool {
+  key.0 == Label.of(draft.span)
+    and key.1 == draft.state
+    and draft.state != :closed
+    and handle == draft.handle
 }

@@ -16,6 +16,16 @@ pub fn parse(markup: Str) -> Document fails InvalidMarkup {
 
   // Reading stops at the first bad tag, since how the later ones pair would be a guess.
   reading = read_all(markup) catch finding { fail problems.locate(markup, [finding]) }
+  finish(markup, reading)
+}
+
+fn finish(markup: Str, take reading: Reading) -> Document fails InvalidMarkup {
+  claim if succeeds { rules.is_valid(result) }
+  claim if succeeds {
+    result.nested_layers == old reading.nested_layers
+      and every draft in old reading.pairing.drafts { draft.state == :closed }
+  }
+
   var findings = reading.pairing.unfinished()
 
   // An unfinished span has no known extent, so it could seem to cross one that it doesn't.
