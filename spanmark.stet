@@ -26,6 +26,7 @@ pub type Place = problems.Place
 // Returns the bare text and its spans, which are in the order of their opening tags.
 pub fn parse(markup: Str) -> Document fails InvalidMarkup {
   claim if succeeds { rules.is_valid(result) }
+  claim terminates
 
   parsing.parse(markup)
 }
@@ -34,6 +35,7 @@ pub fn parse(markup: Str) -> Document fails InvalidMarkup {
 // that start together stay in their order. It fails exactly when `check` does.
 pub fn write(document: Document) -> Text fails InvalidDocument {
   claim if succeeds { rules.is_valid(document) }
+  claim terminates
 
   check(document)
   writing.write(document)
@@ -43,6 +45,7 @@ pub fn write(document: Document) -> Text fails InvalidDocument {
 pub fn check(document: Document) fails InvalidDocument {
   claim if succeeds { rules.is_valid(document) }
   claim if rules.is_valid(document) and document.nested_layers.is_empty() { succeeds }
+  claim terminates
 
   flaws = checking.find_flaws(document)
   if not flaws.is_empty() { fail InvalidDocument { flaws } }

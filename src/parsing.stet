@@ -44,6 +44,8 @@ fn finish(markup: Str, take reading: Reading) -> Document fails InvalidMarkup {
 fn read_all(markup: Str) -> Reading fails Finding {
   var scanner = scan.new(markup), reading = Reading { pairing: Pairing.new() }
   loop {
+    decreases scanner.remaining()
+
     tags.read_text(edit scanner, edit reading.text)
     if scanner.is_at_end() { return reading }
     at = scanner.offset()

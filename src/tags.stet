@@ -36,6 +36,8 @@ const spaces = ascii_set(" \t\r\n")
 
 // Reads up to the next tag or the end, and appends the text that it stands for.
 pub fn read_text(edit scanner: Scanner, edit text: Text) {
+  claim scanner.remaining() <= old scanner.remaining()
+
   text.add(scanner.eat_until('<'))
   while scanner.eat("<<") {
     text.push('<')
@@ -48,6 +50,9 @@ pub fn write_text(edit markup: Text, text: Str) { markup.add(text.replace("<", "
 // Reads a declaration such as `<!nested verse>` and returns its layer, or returns none if what
 // comes next isn't one. A declaration that has a line to itself leaves no blank line in the text.
 pub fn read_declaration(edit scanner: Scanner) -> Text? fails Finding {
+  claim scanner.remaining() <= old scanner.remaining()
+  claim if succeeds and result is not none { scanner.remaining() < old scanner.remaining() }
+
   at = scanner.offset()
   if not scanner.eat("<!") { return none }
   if scanner.eat_chars_while(is_name_char) != "nested" {
@@ -74,6 +79,8 @@ pub fn write_declaration(edit markup: Text, layer: Str) {
 }
 
 pub fn read_tag(edit scanner: Scanner) -> Tag fails Finding {
+  claim if succeeds { scanner.remaining() < old scanner.remaining() }
+
   kind: TagKind = if scanner.eat("</") {
     :close
   } else if scanner.eat("<-") {
@@ -91,6 +98,8 @@ pub fn read_tag(edit scanner: Scanner) -> Tag fails Finding {
   scanner.skip_while(spaces)
   if kind == :open {
     while scanner.peek() is some(next) and (next == '"' or is_name_char(next)) {
+      decreases scanner.remaining()
+
       read_attribute_or_link(edit scanner, edit tag)
       scanner.skip_while(spaces)
     }
@@ -115,6 +124,8 @@ fn read_identifier(edit scanner: Scanner) -> Identifier? fails Finding {
 }
 
 fn read_attribute_or_link(edit scanner: Scanner, edit tag: Tag) fails Finding {
+  claim if succeeds { scanner.remaining() < old scanner.remaining() }
+
   at = scanner.offset()
   name = read_name(edit scanner, "an attribute's name")
   scanner.skip_while(spaces)
@@ -136,6 +147,8 @@ fn read_attribute_or_link(edit scanner: Scanner, edit tag: Tag) fails Finding {
 
 // Reads a bare or a quoted name. `what` describes it, in case there is none.
 fn read_name(edit scanner: Scanner, what: Str) -> Text fails Finding {
+  claim if succeeds { scanner.remaining() < old scanner.remaining() }
+
   if read_quoted(edit scanner) is some(name) { return name }
   bare = scanner.eat_chars_while(is_name_char)
   if bare.is_empty() { fail expected(scanner, what) }
@@ -144,6 +157,9 @@ fn read_name(edit scanner: Scanner, what: Str) -> Text fails Finding {
 
 // Returns none if no quote comes next.
 fn read_quoted(edit scanner: Scanner) -> Text? fails Finding {
+  claim scanner.remaining() <= old scanner.remaining()
+  claim if succeeds and result is not none { scanner.remaining() < old scanner.remaining() }
+
   at = scanner.offset()
   if not scanner.eat(`"`) { return none }
   var text = ""
