@@ -1,0 +1,65 @@
+import spanmark { parse, write }
+
+const sample = """
+  <!nested v>
+  <v:l#a n="1 ""x">é<q~1 to=#b>1<<<q>2<-q~1></v:l><"p b"#b/>3</q><+q>4</q~1>
+  """
+
+const fragments: List<Text> = [
+  "<",
+  ">",
+  "/",
+  "-",
+  "+",
+  "!",
+  ":",
+  "#",
+  "~",
+  "=",
+  `"`,
+  " ",
+  "\r\n",
+  "é",
+  "q",
+  "<q>",
+  "</q>",
+  "<-q>",
+  "<+q>",
+  "<v:l>",
+  "</v:l>",
+  "<q#a/>",
+  "<!nested>",
+]
+
+// Markup is either refused with a place inside it, or gives a document that can be written back.
+fn expect_sound(markup: Str) {
+  document = parse(markup) catch failure {
+    expect not failure.problems.is_empty()
+    expect failure.problems.all(problem => markup.is_boundary(problem.place.offset))
+    return
+  }
+
+  expect parse(write(document)) == document
+}
+
+fn boundaries() -> List<Int> {
+  List.filled_by(sample.size + 1, at => at).filter(at => sample.is_boundary(at))
+}
+
+test "the sample, which has every part of the syntax, is parsed" {
+  expect parse(sample).text == "é1<234"
+}
+
+test "any stretch of the sample can be dropped, or replaced by a piece of syntax" {
+  set_time_limit(120s)
+  for start in boundaries() {
+    for end in boundaries().filter(at => at >= start) {
+      expect_sound(sample[..start] + sample[end..])
+      for fragment in fragments { expect_sound("{sample[..start]}{fragment}{sample[end..]}") }
+    }
+  }
+}
+
+test "pieces of syntax can come in any order" (picks: List<u8>, text: Text) {
+  expect_sound(picks.map(pick => fragments[Int(pick) % fragments.size]).join("") + text)
+}
