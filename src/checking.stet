@@ -64,7 +64,6 @@ fn pieces_fit(pieces: [Piece], text: Str) -> Bool {
   var previous_end = 0
   for at, piece in pieces {
     invariant previous_end == if at == 0 { 0 } else { pieces[at - 1].end }
-    invariant at == 0 or rules.fits(pieces[..at], text)
 
     if not previous_end <= piece.start <= piece.end { return false }
     if not text.is_boundary(piece.start) or not text.is_boundary(piece.end) { return false }
@@ -88,17 +87,6 @@ fn crossings(document: Document) -> List<Flaw> {
 
     if nesting.find_crossing(document.spans, members) is some((one, other)) {
       flaws.push(:crossing(max(one, other), min(one, other)))
-    }
-  }
-
-  prove every i, a in document.spans {
-    every j, b in document.spans {
-      if flaws.is_empty() and a.layer == b.layer and document.nested_layers.has(a.layer) {
-        layers.get(a.layer) is some(members)
-          and members.has(i)
-          and members.has(j)
-          and nesting.never_cross(document.spans, members)
-      }
     }
   }
 

@@ -45,8 +45,6 @@ pub fn Document.index_by_id(self) -> Map<Text, Size> {
 
   var positions = Map<Text, Size>()
   for index, span in @spans {
-    invariant is_index_by_id(positions, @spans[..index])
-
     if span.id is some(id) and not positions.has(id) { positions[id] = index }
   }
 

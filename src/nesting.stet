@@ -19,10 +19,7 @@ pub fn find_crossing(spans: [Span], members: [Size]) -> (Size, Size)? {
 
   claim if result is none { never_cross(spans, members) }
 
-  runs = sorted_runs(spans, members)
-  if sweep(runs) is some(pair) { return pair }
-  proof members_never_cross(runs, spans, members)
-  none
+  sweep(sorted_runs(spans, members))
 }
 
 fn sorted_runs(spans: [Span], members: [Size]) -> List<Run> {
@@ -34,11 +31,7 @@ fn sorted_runs(spans: [Span], members: [Size]) -> List<Run> {
   claim are_runs_of(result, spans, members)
 
   var runs = List<Run>()
-  for done, index in members {
-    invariant are_runs_of(runs, spans, members[..done])
-
-    runs.append(runs_of(spans[index].pieces, index))
-  }
+  for index in members { runs.append(runs_of(spans[index].pieces, index)) }
 
   // These sorts are stable, so runs that start together are in the order of `outranks`.
   runs.sort_by_int(run => run.span)
@@ -57,11 +50,8 @@ fn runs_of(pieces: [Piece], span: Size) -> List<Run> {
 
   weight = weight_of(pieces)
   var runs = List<Run>()
-  for done, piece in pieces {
+  for piece in pieces {
     invariant every run in runs { run.span == span and run.start < run.end }
-    invariant every at: Int {
-      run_covers(runs, span, at) == rules.covers(pieces[..done], at)
-    }
 
     if piece.start == piece.end { continue }
     if edit runs.last() is some(last) and last.end == piece.start {

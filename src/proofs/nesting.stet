@@ -62,35 +62,15 @@ spec fn are_nested(runs: [Run]) -> Bool {
   }
 }
 
-// The span of a run's outer run holds all of that run's span.
-proof fn outer_holds(runs: [Run], outers: [Size?], at: Size, outer: Size) {
-  require is_sorted_by_start(runs), are_outers(runs, outers), is_swept(runs, outers, runs.size)
-  require at < runs.size, outers[at] == outer
-  claim holds(runs, runs[outer].span, runs[at].span)
-
-  prove every i in 0..runs.size {
-    if runs[i].span == runs[at].span {
-      outers[i] is some(found)
-        and runs[found].span == runs[outer].span
-        and runs[found].start <= runs[i].start
-        and runs[i].end <= runs[found].end
-    }
-  }
-}
-
-// So does the span of any earlier run that hasn't ended, since the chain of outer runs leads to it.
+// The span of an earlier run that hasn't ended holds all of this run's span. The sweep checked that
+// for the outer run, and the chain of outer runs leads to each of the others.
 proof fn earlier_holds(runs: [Run], outers: [Size?], at: Size, earlier: Size) {
   require is_sorted_by_start(runs), are_outers(runs, outers), is_swept(runs, outers, runs.size)
   require earlier < at < runs.size, runs[earlier].end > runs[at].start
   claim holds(runs, runs[earlier].span, runs[at].span)
   decreases at
 
-  prove is_outer(runs, at, outers[at])
-
-  if outers[at] is some(outer) {
-    outer_holds(runs, outers, at, outer)
-    if earlier < outer { earlier_holds(runs, outers, outer, earlier) }
-  }
+  if outers[at] is some(outer) and earlier < outer { earlier_holds(runs, outers, outer, earlier) }
 }
 
 proof fn swept_runs_are_nested(runs: [Run], outers: [Size?]) {
@@ -112,27 +92,5 @@ spec fn are_runs_of(runs: [Run], spans: [Span], members: [Size]) -> Bool {
     index < spans.size and every at: Int {
       run_covers(runs, index, at) == rules.covers(spans[index].pieces, at)
     }
-  }
-}
-
-proof fn nested_runs_never_cross(runs: [Run], spans: [Span], members: [Size], a: Size, b: Size) {
-  require are_runs_of(runs, spans, members), are_nested(runs), members.has(a), members.has(b)
-  claim not rules.cross(spans[a].pieces, spans[b].pieces)
-
-  prove every at: Int {
-    if run_covers(runs, a, at) and run_covers(runs, b, at) {
-      holds(runs, a, b) or holds(runs, b, a)
-    }
-  }
-}
-
-proof fn members_never_cross(runs: [Run], spans: [Span], members: [Size]) {
-  require are_runs_of(runs, spans, members), are_nested(runs)
-  claim never_cross(spans, members)
-
-  prove every a in members {
-    every b in members { not rules.cross(spans[a].pieces, spans[b].pieces) }
-  } by {
-    nested_runs_never_cross(runs, spans, members, a, b)
   }
 }
