@@ -35,6 +35,7 @@ pub fn parse(markup: Str) -> Document fails InvalidMarkup {
 // that start together stay in their order. It fails exactly when `check` does.
 pub fn write(document: Document) -> Text fails InvalidDocument {
   claim if succeeds { rules.is_valid(document) }
+  claim if rules.is_valid(document) and document.nested_layers.is_empty() { succeeds }
   claim terminates
 
   check(document)
