@@ -20,3 +20,23 @@ SPEC.md gives no syntax, so the one in README.md is our own. These are our readi
 5. In a layer that I declared nested, two spans either share no text, or one holds all of the other.
 6. Every offset is inside the text and between characters, so I can slice the text with it.
 7. No markup and no set of spans, however damaged, crashes my program.
+
+## Other rules
+- Parsing stops at the first tag that's malformed or can't be paired, and reports only that one.
+  Otherwise it reports all the unfinished spans, repeated ids and broken links together.
+- Each nested layer reports at most one pair of spans that cross, and none while any span is
+  unfinished or has bad pieces.
+- A paused span has to resume before it closes. While it's paused, it doesn't make another span's
+  closing tag ambiguous.
+- An identifier on an opening tag settles nothing unless the later tag repeats it. A later tag may
+  leave it out if only one span fits.
+- A tag has an id or a mark, but not both. A mark can't be a link's target, and is free again once
+  its span has closed.
+- Attributes and links go on a span's first tag. An attribute can't be given twice, but a link's role
+  can. Links may point forward, form cycles or reach their own span.
+- A `<` that starts no tag is an error, and isn't taken as text.
+- Names are compared byte by byte. Text, spaces and line endings are kept as they are, except that a
+  declaration with a line to itself takes its line break with it.
+- A declaration may stand anywhere and covers the whole document. The writer puts them first.
+- `<q></q>` and `<q/>` are the same point. Pieces that are empty or touch are never merged.
+- Tags at one offset may be written in another order than they were read, since only offsets are kept.
