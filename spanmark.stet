@@ -42,7 +42,7 @@ pub fn write(document: Document) -> Text fails InvalidDocument {
   writing.write(document)
 }
 
-// Checks a document that you built or edited, and fails with all of its flaws.
+// Checks a document that you built or edited, and fails with a list of its flaws.
 pub fn check(document: Document) fails InvalidDocument {
   claim if succeeds { rules.is_valid(document) }
   claim if rules.is_valid(document) and document.nested_layers.is_empty() { succeeds }

@@ -1,5 +1,5 @@
 // Finds two spans that cross, which means that they share some text and each also has text that the
-// other lacks. It takes one sort and one sweep, however deeply the spans are nested.
+// other lacks. It sorts the pieces and sweeps them once, however deeply they nest.
 
 part proofs/nesting
 
