@@ -1,6 +1,6 @@
 // Compares the parser with a slow one that searches all the spans for each tag.
 
-import spanmark { Piece, ProblemKind, Span, parse }
+import spanmark { Document, Piece, ProblemKind, Span, parse }
 import ./helpers { problems_of }
 
 table Action | opening: Str | ending: Str {
@@ -11,17 +11,21 @@ table Action | opening: Str | ending: Str {
   close      | "</"         | ">"
 }
 
-data Step { action: Action, name: Str, mark: Str }
+// What a tag says about its span. The identifier is as it's written, with its `#` or `~`.
+data Naming { layer: Text = "", name: Text = "q", identifier: Text = "" }
+
+data Step { action: Action, naming: Naming }
 type Status = open | paused | closed
-data Tracked { name: Text, mark: Text, status: Status, pieces: List<Piece> }
+data Tracked { naming: Naming, status: Status, pieces: List<Piece> }
 data Refused { kinds: List<ProblemKind> }
 
 fn matching(spans: [Tracked], step: Step, status: Status) -> List<Int> {
   List.filled_by(spans.size, index => index).filter(index => {
     found = spans[index]
     found.status == status
-      and found.name == step.name
-      and (step.mark == "" or step.mark == found.mark)
+      and found.naming.layer == step.naming.layer
+      and found.naming.name == step.naming.name
+      and (step.naming.identifier == "" or step.naming.identifier == found.naming.identifier)
   })
 }
 
@@ -33,12 +37,12 @@ fn model(steps: [Step]) -> List<Span> fails Refused {
     paused = matching(spans, step, :paused)
     here = Piece { start: offset, end: offset }
     if step.action is :open | :point {
-      if step.mark != "" and open.size + paused.size > 0 {
+      if step.naming.identifier != "" and open.size + paused.size > 0 {
         fail Refused { kinds: [:repeated_identifier] }
       }
 
       status: Status = if step.action == :open { :open } else { :closed }
-      spans.push(Tracked { name: step.name, mark: step.mark, status, pieces: [here] })
+      spans.push(Tracked { naming: step.naming, status, pieces: [here] })
       continue
     }
 
@@ -58,39 +62,99 @@ fn model(steps: [Step]) -> List<Span> fails Refused {
     }
   }
 
-  kinds = List.filled(spans.count(found => found.status == :open), ProblemKind.never_closed)
+  ids = spans.map(found => found.naming.identifier).filter(given => given.starts_with("#"))
+  kinds = List.filled(ids.size - Set.of(ids).size, ProblemKind.repeated_identifier)
+    + List.filled(spans.count(found => found.status == :open), ProblemKind.never_closed)
     + List.filled(spans.count(found => found.status == :paused), ProblemKind.never_resumed)
   if not kinds.is_empty() { fail Refused { kinds } }
-  spans.map(found => Span { name: found.name, pieces: found.pieces })
+  spans.map(found => Span {
+    name: found.naming.name,
+    layer: found.naming.layer,
+    id: found.naming.identifier.strip_prefix("#"),
+    pieces: found.pieces,
+  })
 }
 
-// Compares these steps, and then each longer list of steps that might still be parsed.
-fn compare_from(edit steps: List<Step>, more: Int) {
-  markup =
-    steps.map(step => "{step.action.opening}{step.name}{step.mark}{step.action.ending}x").join("")
+fn markup_of(step: Step) -> Text {
+  Naming { layer, name, identifier } = step.naming
+  prefix = if layer == "" { "" } else { "{layer}:" }
+  "{step.action.opening}{prefix}{name}{identifier}{step.action.ending}x"
+}
+
+// Compares these steps, and returns whether more steps could still make them parse.
+fn compare(steps: [Step]) -> Bool {
+  markup = steps.map(markup_of).join("")
   problems = problems_of(markup)
   {
-    expected = model(steps)
-    expect parse(markup).spans == expected
+    spans = model(steps)
+    expect parse(markup) == Document { text: "x".repeat(steps.size), spans }
   } catch Refused(refused) {
     expect problems.map(problem => problem.kind).sorted_by(kind => Int(kind)) == refused.kinds
   }
 
-  if more == 0 or problems.any(problem => problem.kind is not :never_closed | :never_resumed) {
-    return
-  }
+  problems.all(problem => problem.kind is :never_closed | :never_resumed)
+}
 
-  for action in Action.all {
-    for (name, mark) in [("p", ""), ("q", ""), ("q", "~1"), ("q", "~2")] {
-      steps.push(Step { action, name, mark })
-      compare_from(edit steps, more - 1)
-      _ = steps.pop()
-    }
+fn steps_for(namings: [Naming]) -> List<Step> {
+  Action.all.flat_map(action => namings.map(naming => Step { action, naming }))
+}
+
+// Compares these steps, and then each longer list of steps that might still be parsed.
+fn compare_from(edit steps: List<Step>, choices: [Step], more: Int) {
+  if not compare(steps) or more == 0 { return }
+  for choice in choices {
+    steps.push(choice)
+    compare_from(edit steps, choices, more - 1)
+    _ = steps.pop()
   }
 }
 
 test "every list of up to five tags is paired as the model pairs it" {
   set_time_limit(120s)
+  namings = [
+    Naming { name: "p" },
+    Naming {},
+    Naming { identifier: "~1" },
+    Naming { identifier: "~2" },
+  ]
   var steps = List<Step>()
-  compare_from(edit steps, 5)
+  compare_from(edit steps, steps_for(namings), 5)
+}
+
+// These share as much as they can: an id and a mark, an id in two labels, and a layer and a name.
+const lookalikes: List<Naming> = [
+  Naming {},
+  Naming { identifier: "~1" },
+  Naming { identifier: "#1" },
+  Naming { identifier: "#2" },
+  Naming { layer: "v" },
+  Naming { layer: "v", identifier: "~1" },
+  Naming { layer: "v", identifier: "#1" },
+  Naming { layer: "q", name: "v" },
+]
+
+test "every list of up to four tags with layers and ids is paired as the model pairs it" {
+  set_time_limit(120s)
+  var steps = List<Step>()
+  compare_from(edit steps, steps_for(lookalikes), 4)
+}
+
+type Picks = List<u8> where it.size <= 40
+
+test "a long list of tags is paired as the model pairs it" (picks: Picks) {
+  // A tag that's refused is left out again, so that the list gets far.
+  choices = steps_for(lookalikes)
+  var steps = List<Step>()
+  for pick in picks {
+    steps.push(choices[Int(pick) % choices.size])
+    if not compare(steps) { _ = steps.pop() }
+  }
+
+  // Then the spans are finished, as far as their tags can be told apart.
+  for _ in 0..3 {
+    for choice in choices.filter(step => step.action is :resume | :close) {
+      steps.push(choice)
+      if not compare(steps) { _ = steps.pop() }
+    }
+  }
 }
