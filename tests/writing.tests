@@ -108,6 +108,59 @@ test "any text and spans come back the same" (text: Text, sketches: List<Sketch>
   expect_round_trip(document_from(text, sketches))
 }
 
+// The plain model of nesting: the bytes that a span covers.
+fn bytes_of(found: Span) -> Set<Int> {
+  Set.of(found.pieces.flat_map(piece => {
+    List.filled_by(piece.end - piece.start, at => piece.start + at)
+  }))
+}
+
+fn cross(a: Span, b: Span) -> Bool {
+  (one, other) = (bytes_of(a), bytes_of(b))
+  a.layer == b.layer and one.has_any(other) and not one.has_all(other) and not other.has_all(one)
+}
+
+test "three small spans in a nested layer come back the same, unless two cross" {
+  set_time_limit(120s)
+  shapes: List<List<(Int, Int)>> = [
+    [(1, 1)],
+    [(0, 1)],
+    [(0, 2)],
+    [(1, 2)],
+    [(1, 3)],
+    [(0, 3)],
+    [(0, 1), (1, 2)],
+    [(0, 1), (2, 3)],
+    [(0, 0), (1, 3)],
+    [(0, 2), (3, 3)],
+  ]
+
+  spans = [each(shapes), each(shapes), each(shapes)].map(shape => {
+    Span { ..span("q", shape), layer: "v" }
+  })
+
+  document = Document { text: "\n<x", spans, nested_layers: Set.of(["v"]) }
+  if spans.any(a => spans.any(b => cross(a, b))) {
+    expect write(document) fails spanmark.InvalidDocument { flaws: [:crossing(_, _)] }
+  } else {
+    expect_round_trip(document)
+  }
+}
+
+test "any spans in nested layers come back the same" (text: Text, sketches: List<Sketch>) {
+  // Every layer is declared. A span that would cross an earlier one moves to one that isn't.
+  var document = document_from("{text}abcdef", sketches)
+  document.nested_layers =
+    Set.of(document.spans.map(found => found.layer).filter(layer => layer != "free"))
+  for index in 0..document.spans.size {
+    if document.spans[..index].any(earlier => cross(earlier, document.spans[index])) {
+      document.spans[index].layer = "free"
+    }
+  }
+
+  expect_round_trip(document)
+}
+
 test "the markup's own characters can be anywhere" {
   odd = each(
     "",
@@ -137,9 +190,8 @@ test "the markup's own characters can be anywhere" {
     links: [(odd, 0)],
   }
 
-  expect_round_trip(document_from("{odd}{odd}x{odd}", [
-    sketch,
-    sketch,
-    Sketch { ..sketch, label: ("", odd) },
-  ]))
+  document =
+    document_from("{odd}{odd}x{odd}", [sketch, sketch, Sketch { ..sketch, label: ("", odd) }])
+  expect_round_trip(document)
+  expect_round_trip(Document { ..document, nested_layers: Set.of([odd, ""]) })
 }
