@@ -34,8 +34,8 @@ pub fn parse(markup: Str) -> Document fails InvalidMarkup {
 // Returns markup that parses to the same document, with its spans sorted by their starts. Spans
 // that start together stay in their order. It fails exactly when `check` does.
 pub fn write(document: Document) -> Text fails InvalidDocument {
-  claim if succeeds { rules.is_valid(document) }
-  claim if rules.is_valid(document) and document.nested_layers.is_empty() { succeeds }
+  claim succeeds == rules.is_valid(document)
+  claim if fails refusal { checking.are_real(refusal.flaws, document) }
   claim terminates
 
   check(document)
@@ -44,8 +44,8 @@ pub fn write(document: Document) -> Text fails InvalidDocument {
 
 // Checks a document that you built or edited, and fails with a list of its flaws.
 pub fn check(document: Document) fails InvalidDocument {
-  claim if succeeds { rules.is_valid(document) }
-  claim if rules.is_valid(document) and document.nested_layers.is_empty() { succeeds }
+  claim succeeds == rules.is_valid(document)
+  claim if fails refusal { checking.are_real(refusal.flaws, document) }
   claim terminates
 
   flaws = checking.find_flaws(document)

@@ -36,8 +36,8 @@ InvalidDocument is Shown {
 }
 
 pub fn find_flaws(document: Document) -> List<Flaw> {
-  claim if result.is_empty() { rules.is_valid(document) }
-  claim if rules.is_valid(document) and document.nested_layers.is_empty() { result.is_empty() }
+  claim result.is_empty() == rules.is_valid(document)
+  claim are_real(result, document)
 
   // Nesting has no meaning until all the pieces are sound.
   var flaws = bad_pieces(document)
@@ -49,6 +49,7 @@ pub fn find_flaws(document: Document) -> List<Flaw> {
 
 fn bad_pieces(document: Document) -> List<Flaw> {
   claim result.is_empty() == rules.has_sound_pieces(document)
+  claim are_real(result, document)
 
   var flaws = List<Flaw>()
   for index, span in document.spans {
@@ -76,7 +77,7 @@ fn pieces_fit(pieces: [Piece], text: Str) -> Bool {
 fn crossings(document: Document) -> List<Flaw> {
   proved require rules.has_sound_pieces(document)
   claim if result.is_empty() { rules.has_nested_layers(document) }
-  claim if document.nested_layers.is_empty() { result.is_empty() }
+  claim are_real(result, document)
 
   layers = members_by_layer(document)
   var flaws = List<Flaw>()
@@ -96,7 +97,9 @@ fn crossings(document: Document) -> List<Flaw> {
 // Returns the positions of the spans in each nested layer that has any.
 fn members_by_layer(document: Document) -> Map<Text, List<Size>> {
   claim every layer, members in result {
-    document.nested_layers.has(layer) and every index in members { index < document.spans.size }
+    document.nested_layers.has(layer) and nesting.is_ascending(members) and every index in members {
+      index < document.spans.size and document.spans[index].layer == layer
+    }
   }
 
   claim every index, span in document.spans {
@@ -107,6 +110,10 @@ fn members_by_layer(document: Document) -> Map<Text, List<Size>> {
 
   var layers = Map<Text, List<Size>>()
   for index, span in document.spans {
+    invariant every _, members in layers {
+      every member in members { member < index }
+    }
+
     if document.nested_layers.has(span.layer) { layers.get_or_insert(span.layer, []).push(index) }
   }
 
@@ -116,6 +123,9 @@ fn members_by_layer(document: Document) -> Map<Text, List<Size>> {
 fn repeated_ids(spans: [Span], first_with: Map<Text, Size>) -> List<Flaw> {
   proved require is_index_by_id(first_with, spans)
   claim result.is_empty() == rules.has_unique_ids(spans)
+  claim every flaw in result {
+    flaw is :repeated_id(span, earlier) and repeats_id(spans, span, earlier)
+  }
 
   var flaws = List<Flaw>()
   for index, span in spans {
@@ -130,6 +140,9 @@ fn repeated_ids(spans: [Span], first_with: Map<Text, Size>) -> List<Flaw> {
 fn broken_links(spans: [Span], first_with: Map<Text, Size>) -> List<Flaw> {
   proved require is_index_by_id(first_with, spans)
   claim result.is_empty() == rules.has_sound_links(spans)
+  claim every flaw in result {
+    flaw is :broken_link(span, target) and has_broken_link(spans, span, target)
+  }
 
   var flaws = List<Flaw>()
   for index, span in spans {
@@ -139,4 +152,32 @@ fn broken_links(spans: [Span], first_with: Map<Text, Size>) -> List<Flaw> {
   }
 
   flaws
+}
+
+// Whether each flaw says something true of the document.
+pub spec fn are_real(flaws: [Flaw], document: Document) -> Bool {
+  every flaw in flaws { is_real(flaw, document) }
+}
+
+pub spec fn is_real(flaw: Flaw, document: Document) -> Bool {
+  spans = document.spans
+  match flaw {
+    :bad_pieces(span) => span < spans.size and not rules.fits(spans[span].pieces, document.text)
+    :repeated_id(span, earlier) => repeats_id(spans, span, earlier)
+    :broken_link(span, target) => has_broken_link(spans, span, target)
+    :crossing(span, earlier) => earlier < span < spans.size
+      and spans[span].layer == spans[earlier].layer
+      and document.nested_layers.has(spans[span].layer)
+      and rules.cross(spans[span].pieces, spans[earlier].pieces)
+  }
+}
+
+spec fn repeats_id(spans: [Span], span: Size, earlier: Size) -> Bool {
+  earlier < span < spans.size and spans[span].id is not none and spans[span].id == spans[earlier].id
+}
+
+spec fn has_broken_link(spans: [Span], span: Size, target: Str) -> Bool {
+  span < spans.size
+    and (any link in spans[span].links { link.target == target })
+    and not rules.has_id(spans, target)
 }

@@ -1,7 +1,7 @@
 // Finds two spans that cross, which means that they share some text and each also has text that the
 // other lacks. It sorts the pieces and sweeps them once, however deeply they nest.
 
-part proofs/nesting
+part proofs/nesting, proofs/crossing
 
 import ./document { Piece, Span }
 import ./rules
@@ -17,9 +17,15 @@ pub fn find_crossing(spans: [Span], members: [Size]) -> (Size, Size)? {
     index < spans.size and rules.is_in_order(spans[index].pieces)
   }
 
+  proved require is_ascending(members)
   claim if result is none { never_cross(spans, members) }
+  claim if result is some((one, other)) {
+    members.has(one) and members.has(other) and rules.cross(spans[one].pieces, spans[other].pieces)
+  }
 
-  sweep(sorted_runs(spans, members))
+  runs = sorted_runs(spans, members)
+  proof weights_rank_spans(runs, spans, members)
+  sweep(runs)
 }
 
 fn sorted_runs(spans: [Span], members: [Size]) -> List<Run> {
@@ -27,17 +33,26 @@ fn sorted_runs(spans: [Span], members: [Size]) -> List<Run> {
     index < spans.size and rules.is_in_order(spans[index].pieces)
   }
 
-  claim is_sorted_by_start(result)
+  proved require is_ascending(members)
+  claim is_sorted_by_start(result) and has_ranked_ties(result)
   claim are_runs_of(result, spans, members)
+  claim are_whole_runs(result, spans)
 
   var runs = List<Run>()
-  for index in members { runs.append(runs_of(spans[index].pieces, index)) }
+  for done, index in members {
+    invariant are_runs_of(runs, spans, members[..done])
+    invariant are_whole_runs(runs, spans) and are_distinct(runs)
+
+    runs.append(runs_of(spans[index].pieces, index))
+  }
 
   // These sorts are stable, so runs that start together are in the order of `outranks`.
   runs.sort_by_int(run => run.span)
   prove are_runs_of(runs, spans, members)
+  prove are_whole_runs(runs, spans) and are_distinct(runs)
   runs.sort_by_int(run => -run.weight)
   prove are_runs_of(runs, spans, members)
+  prove are_whole_runs(runs, spans) and are_distinct(runs)
   runs.sort_by_int(run => run.start)
   runs
 }
@@ -47,11 +62,18 @@ fn runs_of(pieces: [Piece], span: Size) -> List<Run> {
   proved require rules.is_in_order(pieces)
   claim every run in result { run.span == span }
   claim every at: Int { run_covers(result, span, at) == rules.covers(pieces, at) }
+  claim every run in result { run.start < run.end and run.weight == total_size(pieces) }
+  claim are_apart(result)
 
   weight = weight_of(pieces)
   var runs = List<Run>()
-  for piece in pieces {
-    invariant every run in runs { run.span == span and run.start < run.end }
+  for done, piece in pieces {
+    invariant every run in runs {
+      run.span == span and run.start < run.end and run.weight == weight
+    }
+
+    invariant every run in runs { done > 0 and run.end <= pieces[done - 1].end }
+    invariant are_apart(runs)
 
     if piece.start == piece.end { continue }
     if edit runs.last() is some(last) and last.end == piece.start {
@@ -66,9 +88,11 @@ fn runs_of(pieces: [Piece], span: Size) -> List<Run> {
 
 fn weight_of(pieces: [Piece]) -> Weight {
   proved require rules.is_in_order(pieces)
+  claim result == total_size(pieces)
 
   var weight = 0
   for done, piece in pieces {
+    invariant weight == total_size(pieces[..done])
     invariant 0 <= weight <= if done == 0 { 0 } else { pieces[done - 1].end }
 
     weight += piece.end - piece.start
@@ -80,22 +104,28 @@ fn weight_of(pieces: [Piece]) -> Weight {
 // The spans are nested exactly when each run is inside the run that it starts in, and all the runs
 // of one span start in the same other span, or in none.
 fn sweep(runs: [Run]) -> (Size, Size)? {
-  proved require is_sorted_by_start(runs)
+  proved require is_sorted_by_start(runs), is_ranked(runs)
   claim if result is none { are_nested(runs) }
+  claim if result is some((one, other)) { runs_cross(runs, one, other) }
 
   outers = outer_runs(runs)
   var first_runs = Map<Size, Size>()
   for at, run in runs {
-    invariant is_swept(runs, outers, at)
+    invariant is_swept(runs, outers, at) and are_outranked(runs, outers, at)
     invariant every span, first in first_runs { first < at and runs[first].span == span }
     invariant every j in 0..at { first_runs.has(runs[j].span) }
 
     if outers[at] is some(outer) and not runs[outer].can_hold(run) {
+      proof unheld_run_crosses(runs, at, outer)
       return (run.span, runs[outer].span)
     }
 
     first = first_runs.get_or_insert(run.span, at)
-    if partial_holder(runs, outers[first], outers[at]) is some(holder) { return (run.span, holder) }
+    if partial_holder(runs, outers[first], outers[at]) is some(holder) {
+      proof lesser_outer_crosses(runs, outers, at + 1, first, at)
+      proof lesser_outer_crosses(runs, outers, at + 1, at, first)
+      return (run.span, holder)
+    }
   }
 
   proof swept_runs_are_nested(runs, outers)
@@ -152,5 +182,11 @@ pub spec fn never_cross(spans: [Span], members: [Size]) -> Bool {
     every b in members {
       a < spans.size and b < spans.size and not rules.cross(spans[a].pieces, spans[b].pieces)
     }
+  }
+}
+
+pub spec fn is_ascending(members: [Size]) -> Bool {
+  every i in 0..members.size {
+    every j in 0..i { members[j] < members[i] }
   }
 }
