@@ -1,8 +1,12 @@
 // The syntax of the markup: reads and writes one tag, one declaration or one run of text.
 
+part proofs/tags
+
 import scan { Scanner }
 import ./document { Link, Span }
+import ./grammar
 import ./problems { Finding }
+import ./spelling
 
 pub type TagKind = open | pause | resume | close | point
 
@@ -36,16 +40,30 @@ const spaces = ascii_set(" \t\r\n")
 
 // Reads up to the next tag or the end, and appends the text that it stands for.
 pub fn read_text(edit scanner: Scanner, edit text: Text) {
-  claim scanner.remaining() <= old scanner.remaining()
+  spec whole = grammar.unescaped(old scanner.rest, '<')
 
+  claim scanner.remaining() <= old scanner.remaining()
+  claim text == old text + whole.0 and scanner.rest == whole.1
+
+  proof plain_run_is_read_as_it_is(scanner.rest, '<')
   text.add(scanner.eat_until('<'))
   while scanner.eat("<<") {
+    invariant scanner.rest.is_empty() or scanner.rest[0] == '<'
+    invariant old text + whole.0 == text + grammar.unescaped(scanner.rest, '<').0
+    invariant whole.1 == grammar.unescaped(scanner.rest, '<').1
+
+    proof plain_run_is_read_as_it_is(scanner.rest, '<')
     text.push('<')
     text.add(scanner.eat_until('<'))
   }
 }
 
-pub fn write_text(edit markup: Text, text: Str) { markup.add(text.replace("<", "<<")) }
+pub fn write_text(edit markup: Text, text: Str) {
+  claim markup == old markup + spelling.escaped(text, '<')
+
+  proof replacing_escapes(text, '<')
+  markup.add(text.replace("<", "<<"))
+}
 
 // Reads a declaration such as `<!nested verse>` and returns its layer, or returns none if what
 // comes next isn't one. A declaration that has a line to itself leaves no blank line in the text.
@@ -159,12 +177,25 @@ fn read_name(edit scanner: Scanner, what: Str) -> Text fails Finding {
 fn read_quoted(edit scanner: Scanner) -> Text? fails Finding {
   claim scanner.remaining() <= old scanner.remaining()
   claim if succeeds and result is not none { scanner.remaining() < old scanner.remaining() }
+  claim if not (old scanner.rest).starts_with(`"`) {
+    succeeds and result is none and scanner.rest == old scanner.rest
+  } else if grammar.quoted(old scanner.rest) is some((plain, rest)) {
+    succeeds and result is some(text) and text == plain and scanner.rest == rest
+  } else {
+    fails
+  }
 
   at = scanner.offset()
   if not scanner.eat(`"`) { return none }
+  spec inside = scanner.rest
+  proof plain_run_is_read_as_it_is(scanner.rest, '"')
   var text = ""
   text.add(scanner.eat_until('"'))
   while scanner.eat(`""`) {
+    invariant scanner.rest.is_empty() or scanner.rest[0] == '"'
+    invariant has_unescaped(inside, '"', text, scanner.rest)
+
+    proof plain_run_is_read_as_it_is(scanner.rest, '"')
     text.push('"')
     text.add(scanner.eat_until('"'))
   }
@@ -225,6 +256,9 @@ fn can_be_bare(name: Str) -> Bool {
 }
 
 fn write_quoted(edit markup: Text, text: Str) {
+  claim markup == old markup + spelling.quoted(text)
+
+  proof replacing_escapes(text, '"')
   markup.push('"')
   markup.add(text.replace(`"`, `""`))
   markup.push('"')
