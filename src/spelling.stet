@@ -28,3 +28,12 @@ pub proof fn quoted_reads_back(text: [u8], rest: [u8]) {
 
   text_reads_back(text, '"', ['"'] + rest)
 }
+
+pub spec fn is_word(text: [u8]) -> Bool {
+  every byte in text { grammar.is_name_byte(byte) }
+}
+
+pub proof fn word_reads_back(text: [u8], rest: [u8]) {
+  require is_word(text), rest.is_empty() or not grammar.is_name_byte(rest[0])
+  claim grammar.word(text + rest) == (text, rest)
+}

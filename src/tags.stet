@@ -4,7 +4,7 @@ part proofs/tags
 
 import scan { Scanner }
 import ./document { Link, Span }
-import ./grammar
+import ./grammar { PlainLabel, PlainTag }
 import ./problems { Finding }
 import ./spelling
 
@@ -70,16 +70,26 @@ pub fn write_text(edit markup: Text, text: Str) {
 pub fn read_declaration(edit scanner: Scanner) -> Text? fails Finding {
   claim scanner.remaining() <= old scanner.remaining()
   claim if succeeds and result is not none { scanner.remaining() < old scanner.remaining() }
+  claim if not (old scanner.rest).starts_with("<!") {
+    succeeds and result is none and scanner.rest == old scanner.rest
+  } else if grammar.declaration(
+    old scanner.rest,
+    grammar.starts_line(old scanner.text, old scanner.rest),
+  ) is some((plain, rest)) {
+    succeeds and result is some(layer) and layer == plain and scanner.rest == rest
+  } else {
+    fails
+  }
 
   at = scanner.offset()
   if not scanner.eat("<!") { return none }
-  if scanner.eat_chars_while(is_name_char) != "nested" {
+  if read_word(edit scanner) != "nested" {
     fail Finding { kind: :syntax, message: "expected `<!nested LAYER>`", at }
   }
 
-  scanner.skip_while(spaces)
+  skip_spaces(edit scanner)
   layer = if scanner.peek() == '>' { "" } else { read_name(edit scanner, "a layer's name") }
-  scanner.skip_while(spaces)
+  skip_spaces(edit scanner)
   if not scanner.eat(">") { fail expected(scanner, "`>` to end the declaration") }
 
   starts_line = at == 0 or scanner.text.get(at - 1) == '\n'
@@ -98,6 +108,11 @@ pub fn write_declaration(edit markup: Text, layer: Str) {
 
 pub fn read_tag(edit scanner: Scanner) -> Tag fails Finding {
   claim if succeeds { scanner.remaining() < old scanner.remaining() }
+  claim if grammar.tag(old scanner.rest) is some((plain, rest)) {
+    succeeds and PlainTag.of(result) == plain and scanner.rest == rest
+  } else {
+    fails
+  }
 
   kind: TagKind = if scanner.eat("</") {
     :close
@@ -113,13 +128,15 @@ pub fn read_tag(edit scanner: Scanner) -> Tag fails Finding {
 
   label = read_label(edit scanner)
   var tag = Tag { kind, label, identifier: read_identifier(edit scanner) }
-  scanner.skip_while(spaces)
+  skip_spaces(edit scanner)
   if kind == :open {
     while scanner.peek() is some(next) and (next == '"' or is_name_char(next)) {
+      invariant tag.kind == :open
+      invariant grammar.details(PlainTag.of(tag), scanner.rest) == grammar.tag(old scanner.rest)
       decreases scanner.remaining()
 
       read_attribute_or_link(edit scanner, edit tag)
-      scanner.skip_while(spaces)
+      skip_spaces(edit scanner)
     }
 
     if scanner.eat("/") { tag.kind = :point }
@@ -130,12 +147,24 @@ pub fn read_tag(edit scanner: Scanner) -> Tag fails Finding {
 }
 
 fn read_label(edit scanner: Scanner) -> Label fails Finding {
+  claim if grammar.label(old scanner.rest) is some((plain, rest)) {
+    succeeds and PlainLabel.of(result) == plain and scanner.rest == rest
+  } else {
+    fails
+  }
+
   first = read_name(edit scanner, "a tag's name (in text, write `<` as `<<`)")
   if not scanner.eat(":") { return Label { layer: "", name: first } }
   Label { layer: first, name: read_name(edit scanner, "a name after the layer") }
 }
 
 fn read_identifier(edit scanner: Scanner) -> Identifier? fails Finding {
+  claim if grammar.identifier(old scanner.rest) is some((plain, rest)) {
+    succeeds and grammar.plain_identifier(result) == plain and scanner.rest == rest
+  } else {
+    fails
+  }
+
   if scanner.eat("#") { return :id(read_name(edit scanner, "an id after `#`")) }
   if scanner.eat("~") { return :mark(read_name(edit scanner, "a mark after `~`")) }
   none
@@ -143,12 +172,17 @@ fn read_identifier(edit scanner: Scanner) -> Identifier? fails Finding {
 
 fn read_attribute_or_link(edit scanner: Scanner, edit tag: Tag) fails Finding {
   claim if succeeds { scanner.remaining() < old scanner.remaining() }
+  claim if grammar.detail(PlainTag.of(old tag), old scanner.rest) is some((plain, rest)) {
+    succeeds and PlainTag.of(tag) == plain and scanner.rest == rest
+  } else {
+    fails
+  }
 
   at = scanner.offset()
   name = read_name(edit scanner, "an attribute's name")
-  scanner.skip_while(spaces)
+  skip_spaces(edit scanner)
   if not scanner.eat("=") { fail expected(scanner, "`=` after the attribute's name") }
-  scanner.skip_while(spaces)
+  skip_spaces(edit scanner)
   if scanner.eat("#") {
     tag.links.push(Link { role: name, target: read_name(edit scanner, "an id after `#`") })
     return
@@ -166,9 +200,14 @@ fn read_attribute_or_link(edit scanner: Scanner, edit tag: Tag) fails Finding {
 // Reads a bare or a quoted name. `what` describes it, in case there is none.
 fn read_name(edit scanner: Scanner, what: Str) -> Text fails Finding {
   claim if succeeds { scanner.remaining() < old scanner.remaining() }
+  claim if grammar.name(old scanner.rest) is some((plain, rest)) {
+    succeeds and result == plain and scanner.rest == rest
+  } else {
+    fails
+  }
 
   if read_quoted(edit scanner) is some(name) { return name }
-  bare = scanner.eat_chars_while(is_name_char)
+  bare = read_word(edit scanner)
   if bare.is_empty() { fail expected(scanner, what) }
   bare
 }
@@ -205,6 +244,23 @@ fn read_quoted(edit scanner: Scanner) -> Text? fails Finding {
   }
 
   text
+}
+
+inline fn read_word(edit scanner: Scanner) -> Str {
+  claim grammar.word(old scanner.rest) == (result.bytes, scanner.rest.bytes)
+
+  word = scanner.eat_chars_while(is_name_char)
+  prove old scanner.rest == word + scanner.rest
+  prove every byte in word.bytes { grammar.is_name_byte(byte) }
+  prove scanner.rest.is_empty() or not grammar.is_name_byte(scanner.rest[0])
+  proof spelling.word_reads_back(word, scanner.rest)
+  word
+}
+
+inline fn skip_spaces(edit scanner: Scanner) {
+  claim scanner.rest == grammar.after_spaces(old scanner.rest)
+
+  scanner.skip_while(spaces)
 }
 
 fn is_name_char(c: Char) -> Bool {
