@@ -99,6 +99,8 @@ pub fn read_declaration(edit scanner: Scanner) -> Text? fails Finding {
 
 // The markup has to be at the start of a line.
 pub fn write_declaration(edit markup: Text, layer: Str) {
+  claim markup == old markup + spelling.declaration(layer)
+
   if layer.is_empty() {
     markup.add("<!nested>\n")
   } else {
@@ -272,6 +274,8 @@ fn expected(scanner: Scanner, what: Str) -> Finding {
 }
 
 pub fn write_tag(edit markup: Text, tag: Tag) {
+  claim markup == old markup + spelling.tag(PlainTag.of(tag))
+
   markup.add(match tag.kind {
     :open | :point => "<"
     :pause => "<-"
@@ -287,12 +291,26 @@ pub fn write_tag(edit markup: Text, tag: Tag) {
     none => {}
   }
 
+  spec plain = PlainTag.of(tag)
+  spec head = markup
+  prove head
+    == old markup
+      + spelling.opening(plain.kind)
+      + spelling.label(plain.label)
+      + spelling.identifier(plain.identifier)
   for name, value in tag.attributes {
+    invariant markup
+      == head
+        + plain.attributes[..plain.attributes.size - _rest.size()].flat_map(spelling.attribute)
+
     write_name(edit markup, " ", name, "=")
     write_quoted(edit markup, value)
   }
 
-  for link in tag.links {
+  spec with_attributes = markup
+  for done, link in tag.links {
+    invariant markup == with_attributes + plain.links[..done].flat_map(spelling.link)
+
     write_name(edit markup, " ", link.role, "=")
     write_name(edit markup, "#", link.target, "")
   }
@@ -301,6 +319,8 @@ pub fn write_tag(edit markup: Text, tag: Tag) {
 }
 
 fn write_name(edit markup: Text, before: Str, name: Str, after: Str) {
+  claim markup == old markup + before + spelling.name(name) + after
+
   markup.add(before)
   if can_be_bare(name) { markup.add(name) } else { write_quoted(edit markup, name) }
   markup.add(after)
@@ -308,6 +328,8 @@ fn write_name(edit markup: Text, before: Str, name: Str, after: Str) {
 
 // A leading hyphen would make an opening tag read as a pause.
 fn can_be_bare(name: Str) -> Bool {
+  claim result == (name.size > 0 and name[0] != '-' and spelling.is_word(name))
+
   not name.is_empty() and not name.starts_with("-") and name.chars.all(is_name_char)
 }
 
