@@ -1,6 +1,8 @@
 // Decides which span each tag belongs to, and builds the spans.
 
 import ./document { Piece, Span }
+import ./grammar { PlainTag }
+import ./meaning { PlainDraft, PlainSpan }
 import ./problems { Finding }
 import ./tags { Identifier, Label, Tag, TagKind }
 
@@ -45,6 +47,7 @@ pub type Pairing {
   claim every index, draft in @drafts {
     if draft.handle is :position(own) { own == index }
   }
+  claim every draft in @drafts { draft.span.pieces.size > 0 }
 
 pub fn Pairing.new() -> Pairing { Pairing {} }
 
@@ -73,6 +76,21 @@ pub fn Pairing.add(edit self, take tag: Tag, at: Size, offset: Size) fails Findi
       and could_own(@drafts[old @drafts.size], old tag, state_after(old tag.kind))
   }
 
+  // All that the spans hold is what the plain model gives them.
+  claim if meaning.with_tag(plain_drafts(old @drafts), PlainTag.of(old tag), offset) is some(next) {
+    succeeds and plain_drafts(@drafts) == next
+  } else {
+    fails
+  }
+
+  spec plain = plain_drafts(@drafts)
+  prove if tag.kind is :pause | :resume | :close {
+    every index, draft in @drafts {
+      meaning.could_continue(plain[index], PlainTag.of(tag))
+        == could_own(draft, tag, state_before(tag.kind))
+    }
+  }
+
   match tag.kind {
     :open => @begin(tag, :open, at, offset)
     :point => @begin(tag, :closed, at, offset)
@@ -83,6 +101,16 @@ pub fn Pairing.add(edit self, take tag: Tag, at: Size, offset: Size) fails Findi
 }
 
 fn Pairing.begin(edit self, take tag: Tag, state: State, at: Size, offset: Size) fails Finding {
+  proved require tag.kind is :open | :point, state == state_after(tag.kind)
+  claim fails == any draft in old @drafts {
+    meaning.has_identifier_of(plain_draft(draft), PlainTag.of(old tag))
+  }
+
+  claim if succeeds {
+    plain_drafts(@drafts)
+      == plain_drafts(old @drafts) + [meaning.begun(PlainTag.of(old tag), offset)]
+  }
+
   index = @drafts.size
   handle: Handle = if tag.identifier is some(identifier) {
     :given(identifier)
@@ -183,6 +211,10 @@ fn Pairing.advance(edit self, index: Size, state: State, at: Size, offset: Size)
   proved require index < @drafts.size and @drafts[index].state != :closed
   claim @drafts.size == old @drafts.size and @drafts[index].state == state
   claim every other, draft in old @drafts { other == index or identical(@drafts[other], draft) }
+  claim plain_draft(@drafts[index])
+    == meaning.moved(plain_draft((old @drafts)[index]), state, offset)
+  claim plain_drafts(@drafts)
+    == plain_drafts(old @drafts).with_item_at(index, plain_draft(@drafts[index]))
 
   edit draft = @drafts[index]
   label = Label.of(draft.span)
@@ -263,6 +295,16 @@ pub Draft is Shown {
 }
 
 // The claims above are written in these terms.
+
+pub spec fn plain_drafts(drafts: [Draft]) -> List<PlainDraft> { drafts.map(plain_draft) }
+
+pub spec fn plain_draft(draft: Draft) -> PlainDraft {
+  PlainDraft {
+    span: PlainSpan.of(draft.span),
+    identifier: if draft.handle is :given(given) { grammar.plain_identifier(given) } else { none },
+    state: draft.state,
+  }
+}
 
 // Whether a tag that looks for a span in this state could belong to this one.
 pub spec fn could_own(draft: Draft, tag: Tag, state: State) -> Bool {
