@@ -7,6 +7,7 @@ must only panic explicitly
 
 import ./src/checking
 import ./src/document as model
+import ./src/meaning { PlainDocument }
 import ./src/parsing
 import ./src/problems
 import ./src/rules
@@ -25,7 +26,17 @@ pub type Place = problems.Place
 
 // Returns the bare text and its spans, which are in the order of their opening tags.
 pub fn parse(markup: Str) -> Document fails InvalidMarkup {
+  // The text, the spans and their offsets are those that the markup has.
+  claim if succeeds { meaning.document_in(markup) == PlainDocument.of(result) }
   claim if succeeds { rules.is_valid(result) }
+
+  // Markup that stands for a valid document is never refused.
+  claim every document: Document {
+    if meaning.document_in(markup) == PlainDocument.of(document) and rules.is_valid(document) {
+      succeeds
+    }
+  }
+
   claim terminates
 
   parsing.parse(markup)

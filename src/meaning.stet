@@ -4,6 +4,7 @@
 import ./document { Document, Piece, Span }
 import ./grammar { Pair, PlainIdentifier, PlainLabel, PlainTag }
 import ./pairing { State }
+import ./rules
 import ./tags { TagKind }
 
 pub spec data PlainPiece { start: Int, end: Int }
@@ -14,6 +15,24 @@ pub spec data PlainSpan {
   attributes: List<Pair>,
   links: List<Pair>,
   pieces: List<PlainPiece>,
+}
+
+pub spec data PlainDocument {
+  text: List<u8>,
+  spans: List<PlainSpan>,
+  nested_layers: List<List<u8>>,
+}
+
+pub spec fn PlainDocument.of(document: Document) -> PlainDocument {
+  PlainDocument {
+    text: document.text.bytes,
+    spans: document.spans.map(span => PlainSpan.of(span)),
+    nested_layers: plain_layers(document.nested_layers),
+  }
+}
+
+pub spec fn plain_layers(layers: Set<Text>) -> List<List<u8>> {
+  layers.keys().map(layer => layer.bytes)
 }
 
 pub spec fn PlainSpan.of(span: Span) -> PlainSpan {
@@ -32,6 +51,50 @@ pub spec fn plain_pieces(pieces: [Piece]) -> List<PlainPiece> {
 
 // A span as far as it has been read. A piece that's still open ends where it starts.
 pub spec data PlainDraft { span: PlainSpan, identifier: PlainIdentifier?, state: State }
+
+// The markup as far as it has been read.
+pub spec data PlainReading {
+  text: List<u8> = [],
+  drafts: List<PlainDraft> = [],
+  nested_layers: List<List<u8>> = [],
+}
+
+// Returns none if a tag is malformed or can't be paired, or a span is unfinished. Whether the
+// document is also valid is for rules.stet to say.
+pub spec fn document_in(markup: [u8]) -> PlainDocument? {
+  finished(try read_on(markup, markup, PlainReading {}))
+}
+
+pub spec fn finished(reading: PlainReading) -> PlainDocument? {
+  if any draft in reading.drafts { draft.state != :closed } { return none }
+  PlainDocument {
+    text: reading.text,
+    spans: reading.drafts.map(draft => draft.span),
+    nested_layers: reading.nested_layers,
+  }
+}
+
+// Reads `input`, which is the part of the markup that's left.
+pub spec fn read_on(markup: [u8], input: [u8], so_far: PlainReading) -> PlainReading? {
+  decreases input.size
+
+  (more, at_tag) = grammar.unescaped(input, '<')
+  text = so_far.text + more
+  if at_tag.is_empty() { return PlainReading { ..so_far, text } }
+  if at_tag.starts_with("<!") {
+    (layer, rest) = try grammar.declaration(at_tag, grammar.starts_line(markup, at_tag))
+    nested_layers = with_layer(so_far.nested_layers, layer)
+    return read_on(markup, rest, PlainReading { ..so_far, text, nested_layers })
+  }
+
+  (tag, rest) = try grammar.tag(at_tag)
+  drafts = try with_tag(so_far.drafts, tag, text.size)
+  read_on(markup, rest, PlainReading { ..so_far, text, drafts })
+}
+
+pub spec fn with_layer(layers: [List<u8>], layer: List<u8>) -> List<List<u8>> {
+  if layers.has(layer) { layers } else { layers + [layer] }
+}
 
 // Returns the spans after one more tag, which is at `offset` in the text, or none if it's refused.
 pub spec fn with_tag(drafts: [PlainDraft], tag: PlainTag, offset: Int) -> List<PlainDraft>? {
@@ -96,4 +159,36 @@ pub spec fn moved(draft: PlainDraft, state: State, offset: Int) -> PlainDraft {
   }
 
   PlainDraft { ..draft, span: PlainSpan { ..draft.span, pieces }, state }
+}
+
+// The claims compare plain documents, which is as good as comparing the real ones.
+pub proof fn plain_document_loses_nothing(a: Document, b: Document) {
+  require PlainDocument.of(a) == PlainDocument.of(b)
+  claim a == b
+  claim if rules.is_valid(a) { rules.is_valid(b) }
+
+  prove a.spans.size == b.spans.size
+  prove every i in 0..a.spans.size { a.spans[i] == b.spans[i] } by {
+    prove PlainDocument.of(a).spans[i] == PlainDocument.of(b).spans[i]
+    plain_span_loses_nothing(a.spans[i], b.spans[i])
+  }
+
+  prove a.nested_layers.keys().size == b.nested_layers.keys().size
+  prove every i in 0..a.nested_layers.keys().size {
+    a.nested_layers.keys()[i] == b.nested_layers.keys()[i]
+  } by {
+    prove plain_layers(a.nested_layers)[i] == plain_layers(b.nested_layers)[i]
+  }
+
+  prove a.nested_layers == b.nested_layers
+}
+
+proof fn plain_span_loses_nothing(a: Span, b: Span) {
+  require PlainSpan.of(a) == PlainSpan.of(b)
+  claim a == b
+
+  prove a.pieces == b.pieces
+  prove a.links == b.links
+  prove a.attributes.entry_list() == b.attributes.entry_list()
+  prove a.attributes == b.attributes
 }

@@ -3,6 +3,7 @@
 import scan
 import ./checking { Flaw }
 import ./document { Document }
+import ./meaning { PlainDocument, PlainReading }
 import ./pairing { Pairing }
 import ./problems { Finding, InvalidMarkup }
 import ./rules
@@ -13,6 +14,12 @@ data Reading { text: Text = "", nested_layers: Set<Text> = Set(), pairing: Pairi
 
 pub fn parse(markup: Str) -> Document fails InvalidMarkup {
   claim if succeeds { rules.is_valid(result) }
+  claim if succeeds { meaning.document_in(markup) == PlainDocument.of(result) }
+  claim every document: Document {
+    if meaning.document_in(markup) == PlainDocument.of(document) and rules.is_valid(document) {
+      succeeds
+    }
+  }
 
   // Reading stops at the first bad tag, since how the later ones pair would be a guess.
   reading = read_all(markup) catch finding { fail problems.locate(markup, [finding]) }
@@ -26,14 +33,38 @@ fn finish(markup: Str, take reading: Reading) -> Document fails InvalidMarkup {
       and every draft in old reading.pairing.drafts { draft.state == :closed }
   }
 
+  claim if succeeds {
+    meaning.finished(plain_reading(old reading)) == PlainDocument.of(result)
+  }
+
+  claim every document: Document {
+    if meaning.finished(plain_reading(old reading)) == PlainDocument.of(document)
+        and rules.is_valid(document) {
+      succeeds
+    }
+  }
+
+  spec whole = plain_reading(reading)
+  spec drafts = reading.pairing.drafts
   var findings = reading.pairing.unfinished()
 
   // An unfinished span has no known extent, so it could seem to cross one that it doesn't.
   var document = Document { text: take reading.text }, opened_at = List<Size>()
   if findings.is_empty() { document.nested_layers = take reading.nested_layers }
-  for draft in take reading.pairing.into_drafts() {
+  for done, draft in take reading.pairing.into_drafts() {
+    invariant identical(document.spans, drafts[..done].map(each => each.span))
+
     opened_at.push(draft.opened_at)
     document.spans.push(take draft.span)
+  }
+
+  prove if findings.is_empty() { meaning.finished(whole) == PlainDocument.of(document) }
+  prove every other: Document {
+    if PlainDocument.of(other) == PlainDocument.of(document) and rules.is_valid(other) {
+      rules.is_valid(document)
+    }
+  } by {
+    meaning.plain_document_loses_nothing(other, document)
   }
 
   for flaw in checking.find_flaws(document) { findings.push(finding_for(flaw, opened_at)) }
@@ -42,15 +73,23 @@ fn finish(markup: Str, take reading: Reading) -> Document fails InvalidMarkup {
 }
 
 fn read_all(markup: Str) -> Reading fails Finding {
+  spec whole = meaning.read_on(markup, markup, PlainReading {})
+
+  claim if whole is some(plain) { succeeds and plain_reading(result) == plain } else { fails }
+
   var scanner = scan.new(markup), reading = Reading { pairing: Pairing.new() }
   loop {
+    invariant scanner.text == markup
+    invariant meaning.read_on(markup, scanner.rest, plain_reading(reading)) == whole
     decreases scanner.remaining()
 
     tags.read_text(edit scanner, edit reading.text)
     if scanner.is_at_end() { return reading }
     at = scanner.offset()
     if tags.read_declaration(edit scanner) is some(layer) {
+      spec layers = meaning.with_layer(meaning.plain_layers(reading.nested_layers), layer.bytes)
       reading.nested_layers.put(layer)
+      prove meaning.plain_layers(reading.nested_layers) == layers
     } else {
       reading.pairing.add(tags.read_tag(edit scanner), at, reading.text.size)
     }
@@ -83,4 +122,12 @@ fn finding_for(flaw: Flaw, opened_at: [Size]) -> Finding {
 
 fn first_tag(opened_at: [Size], span: Size) -> Size {
   opened_at.get(span) else panic("a flaw names one of the document's spans")
+}
+
+spec fn plain_reading(reading: Reading) -> PlainReading {
+  PlainReading {
+    text: reading.text.bytes,
+    drafts: pairing.plain_drafts(reading.pairing.drafts),
+    nested_layers: meaning.plain_layers(reading.nested_layers),
+  }
 }
