@@ -1,16 +1,31 @@
 // Turns a document that has no flaws into markup.
 
+part proofs/order
+
 import ./document { Document, Piece, Span }
+import ./rules
 import ./tags { Identifier, Label, Tag, TagKind }
 
 // A tag that has to be written at an offset in the text, for the span at a position in the list.
-data Event { offset: Int, span: Size, kind: TagKind }
+// `step` is how many of that span's tags come before it.
+data Event { offset: Int, span: Size, step: Int }
 
-// A piece with the tags that start and end it. A point has only the first.
-data Bracket { start: Event, end: Event? }
+// One piece of a span, with the offsets of the tags that start and end it. A point has only the
+// first.
+data Bracket { span: Size, number: Size, start_offset: Int, end_offset: Int? }
+
+fn Bracket.start(self) -> Event {
+  Event { offset: @start_offset, span: @span, step: 2 * @number }
+}
+
+fn Bracket.end(self) -> Event? {
+  Event { offset: try @end_offset, span: @span, step: 2 * @number + 1 }
+}
 
 pub fn write(document: Document) -> Text {
-  events = in_order(brackets_of(document.spans))
+  proved require rules.is_valid(document)
+
+  events = events_of(document.spans)
   pairing_identifiers = identifiers_needed(document.spans, events)
 
   var markup = "", written = 0
@@ -20,7 +35,7 @@ pub fn write(document: Document) -> Text {
     written = event.offset
     tags.write_tag(
       edit markup,
-      tag_for(event.kind, span_of(document.spans, event), pairing_identifiers.get(event.span)),
+      tag_for(span_of(document.spans, event), event.step, pairing_identifiers.get(event.span)),
     )
   }
 
@@ -28,45 +43,106 @@ pub fn write(document: Document) -> Text {
   markup
 }
 
+fn events_of(spans: [Span]) -> List<Event> {
+  proved require have_ordered_pieces(spans)
+  claim is_schedule(result, spans)
+
+  in_order(brackets_of(spans), proof_only(spans))
+}
+
 // Returns a bracket for each piece, by its start. Ties go to the span that starts first, and then
 // to the one that's listed first, so a document that was parsed keeps the order of its spans.
 fn brackets_of(spans: [Span]) -> List<Bracket> {
+  proved require have_ordered_pieces(spans)
+  claim are_ready(result, spans)
+
   var brackets = List<Bracket>()
   for index, span in spans {
-    for number, piece in span.pieces { brackets.push(bracket_of(span, index, number, piece)) }
+    invariant are_brackets_of(brackets, spans) and are_as_listed(brackets)
+    invariant has_all_brackets(brackets, spans[..index])
+    invariant every bracket in brackets { bracket.span < index }
+
+    for number, piece in span.pieces {
+      invariant are_brackets_of(brackets, spans) and are_as_listed(brackets)
+      invariant has_all_brackets(brackets, spans[..index])
+      invariant every done in 0..number { has_bracket(brackets, index, done) }
+      invariant every bracket in brackets {
+        bracket.span < index or (bracket.span == index and bracket.number < number)
+      }
+
+      brackets.push(bracket_of(span, index, number, piece))
+    }
   }
 
-  brackets.sort_by_int(bracket => span_of(spans, bracket.start).start())
-  brackets.sort_by_int(bracket => bracket.start.offset)
+  brackets.sort_by_int(bracket => span_of(spans, bracket.start()).start())
+  prove are_ready(brackets, spans)
+  brackets.sort_by_int(bracket => bracket.start_offset)
   brackets
 }
 
 fn bracket_of(span: Span, index: Size, number: Size, piece: Piece) -> Bracket {
-  if span.is_point() {
-    return Bracket { start: Event { offset: piece.start, span: index, kind: :point }, end: none }
+  end_offset: Int? = if span.is_point() { none } else { piece.end }
+  Bracket { span: index, number, start_offset: piece.start, end_offset }
+}
+
+fn kind_of(span: Span, step: Int) -> TagKind {
+  if step == 0 {
+    return if span.is_point() { :point } else { :open }
   }
 
-  start: TagKind = if number == 0 { :open } else { :resume }
-  end: TagKind = if number == span.pieces.size - 1 { :close } else { :pause }
-  Bracket {
-    start: Event { offset: piece.start, span: index, kind: start },
-    end: Event { offset: piece.end, span: index, kind: end },
-  }
+  if step % 2 == 0 { return :resume }
+  if step / 2 == span.pieces.size - 1 { :close } else { :pause }
 }
 
 // At each offset, the pieces that end there come first, with the innermost first. Then come those
 // that start there, and an empty one ends at once.
-fn in_order(brackets: [Bracket]) -> List<Event> {
+fn in_order(brackets: [Bracket], spans: ProofOnly<List<Span>>) -> List<Event> {
+  proved require are_ready(brackets, spans)
+  claim is_schedule(result, spans)
+
   var events = List<Event>()
-  for bracket in reverse brackets {
-    if bracket.end is some(end) and end.offset > bracket.start.offset { events.push(end) }
+  for at, bracket in reverse brackets {
+    invariant has_ordered_ties(events)
+    invariant every event in events {
+      any later in at..brackets.size { is_late_end(event, brackets[later]) }
+    }
+
+    invariant every later in at..brackets.size { has_late_end(events, brackets[later]) }
+
+    if bracket.end() is some(end) and end.offset > bracket.start_offset {
+      prove every event in events {
+        every later in at + 1..brackets.size {
+          if is_late_end(event, brackets[later]) {
+            event.offset != end.offset or wins_tie(event, end)
+          }
+        }
+      } by {
+        late_ends_never_tie(spans, brackets, at, later, event, end)
+      }
+
+      events.push(end)
+    }
   }
 
-  for bracket in brackets {
-    events.push(bracket.start)
-    if bracket.end is some(end) and end.offset == bracket.start.offset { events.push(end) }
+  for at, bracket in brackets {
+    invariant has_ordered_ties(events)
+    invariant every event in events { is_listed(event, brackets, at) }
+    invariant every each in brackets { has_late_end(events, each) }
+    invariant every done in 0..at { has_both_ends(events, brackets[done]) }
+
+    prove every event in events {
+      if event.offset == bracket.start_offset { wins_tie(event, bracket.start()) }
+    } by {
+      listed_event_wins_tie(spans, brackets, at, event, bracket.start())
+    }
+
+    prove is_bracket_of(bracket, spans)
+    events.push(bracket.start())
+    if bracket.end() is some(end) and end.offset == bracket.start_offset { events.push(end) }
   }
 
+  proof brackets_give_all_events(spans, brackets, events)
+  prove every event in events { is_event_of(event, spans) }
   events.sort_by_int(event => event.offset)  // The sort is stable, which the ties rely on.
   events
 }
@@ -76,8 +152,9 @@ fn identifiers_needed(spans: [Span], events: [Event]) -> Map<Size, Identifier> {
   var needed = Map<Size, Identifier>(), marks = 0, counts = Map<Label, Unfinished>()
   for event in events {
     span = span_of(spans, event)
+    kind = kind_of(span, event.step)
     edit unfinished = counts.get_or_insert(Label.of(span), Unfinished {})
-    if unfinished.is_ambiguous(event.kind) and not needed.has(event.span) {
+    if unfinished.is_ambiguous(kind) and not needed.has(event.span) {
       if span.id is some(id) {
         needed[event.span] = :id(id)
       } else {
@@ -86,7 +163,7 @@ fn identifiers_needed(spans: [Span], events: [Event]) -> Map<Size, Identifier> {
       }
     }
 
-    unfinished.count(event.kind)
+    unfinished.count(kind)
   }
 
   needed
@@ -119,7 +196,8 @@ fn Unfinished.count(edit self, kind: TagKind) {
   }
 }
 
-fn tag_for(kind: TagKind, span: Span, needed: Identifier?) -> Tag {
+fn tag_for(span: Span, step: Int, needed: Identifier?) -> Tag {
+  kind = kind_of(span, step)
   label = Label.of(span)
   if kind is not :open | :point { return Tag { kind, label, identifier: needed } }
   identifier: Identifier? = if span.id is some(id) { :id(id) } else { needed }
