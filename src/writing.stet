@@ -1,8 +1,10 @@
 // Turns a document that has no flaws into markup.
 
-part proofs/order
+part proofs/order, proofs/marks
 
 import ./document { Document, Piece, Span }
+import ./grammar { PlainLabel }
+import ./pairing { State }
 import ./rules
 import ./tags { Identifier, Label, Tag, TagKind }
 
@@ -45,9 +47,11 @@ pub fn write(document: Document) -> Text {
 
 fn events_of(spans: [Span]) -> List<Event> {
   proved require have_ordered_pieces(spans)
-  claim is_schedule(result, spans)
+  claim is_schedule(result, spans) and takes_steps_in_turn(result, spans)
 
-  in_order(brackets_of(spans), proof_only(spans))
+  events = in_order(brackets_of(spans), proof_only(spans))
+  proof schedule_takes_all_steps(events, spans)
+  events
 }
 
 // Returns a bracket for each piece, by its start. Ties go to the span that starts first, and then
@@ -86,6 +90,8 @@ fn bracket_of(span: Span, index: Size, number: Size, piece: Piece) -> Bracket {
 }
 
 fn kind_of(span: Span, step: Int) -> TagKind {
+  claim if 0 <= step < step_count(span) { result == kind_at(span, step) }
+
   if step == 0 {
     return if span.is_point() { :point } else { :open }
   }
@@ -149,21 +155,45 @@ fn in_order(brackets: [Bracket], spans: ProofOnly<List<Span>>) -> List<Event> {
 
 // Returns an identifier for each span that has a tag which would be ambiguous without one.
 fn identifiers_needed(spans: [Span], events: [Event]) -> Map<Size, Identifier> {
+  proved require takes_steps_in_turn(events, spans)
+  claim are_identifiers_of(result, spans) and settles(result, spans, events, events.size)
+
+  prove every label: Label {
+    is_count_of(Unfinished {}, spans, events, 0, PlainLabel.of(label))
+  } by {
+    none_wait_at_first(spans, events, spans.size, PlainLabel.of(label), :open)
+    none_wait_at_first(spans, events, spans.size, PlainLabel.of(label), :paused)
+  }
+
   var needed = Map<Size, Identifier>(), marks = 0, counts = Map<Label, Unfinished>()
-  for event in events {
+  for at, event in events {
+    invariant are_counts(counts, spans, events, at) and settles(needed, spans, events, at)
+    invariant are_identifiers_of(needed, spans)
+      and are_marks_up_to(needed, marks)
+      and 0 <= marks <= at
+
     span = span_of(spans, event)
     kind = kind_of(span, event.step)
     edit unfinished = counts.get_or_insert(Label.of(span), Unfinished {})
+    prove is_count_of(unfinished, spans, events, at, label_of(span))
+    proof lone_span_is_clear(spans, events, at, unfinished)
     if unfinished.is_ambiguous(kind) and not needed.has(event.span) {
       if span.id is some(id) {
         needed[event.span] = :id(id)
       } else {
         marks += 1
+        proof int_reads_back(marks, 0)
         needed[event.span] = :mark("{marks}")
       }
     }
 
     unfinished.count(kind)
+    prove every label: Label {
+      is_count_of(counts.get(label) else Unfinished {}, spans, events, at + 1, PlainLabel.of(label))
+    } by {
+      event_moves_one_span(spans, events, at, spans.size, PlainLabel.of(label), :open)
+      event_moves_one_span(spans, events, at, spans.size, PlainLabel.of(label), :paused)
+    }
   }
 
   needed

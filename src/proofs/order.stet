@@ -12,6 +12,13 @@ spec fn step_count(span: Span) -> Int {
   if is_point(span) { 1 } else { 2 * span.pieces.size }
 }
 
+spec fn kind_at(span: Span, step: Int) -> TagKind {
+  if is_point(span) { return :point }
+  if step == 0 { return :open }
+  if step == step_count(span) - 1 { return :close }
+  if step % 2 == 0 { :resume } else { :pause }
+}
+
 spec fn is_event_of(event: Event, spans: [Span]) -> Bool {
   span = spans.get(event.span) else return false
   0 <= event.step < step_count(span)

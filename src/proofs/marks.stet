@@ -1,0 +1,264 @@
+// Why no tag that the writer leaves without an identifier is ambiguous.
+
+part of writing
+
+// ## How far each span has got
+
+// How many of the first `count` events are this span's.
+spec fn steps_done(events: [Event], count: Int, span: Int) -> Int {
+  claim result >= 0
+  decreases count
+
+  if count <= 0 or count > events.size { return 0 }
+  steps_done(events, count - 1, span) + if events[count - 1].span == span { 1 } else { 0 }
+}
+
+// Whether each event is the next tag of its span.
+spec fn takes_steps_in_turn(events: [Event], spans: [Span]) -> Bool {
+  every at, event in events {
+    is_event_of(event, spans) and event.step == steps_done(events, at, event.span)
+  }
+}
+
+proof fn earlier_event_is_earlier_step(events: [Event], spans: [Span]) {
+  require have_ordered_pieces(spans), is_schedule(events, spans)
+  claim every i in 0..events.size {
+    every j in 0..i {
+      if events[j].span == events[i].span { events[j].step < events[i].step }
+    }
+  }
+}
+
+proof fn done_steps_come_first(events: [Event], spans: [Span], count: Int, span: Int) {
+  require have_ordered_pieces(spans), is_schedule(events, spans)
+  require 0 <= count <= events.size, 0 <= span < spans.size
+  claim steps_done(events, count, span) <= step_count(spans[span])
+  claim every at, event in events {
+    if event.span == span {
+      (at < count) == (event.step < steps_done(events, count, span))
+    }
+  }
+
+  decreases count
+
+  if count > 0 {
+    done_steps_come_first(events, spans, count - 1, span)
+    earlier_event_is_earlier_step(events, spans)
+    if events[count - 1].span == span {
+      prove has_event(events, span, steps_done(events, count - 1, span))
+      prove events[count - 1].step == steps_done(events, count - 1, span)
+    }
+  }
+}
+
+proof fn schedule_takes_all_steps(events: [Event], spans: [Span]) {
+  require have_ordered_pieces(spans), is_schedule(events, spans)
+  claim takes_steps_in_turn(events, spans)
+  claim every index, span in spans { steps_done(events, events.size, index) == step_count(span) }
+
+  prove every at, event in events { event.step == steps_done(events, at, event.span) } by {
+    done_steps_come_first(events, spans, at, event.span)
+    done_steps_come_first(events, spans, at + 1, event.span)
+  }
+
+  prove every index, span in spans {
+    steps_done(events, events.size, index) == step_count(span)
+  } by {
+    done_steps_come_first(events, spans, events.size, index)
+    prove has_event(events, index, step_count(span) - 1)
+  }
+}
+
+// ## The spans that a tag could be taken for
+
+// A span that hasn't begun counts as closed, since no tag can continue it.
+spec fn state_at(span: Span, steps: Int) -> State {
+  if steps <= 0 or steps >= step_count(span) { return :closed }
+  if steps % 2 == 1 { :open } else { :paused }
+}
+
+// Whether the span has this label, and is in this state after `count` events.
+spec fn is_waiting(
+  spans: [Span],
+  events: [Event],
+  count: Int,
+  span: Int,
+  label: PlainLabel,
+  state: State,
+) -> Bool {
+  0 <= span < spans.size
+    and label_of(spans[span]) == label
+    and state_at(spans[span], steps_done(events, count, span)) == state
+}
+
+spec fn label_of(span: Span) -> PlainLabel {
+  PlainLabel { layer: span.layer.bytes, name: span.name.bytes }
+}
+
+// How many of the spans before `end` are waiting.
+spec fn waiting(
+  spans: [Span],
+  events: [Event],
+  count: Int,
+  end: Int,
+  label: PlainLabel,
+  state: State,
+) -> Int {
+  claim 0 <= result <= max(end, 0)
+  decreases end
+
+  if end <= 0 { return 0 }
+  waiting(spans, events, count, end - 1, label, state)
+    + if is_waiting(spans, events, count, end - 1, label, state) { 1 } else { 0 }
+}
+
+proof fn none_wait_at_first(
+  spans: [Span],
+  events: [Event],
+  end: Int,
+  label: PlainLabel,
+  state: State,
+) {
+  require state != :closed
+  claim waiting(spans, events, 0, end, label, state) == 0
+  decreases end
+
+  if end > 0 { none_wait_at_first(spans, events, end - 1, label, state) }
+}
+
+proof fn event_moves_one_span(
+  spans: [Span],
+  events: [Event],
+  at: Int,
+  end: Int,
+  label: PlainLabel,
+  state: State,
+) {
+  require 0 <= at < events.size
+
+  spec span = events[at].span
+  claim waiting(spans, events, at + 1, end, label, state)
+      - waiting(spans, events, at, end, label, state)
+    == if span < end {
+      Int(is_waiting(spans, events, at + 1, span, label, state))
+        - Int(is_waiting(spans, events, at, span, label, state))
+    } else {
+      0
+    }
+
+  decreases end
+
+  if end > 0 {
+    event_moves_one_span(spans, events, at, end - 1, label, state)
+  }
+}
+
+proof fn waiting_spans_are_counted(
+  spans: [Span],
+  events: [Event],
+  count: Int,
+  end: Int,
+  label: PlainLabel,
+  state: State,
+) {
+  spec total = waiting(spans, events, count, end, label, state)
+
+  claim every a in 0..end {
+    if is_waiting(spans, events, count, a, label, state) {
+      total >= 1 and every b in 0..a {
+        if is_waiting(spans, events, count, b, label, state) { total >= 2 }
+      }
+    }
+  }
+
+  decreases end
+
+  if end > 0 {
+    waiting_spans_are_counted(spans, events, count, end - 1, label, state)
+  }
+}
+
+spec fn is_count_of(
+  unfinished: Unfinished,
+  spans: [Span],
+  events: [Event],
+  count: Int,
+  label: PlainLabel,
+) -> Bool {
+  unfinished.open == waiting(spans, events, count, spans.size, label, :open)
+    and unfinished.paused == waiting(spans, events, count, spans.size, label, :paused)
+}
+
+spec fn are_counts(
+  counts: Map<Label, Unfinished>,
+  spans: [Span],
+  events: [Event],
+  count: Int,
+) -> Bool {
+  every label: Label {
+    is_count_of(counts.get(label) else Unfinished {}, spans, events, count, PlainLabel.of(label))
+  }
+}
+
+// Whether the event's tag begins a span, or its label is enough to say which span it continues.
+spec fn is_clear(spans: [Span], events: [Event], at: Int) -> Bool {
+  event = events.get(at) else return false
+  span = spans.get(event.span) else return false
+  event.step == 0 or every other in 0..spans.size {
+    if is_waiting(spans, events, at, other, label_of(span), state_at(span, event.step)) {
+      other == event.span
+    }
+  }
+}
+
+proof fn lone_span_is_clear(spans: [Span], events: [Event], at: Int, unfinished: Unfinished) {
+  require takes_steps_in_turn(events, spans), 0 <= at < events.size
+
+  spec span = spans[events[at].span]
+
+  require is_count_of(unfinished, spans, events, at, label_of(span))
+
+  claim unfinished.is_ambiguous(kind_at(span, events[at].step)) or is_clear(spans, events, at)
+
+  waiting_spans_are_counted(
+    spans,
+    events,
+    at,
+    spans.size,
+    label_of(span),
+    state_at(span, events[at].step),
+  )
+  prove events[at].step == 0
+    or is_waiting(
+      spans,
+      events,
+      at,
+      events[at].span,
+      label_of(span),
+      state_at(span, events[at].step),
+    )
+}
+
+// ## What the identifiers have to be
+
+// A span that has an id goes by that, and no two of the others have the same mark.
+spec fn are_identifiers_of(needed: Map<Size, Identifier>, spans: [Span]) -> Bool {
+  every index, identifier in needed {
+    index < spans.size and match identifier {
+      :id(id) => spans[index].id == id
+      :mark(_) => spans[index].id is none
+        and every other, its in needed { other == index or its != identifier }
+    }
+  }
+}
+
+spec fn settles(needed: Map<Size, Identifier>, spans: [Span], events: [Event], count: Int) -> Bool {
+  count <= events.size
+    and every at in 0..count { needed.has(events[at].span) or is_clear(spans, events, at) }
+}
+
+spec fn are_marks_up_to(needed: Map<Size, Identifier>, marks: Int) -> Bool {
+  every _, identifier in needed {
+    if identifier is :mark(mark) { parsed_int(mark) is some(number) and number <= marks }
+  }
+}
