@@ -1,9 +1,10 @@
 // Turns a document that has no flaws into markup.
 
-part proofs/order, proofs/marks
+part proofs/order, proofs/marks, proofs/rebuilding
 
 import ./document { Document, Piece, Span }
-import ./grammar { PlainLabel }
+import ./grammar { PlainIdentifier, PlainLabel, PlainTag }
+import ./meaning { PlainDraft, PlainPiece, PlainSpan }
 import ./pairing { State }
 import ./rules
 import ./tags { Identifier, Label, Tag, TagKind }
@@ -29,6 +30,7 @@ pub fn write(document: Document) -> Text {
 
   events = events_of(document.spans)
   pairing_identifiers = identifiers_needed(document.spans, events)
+  proof all_tags_are_paired(document.spans, events, pairing_identifiers, events.size)
 
   var markup = "", written = 0
   for layer in document.nested_layers { tags.write_declaration(edit markup, layer) }
@@ -227,6 +229,9 @@ fn Unfinished.count(edit self, kind: TagKind) {
 }
 
 fn tag_for(span: Span, step: Int, needed: Identifier?) -> Tag {
+  proved require 0 <= step < step_count(span)
+  claim PlainTag.of(result) == tag_at(span, step, needed)
+
   kind = kind_of(span, step)
   label = Label.of(span)
   if kind is not :open | :point { return Tag { kind, label, identifier: needed } }
