@@ -47,6 +47,12 @@ pub fn parse(markup: Str) -> Document fails InvalidMarkup {
 pub fn write(document: Document) -> Text fails InvalidDocument {
   claim succeeds == rules.is_valid(document)
   claim if fails refusal { checking.are_real(refusal.flaws, document) }
+  claim every spans: List<Span> {
+    if succeeds and rules.is_sorted_by_start(spans, document.spans) {
+      meaning.document_in(result) == PlainDocument.of(Document { ..document, spans })
+    }
+  }
+
   claim terminates
 
   check(document)

@@ -62,3 +62,12 @@ pub spec fn cross(a: [Piece], b: [Piece]) -> Bool {
 pub spec fn covers(pieces: [Piece], at: Int) -> Bool {
   any piece in pieces { piece.start <= at < piece.end }
 }
+
+// Whether `sorted` has the spans by their starts, with those that start together in their order.
+pub spec fn is_sorted_by_start(sorted: [Span], spans: [Span]) -> Bool {
+  sorted.sorted(starts_before) and keeps_ties(sorted, spans, starts_before)
+}
+
+pub spec fn starts_before(a: Span, b: Span) -> Bool { start_of(a) < start_of(b) }
+
+pub spec fn start_of(span: Span) -> Int { span.pieces.first()?.start else 0 }

@@ -1,12 +1,13 @@
 // Turns a document that has no flaws into markup.
 
-part proofs/order, proofs/marks, proofs/rebuilding
+part proofs/order, proofs/marks, proofs/rebuilding, proofs/round_trip
 
 import ./document { Document, Piece, Span }
 import ./grammar { PlainIdentifier, PlainLabel, PlainTag }
-import ./meaning { PlainDraft, PlainPiece, PlainSpan }
+import ./meaning { PlainDocument, PlainDraft, PlainPiece, PlainReading, PlainSpan }
 import ./pairing { State }
 import ./rules
+import ./spelling
 import ./tags { Identifier, Label, Tag, TagKind }
 
 // A tag that has to be written at an offset in the text, for the span at a position in the list.
@@ -27,14 +28,28 @@ fn Bracket.end(self) -> Event? {
 
 pub fn write(document: Document) -> Text {
   proved require rules.is_valid(document)
+  claim every spans: List<Span> {
+    if rules.is_sorted_by_start(spans, document.spans) {
+      meaning.document_in(result) == PlainDocument.of(Document { ..document, spans })
+    }
+  }
 
   events = events_of(document.spans)
   pairing_identifiers = identifiers_needed(document.spans, events)
-  proof all_tags_are_paired(document.spans, events, pairing_identifiers, events.size)
+  proof schedule_cuts_text(document, events)
 
   var markup = "", written = 0
-  for layer in document.nested_layers { tags.write_declaration(edit markup, layer) }
-  for event in events {
+  spec layers = meaning.plain_layers(document.nested_layers)
+  for layer in document.nested_layers {
+    invariant markup == declarations(layers[..layers.size - _rest.size()])
+
+    tags.write_declaration(edit markup, layer)
+  }
+
+  for at, event in events {
+    invariant written == offset_after(events, at)
+    invariant markup == declarations(layers) + tagged(document, events, pairing_identifiers, at)
+
     tags.write_text(edit markup, text_between(document, written, event.offset))
     written = event.offset
     tags.write_tag(
@@ -44,6 +59,15 @@ pub fn write(document: Document) -> Text {
   }
 
   tags.write_text(edit markup, text_between(document, written, document.text.size))
+  prove markup == markup_of(document, events, pairing_identifiers)
+  prove every spans: List<Span> {
+    if rules.is_sorted_by_start(spans, document.spans) {
+      meaning.document_in(markup) == PlainDocument.of(Document { ..document, spans })
+    }
+  } by {
+    markup_reads_back(document, events, pairing_identifiers, spans)
+  }
+
   markup
 }
 
