@@ -37,6 +37,7 @@ pub fn parse(markup: Str) -> Document fails InvalidMarkup {
     }
   }
 
+  claim never panics except [problems.places_of, problems.place_at]
   claim terminates
 
   parsing.parse(markup)
@@ -53,6 +54,7 @@ pub fn write(document: Document) -> Text fails InvalidDocument {
     }
   }
 
+  claim never panics
   claim terminates
 
   check(document)
@@ -63,6 +65,7 @@ pub fn write(document: Document) -> Text fails InvalidDocument {
 pub fn check(document: Document) fails InvalidDocument {
   claim succeeds == rules.is_valid(document)
   claim if fails refusal { checking.are_real(refusal.flaws, document) }
+  claim never panics
   claim terminates
 
   flaws = checking.find_flaws(document)

@@ -4,6 +4,7 @@ import ./document { Piece, Span }
 import ./grammar { PlainTag }
 import ./meaning { PlainDraft, PlainSpan }
 import ./problems { Finding }
+import ./rules
 import ./tags { Identifier, Label, Tag, TagKind }
 
 pub type State = open | paused | closed
@@ -81,6 +82,10 @@ pub fn Pairing.add(edit self, take tag: Tag, at: Size, offset: Size) fails Findi
     succeeds and plain_drafts(@drafts) == next
   } else {
     fails
+  }
+
+  claim every text: Text {
+    if text.size == offset and fit(old @drafts, text) { fit(@drafts, text) }
   }
 
   spec plain = plain_drafts(@drafts)
@@ -215,6 +220,9 @@ fn Pairing.advance(edit self, index: Size, state: State, at: Size, offset: Size)
     == meaning.moved(plain_draft((old @drafts)[index]), state, offset)
   claim plain_drafts(@drafts)
     == plain_drafts(old @drafts).with_item_at(index, plain_draft(@drafts[index]))
+  claim every text: Text {
+    if text.size == offset and fit(old @drafts, text) { fit(@drafts, text) }
+  }
 
   edit draft = @drafts[index]
   label = Label.of(draft.span)
@@ -295,6 +303,10 @@ pub Draft is Shown {
 }
 
 // The claims above are written in these terms.
+
+pub spec fn fit(drafts: [Draft], text: Str) -> Bool {
+  every draft in drafts { rules.fits(draft.span.pieces, text) }
+}
 
 pub spec fn plain_drafts(drafts: [Draft]) -> List<PlainDraft> { drafts.map(plain_draft) }
 

@@ -27,6 +27,7 @@ pub fn parse(markup: Str) -> Document fails InvalidMarkup {
 }
 
 fn finish(markup: Str, take reading: Reading) -> Document fails InvalidMarkup {
+  proved require pairing.fit(reading.pairing.drafts, reading.text)
   claim if succeeds { rules.is_valid(result) }
   claim if succeeds {
     result.nested_layers == old reading.nested_layers
@@ -52,6 +53,7 @@ fn finish(markup: Str, take reading: Reading) -> Document fails InvalidMarkup {
   var document = Document { text: take reading.text }, opened_at = List<Size>()
   if findings.is_empty() { document.nested_layers = take reading.nested_layers }
   for done, draft in take reading.pairing.into_drafts() {
+    invariant opened_at.size == done
     invariant identical(document.spans, drafts[..done].map(each => each.span))
 
     opened_at.push(draft.opened_at)
@@ -67,6 +69,7 @@ fn finish(markup: Str, take reading: Reading) -> Document fails InvalidMarkup {
     meaning.plain_document_loses_nothing(other, document)
   }
 
+  prove rules.has_sound_pieces(document)
   for flaw in checking.find_flaws(document) { findings.push(finding_for(flaw, opened_at)) }
   if not findings.is_empty() { fail problems.locate(markup, findings) }
   document
@@ -76,14 +79,16 @@ fn read_all(markup: Str) -> Reading fails Finding {
   spec whole = meaning.read_on(markup, markup, PlainReading {})
 
   claim if whole is some(plain) { succeeds and plain_reading(result) == plain } else { fails }
+  claim if succeeds { pairing.fit(result.pairing.drafts, result.text) }
 
   var scanner = scan.new(markup), reading = Reading { pairing: Pairing.new() }
   loop {
-    invariant scanner.text == markup
+    invariant scanner.text == markup and pairing.fit(reading.pairing.drafts, reading.text)
     invariant meaning.read_on(markup, scanner.rest, plain_reading(reading)) == whole
     decreases scanner.remaining()
 
     tags.read_text(edit scanner, edit reading.text)
+    prove pairing.fit(reading.pairing.drafts, reading.text)
     if scanner.is_at_end() { return reading }
     at = scanner.offset()
     if tags.read_declaration(edit scanner) is some(layer) {
@@ -98,6 +103,14 @@ fn read_all(markup: Str) -> Reading fails Finding {
 
 // Restates a flaw in terms of the markup. `opened_at` has the offset of each span's first tag.
 fn finding_for(flaw: Flaw, opened_at: [Size]) -> Finding {
+  proved require match flaw {
+    :bad_pieces(_) => false
+    :repeated_id(span, earlier) | :crossing(span, earlier) => earlier < span < opened_at.size
+    :broken_link(span, _) => span < opened_at.size
+  }
+
+  claim never panics
+
   match flaw {
     :bad_pieces(_) => panic("the parser only makes pieces that fit its text")
     :repeated_id(span, earlier) => Finding {

@@ -44,12 +44,14 @@ pub fn read_text(edit scanner: Scanner, edit text: Text) {
 
   claim scanner.remaining() <= old scanner.remaining()
   claim text == old text + whole.0 and scanner.rest == whole.1
+  claim text.is_boundary(old text.size)
 
   proof plain_run_is_read_as_it_is(scanner.rest, '<')
   text.add(scanner.eat_until('<'))
   while scanner.eat("<<") {
     invariant scanner.rest.is_empty() or scanner.rest[0] == '<'
     invariant old text + whole.0 == text + grammar.unescaped(scanner.rest, '<').0
+    invariant text.is_boundary(old text.size)
     invariant whole.1 == grammar.unescaped(scanner.rest, '<').1
 
     proof plain_run_is_read_as_it_is(scanner.rest, '<')
