@@ -37,7 +37,9 @@ pub fn parse(markup: Str) -> Document fails InvalidMarkup {
     }
   }
 
-  claim never panics except [problems.places_of, problems.place_at]
+  // A refusal always says what's wrong, at places that the markup can be sliced at.
+  claim if fails refusal { problems.is_explained(refusal, markup) }
+  claim never panics
   claim terminates
 
   parsing.parse(markup)

@@ -88,6 +88,12 @@ pub fn Pairing.add(edit self, take tag: Tag, at: Size, offset: Size) fails Findi
     if text.size == offset and fit(old @drafts, text) { fit(@drafts, text) }
   }
 
+  claim every markup: Text {
+    if markup.is_boundary(at) and are_placed(old @drafts, markup) {
+      are_placed(@drafts, markup) and if fails finding { problems.is_inside(finding, markup) }
+    }
+  }
+
   spec plain = plain_drafts(@drafts)
   prove if tag.kind is :pause | :resume | :close {
     every index, draft in @drafts {
@@ -257,6 +263,10 @@ pub fn Pairing.unfinished(self) -> List<Finding> {
     }
   }
 
+  claim every markup: Text {
+    if are_placed(@drafts, markup) { problems.are_inside(result, markup) }
+  }
+
   @drafts.filter_map(draft => match draft.state {
     :open => Finding {
       kind: :never_closed,
@@ -306,6 +316,12 @@ pub Draft is Shown {
 
 pub spec fn fit(drafts: [Draft], text: Str) -> Bool {
   every draft in drafts { rules.fits(draft.span.pieces, text) }
+}
+
+pub spec fn are_placed(drafts: [Draft], markup: Str) -> Bool {
+  every draft in drafts {
+    markup.is_boundary(draft.opened_at) and markup.is_boundary(draft.changed_at)
+  }
 }
 
 pub spec fn plain_drafts(drafts: [Draft]) -> List<PlainDraft> { drafts.map(plain_draft) }

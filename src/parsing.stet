@@ -21,6 +21,8 @@ pub fn parse(markup: Str) -> Document fails InvalidMarkup {
     }
   }
 
+  claim if fails refusal { problems.is_explained(refusal, markup) }
+
   // Reading stops at the first bad tag, since how the later ones pair would be a guess.
   reading = read_all(markup) catch finding { fail problems.locate(markup, [finding]) }
   finish(markup, reading)
@@ -28,6 +30,8 @@ pub fn parse(markup: Str) -> Document fails InvalidMarkup {
 
 fn finish(markup: Str, take reading: Reading) -> Document fails InvalidMarkup {
   proved require pairing.fit(reading.pairing.drafts, reading.text)
+  proved require pairing.are_placed(reading.pairing.drafts, markup)
+  claim if fails refusal { problems.is_explained(refusal, markup) }
   claim if succeeds { rules.is_valid(result) }
   claim if succeeds {
     result.nested_layers == old reading.nested_layers
@@ -53,7 +57,7 @@ fn finish(markup: Str, take reading: Reading) -> Document fails InvalidMarkup {
   var document = Document { text: take reading.text }, opened_at = List<Size>()
   if findings.is_empty() { document.nested_layers = take reading.nested_layers }
   for done, draft in take reading.pairing.into_drafts() {
-    invariant opened_at.size == done
+    invariant opened_at.size == done and problems.are_boundaries(opened_at, markup)
     invariant identical(document.spans, drafts[..done].map(each => each.span))
 
     opened_at.push(draft.opened_at)
@@ -80,9 +84,12 @@ fn read_all(markup: Str) -> Reading fails Finding {
 
   claim if whole is some(plain) { succeeds and plain_reading(result) == plain } else { fails }
   claim if succeeds { pairing.fit(result.pairing.drafts, result.text) }
+  claim if succeeds { pairing.are_placed(result.pairing.drafts, markup) }
+  claim if fails finding { problems.is_inside(finding, markup) }
 
   var scanner = scan.new(markup), reading = Reading { pairing: Pairing.new() }
   loop {
+    invariant tags.is_in_place(scanner) and pairing.are_placed(reading.pairing.drafts, markup)
     invariant scanner.text == markup and pairing.fit(reading.pairing.drafts, reading.text)
     invariant meaning.read_on(markup, scanner.rest, plain_reading(reading)) == whole
     decreases scanner.remaining()
@@ -109,6 +116,7 @@ fn finding_for(flaw: Flaw, opened_at: [Size]) -> Finding {
     :broken_link(span, _) => span < opened_at.size
   }
 
+  claim opened_at.has(result.at) and every offset in result.related { opened_at.has(offset) }
   claim never panics
 
   match flaw {

@@ -48,8 +48,17 @@ InvalidMarkup is Shown {
 
 // Puts findings in order, and gives them lines and columns.
 pub fn locate(markup: Str, take findings: List<Finding>) -> InvalidMarkup {
+  proved require findings.size > 0, are_inside(findings, markup)
+  claim is_explained(result, markup)
+  claim never panics
+
   findings.sort_by_int(finding => finding.at)
+  prove are_inside(findings, markup)
   places = places_of(markup, findings.flat_map(finding => finding.related + [finding.at]))
+  prove every finding in findings {
+    places.has(finding.at) and every offset in finding.related { places.has(offset) }
+  }
+
   InvalidMarkup {
     problems: findings.map(finding => Problem {
       kind: finding.kind,
@@ -62,8 +71,16 @@ pub fn locate(markup: Str, take findings: List<Finding>) -> InvalidMarkup {
 
 // This makes one pass, since looking up each offset would be quadratic on a single long line.
 fn places_of(markup: Str, offsets: [Size]) -> Map<Size, Place> {
+  proved require are_boundaries(offsets, markup)
+  claim every offset in offsets { result.has(offset) }
+  claim every offset, place in result { place.offset == offset }
+  claim never panics
+
   var places = Map<Size, Place>(), place = Place { offset: 0, line: 1, column: 1 }
-  for offset in offsets.sorted() {
+  ascending = offsets.sorted()
+  for done, offset in ascending {
+    invariant place.offset == if done == 0 { 0 } else { ascending[done - 1] }
+
     passed = markup.slice(place.offset, offset) else panic("a finding is at a place in the markup")
     place = match passed.cut_last('\n') {
       (_, some(last_line)) => Place {
@@ -82,4 +99,23 @@ fn places_of(markup: Str, offsets: [Size]) -> Map<Size, Place> {
 
 fn place_at(places: Map<Size, Place>, offset: Size) -> Place {
   places.get(offset) else panic("each finding's offsets were located")
+}
+
+pub spec fn is_explained(refusal: InvalidMarkup, markup: Str) -> Bool {
+  refusal.problems.size > 0 and every problem in refusal.problems {
+    markup.is_boundary(problem.place.offset)
+      and every place in problem.related { markup.is_boundary(place.offset) }
+  }
+}
+
+pub spec fn are_inside(findings: [Finding], markup: Str) -> Bool {
+  every finding in findings { is_inside(finding, markup) }
+}
+
+pub spec fn is_inside(finding: Finding, markup: Str) -> Bool {
+  markup.is_boundary(finding.at) and are_boundaries(finding.related, markup)
+}
+
+pub spec fn are_boundaries(offsets: [Size], markup: Str) -> Bool {
+  every offset in offsets { markup.is_boundary(offset) }
 }

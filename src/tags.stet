@@ -42,6 +42,7 @@ const spaces = ascii_set(" \t\r\n")
 pub fn read_text(edit scanner: Scanner, edit text: Text) {
   spec whole = grammar.unescaped(old scanner.rest, '<')
 
+  claim keeps_place(scanner, old scanner)
   claim scanner.remaining() <= old scanner.remaining()
   claim text == old text + whole.0 and scanner.rest == whole.1
   claim text.is_boundary(old text.size)
@@ -70,6 +71,9 @@ pub fn write_text(edit markup: Text, text: Str) {
 // Reads a declaration such as `<!nested verse>` and returns its layer, or returns none if what
 // comes next isn't one. A declaration that has a line to itself leaves no blank line in the text.
 pub fn read_declaration(edit scanner: Scanner) -> Text? fails Finding {
+  proved require is_in_place(scanner)
+  claim keeps_place(scanner, old scanner)
+  claim if fails finding { problems.is_inside(finding, scanner.text) }
   claim scanner.remaining() <= old scanner.remaining()
   claim if succeeds and result is not none { scanner.remaining() < old scanner.remaining() }
   claim if not (old scanner.rest).starts_with("<!") {
@@ -111,6 +115,9 @@ pub fn write_declaration(edit markup: Text, layer: Str) {
 }
 
 pub fn read_tag(edit scanner: Scanner) -> Tag fails Finding {
+  proved require is_in_place(scanner)
+  claim keeps_place(scanner, old scanner)
+  claim if fails finding { problems.is_inside(finding, scanner.text) }
   claim if succeeds { scanner.remaining() < old scanner.remaining() }
   claim if grammar.tag(old scanner.rest) is some((plain, rest)) {
     succeeds and PlainTag.of(result) == plain and scanner.rest == rest
@@ -151,6 +158,9 @@ pub fn read_tag(edit scanner: Scanner) -> Tag fails Finding {
 }
 
 fn read_label(edit scanner: Scanner) -> Label fails Finding {
+  proved require is_in_place(scanner)
+  claim keeps_place(scanner, old scanner)
+  claim if fails finding { problems.is_inside(finding, scanner.text) }
   claim if grammar.label(old scanner.rest) is some((plain, rest)) {
     succeeds and PlainLabel.of(result) == plain and scanner.rest == rest
   } else {
@@ -163,6 +173,9 @@ fn read_label(edit scanner: Scanner) -> Label fails Finding {
 }
 
 fn read_identifier(edit scanner: Scanner) -> Identifier? fails Finding {
+  proved require is_in_place(scanner)
+  claim keeps_place(scanner, old scanner)
+  claim if fails finding { problems.is_inside(finding, scanner.text) }
   claim if grammar.identifier(old scanner.rest) is some((plain, rest)) {
     succeeds and grammar.plain_identifier(result) == plain and scanner.rest == rest
   } else {
@@ -175,6 +188,9 @@ fn read_identifier(edit scanner: Scanner) -> Identifier? fails Finding {
 }
 
 fn read_attribute_or_link(edit scanner: Scanner, edit tag: Tag) fails Finding {
+  proved require is_in_place(scanner)
+  claim keeps_place(scanner, old scanner)
+  claim if fails finding { problems.is_inside(finding, scanner.text) }
   claim if succeeds { scanner.remaining() < old scanner.remaining() }
   claim if grammar.detail(PlainTag.of(old tag), old scanner.rest) is some((plain, rest)) {
     succeeds and PlainTag.of(tag) == plain and scanner.rest == rest
@@ -203,6 +219,9 @@ fn read_attribute_or_link(edit scanner: Scanner, edit tag: Tag) fails Finding {
 
 // Reads a bare or a quoted name. `what` describes it, in case there is none.
 fn read_name(edit scanner: Scanner, what: Str) -> Text fails Finding {
+  proved require is_in_place(scanner)
+  claim keeps_place(scanner, old scanner)
+  claim if fails finding { problems.is_inside(finding, scanner.text) }
   claim if succeeds { scanner.remaining() < old scanner.remaining() }
   claim if grammar.name(old scanner.rest) is some((plain, rest)) {
     succeeds and result == plain and scanner.rest == rest
@@ -218,6 +237,9 @@ fn read_name(edit scanner: Scanner, what: Str) -> Text fails Finding {
 
 // Returns none if no quote comes next.
 fn read_quoted(edit scanner: Scanner) -> Text? fails Finding {
+  proved require is_in_place(scanner)
+  claim keeps_place(scanner, old scanner)
+  claim if fails finding { problems.is_inside(finding, scanner.text) }
   claim scanner.remaining() <= old scanner.remaining()
   claim if succeeds and result is not none { scanner.remaining() < old scanner.remaining() }
   claim if not (old scanner.rest).starts_with(`"`) {
@@ -251,6 +273,7 @@ fn read_quoted(edit scanner: Scanner) -> Text? fails Finding {
 }
 
 inline fn read_word(edit scanner: Scanner) -> Str {
+  claim keeps_place(scanner, old scanner)
   claim grammar.word(old scanner.rest) == (result.bytes, scanner.rest.bytes)
 
   word = scanner.eat_chars_while(is_name_char)
@@ -262,6 +285,7 @@ inline fn read_word(edit scanner: Scanner) -> Str {
 }
 
 inline fn skip_spaces(edit scanner: Scanner) {
+  claim keeps_place(scanner, old scanner)
   claim scanner.rest == grammar.after_spaces(old scanner.rest)
 
   scanner.skip_while(spaces)
@@ -342,4 +366,13 @@ fn write_quoted(edit markup: Text, text: Str) {
   markup.push('"')
   markup.add(text.replace(`"`, `""`))
   markup.push('"')
+}
+
+// Whether what the scanner has left is the end of its text, so that its offset is a place there.
+pub spec fn is_in_place(scanner: Scanner) -> Bool {
+  scanner.text.bytes[scanner.offset()..] == scanner.rest.bytes
+}
+
+pub spec fn keeps_place(after: Scanner, before: Scanner) -> Bool {
+  after.text == before.text and if is_in_place(before) { is_in_place(after) }
 }
