@@ -39,6 +39,12 @@ pub fn parse(markup: Str) -> Document fails InvalidMarkup {
 
   // A refusal always says what's wrong, at places that the markup can be sliced at.
   claim if fails refusal { problems.is_explained(refusal, markup) }
+
+  // If all its tags can be paired, there's one problem for each span that's left unfinished.
+  claim if meaning.reading_of(markup) is some(reading) and fails refusal {
+    meaning.reports_unfinished(refusal, reading.drafts)
+  }
+
   claim never panics
   claim terminates
 

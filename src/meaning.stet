@@ -4,6 +4,7 @@
 import ./document { Document, Piece, Span }
 import ./grammar { Pair, PlainIdentifier, PlainLabel, PlainTag }
 import ./pairing { State }
+import ./problems { InvalidMarkup }
 import ./rules
 import ./tags { TagKind }
 
@@ -61,9 +62,9 @@ pub spec data PlainReading {
 
 // Returns none if a tag is malformed or can't be paired, or a span is unfinished. Whether the
 // document is also valid is for rules.stet to say.
-pub spec fn document_in(markup: [u8]) -> PlainDocument? {
-  finished(try read_on(markup, markup, PlainReading {}))
-}
+pub spec fn document_in(markup: [u8]) -> PlainDocument? { finished(try reading_of(markup)) }
+
+pub spec fn reading_of(markup: [u8]) -> PlainReading? { read_on(markup, markup, PlainReading {}) }
 
 pub spec fn finished(reading: PlainReading) -> PlainDocument? {
   if any draft in reading.drafts { draft.state != :closed } { return none }
@@ -159,6 +160,13 @@ pub spec fn moved(draft: PlainDraft, state: State, offset: Int) -> PlainDraft {
   }
 
   PlainDraft { ..draft, span: PlainSpan { ..draft.span, pieces }, state }
+}
+
+pub spec fn reports_unfinished(refusal: InvalidMarkup, drafts: [PlainDraft]) -> Bool {
+  problems.count_problems(refusal.problems, :never_closed)
+      == drafts.count(draft => draft.state == :open)
+    and problems.count_problems(refusal.problems, :never_resumed)
+      == drafts.count(draft => draft.state == :paused)
 }
 
 // The claims compare plain documents, which is as good as comparing the real ones.

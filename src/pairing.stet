@@ -267,6 +267,8 @@ pub fn Pairing.unfinished(self) -> List<Finding> {
     if are_placed(@drafts, markup) { problems.are_inside(result, markup) }
   }
 
+  claim lists_unfinished(result, plain_drafts(@drafts))
+
   @drafts.filter_map(draft => match draft.state {
     :open => Finding {
       kind: :never_closed,
@@ -322,6 +324,12 @@ pub spec fn are_placed(drafts: [Draft], markup: Str) -> Bool {
   every draft in drafts {
     markup.is_boundary(draft.opened_at) and markup.is_boundary(draft.changed_at)
   }
+}
+
+pub spec fn lists_unfinished(findings: [Finding], drafts: [PlainDraft]) -> Bool {
+  problems.count_findings(findings, :never_closed) == drafts.count(draft => draft.state == :open)
+    and problems.count_findings(findings, :never_resumed)
+      == drafts.count(draft => draft.state == :paused)
 }
 
 pub spec fn plain_drafts(drafts: [Draft]) -> List<PlainDraft> { drafts.map(plain_draft) }

@@ -22,6 +22,9 @@ pub fn parse(markup: Str) -> Document fails InvalidMarkup {
   }
 
   claim if fails refusal { problems.is_explained(refusal, markup) }
+  claim if meaning.reading_of(markup) is some(plain) and fails refusal {
+    meaning.reports_unfinished(refusal, plain.drafts)
+  }
 
   // Reading stops at the first bad tag, since how the later ones pair would be a guess.
   reading = read_all(markup) catch finding { fail problems.locate(markup, [finding]) }
@@ -32,6 +35,10 @@ fn finish(markup: Str, take reading: Reading) -> Document fails InvalidMarkup {
   proved require pairing.fit(reading.pairing.drafts, reading.text)
   proved require pairing.are_placed(reading.pairing.drafts, markup)
   claim if fails refusal { problems.is_explained(refusal, markup) }
+  claim if fails refusal {
+    meaning.reports_unfinished(refusal, plain_reading(old reading).drafts)
+  }
+
   claim if succeeds { rules.is_valid(result) }
   claim if succeeds {
     result.nested_layers == old reading.nested_layers
@@ -80,7 +87,7 @@ fn finish(markup: Str, take reading: Reading) -> Document fails InvalidMarkup {
 }
 
 fn read_all(markup: Str) -> Reading fails Finding {
-  spec whole = meaning.read_on(markup, markup, PlainReading {})
+  spec whole = meaning.reading_of(markup)
 
   claim if whole is some(plain) { succeeds and plain_reading(result) == plain } else { fails }
   claim if succeeds { pairing.fit(result.pairing.drafts, result.text) }
@@ -116,6 +123,7 @@ fn finding_for(flaw: Flaw, opened_at: [Size]) -> Finding {
     :broken_link(span, _) => span < opened_at.size
   }
 
+  claim result.kind is not :never_closed | :never_resumed
   claim opened_at.has(result.at) and every offset in result.related { opened_at.has(offset) }
   claim never panics
 

@@ -50,6 +50,10 @@ InvalidMarkup is Shown {
 pub fn locate(markup: Str, take findings: List<Finding>) -> InvalidMarkup {
   proved require findings.size > 0, are_inside(findings, markup)
   claim is_explained(result, markup)
+  claim every kind: ProblemKind {
+    count_problems(result.problems, kind) == count_findings(old findings, kind)
+  }
+
   claim never panics
 
   findings.sort_by_int(finding => finding.at)
@@ -118,4 +122,12 @@ pub spec fn is_inside(finding: Finding, markup: Str) -> Bool {
 
 pub spec fn are_boundaries(offsets: [Size], markup: Str) -> Bool {
   every offset in offsets { markup.is_boundary(offset) }
+}
+
+pub spec fn count_problems(problems: [Problem], kind: ProblemKind) -> Int {
+  problems.count(problem => problem.kind == kind)
+}
+
+pub spec fn count_findings(findings: [Finding], kind: ProblemKind) -> Int {
+  findings.count(finding => finding.kind == kind)
 }
