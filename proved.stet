@@ -1,6 +1,7 @@
 // The rules that take more than one call to state. They call the same functions that a user does.
 
 import ./spanmark { Document, Span, parse, write }
+import ./src/grammar
 import ./src/meaning { PlainDocument }
 import ./src/rules
 
@@ -20,6 +21,40 @@ pub fn survives_round_trip(document: Document) -> Bool {
   parsed = parse(markup)
   proof meaning.plain_document_loses_nothing(parsed, sorted)
   parsed == sorted
+}
+
+// The spans of a parsed document can be used as they are, with no checks of the caller's own.
+pub fn uses_every_span(markup: Str) {
+  claim never panics
+
+  document = parse(markup)
+  positions = document.index_by_id()
+  for span in document.spans {
+    _ = document.text[span.start()..]
+    _ = document.excerpts(span)
+    for link in span.links { _ = document.spans[positions[link.target]] }
+  }
+}
+
+// Text that has no `<` is kept as it is.
+pub proof fn bare_text_is_kept(text: Str) {
+  require not text.has('<')
+
+  spec bare = Document { text }
+
+  claim parse(text) == bare
+
+  bare_text_is_read_whole(text)
+  prove meaning.document_in(text) == PlainDocument.of(bare)
+  prove rules.is_valid(bare)
+  if parse(text) returns parsed { meaning.plain_document_loses_nothing(parsed, bare) }
+}
+
+proof fn bare_text_is_read_whole(text: [u8]) {
+  require not text.has('<')
+  claim grammar.unescaped(text, '<') == (text, [])
+
+  if text.size > 0 { bare_text_is_read_whole(text[1..]) }
 }
 
 proof fn order_keeps_validity(document: Document, spans: List<Span>) {

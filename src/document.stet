@@ -34,6 +34,9 @@ pub fn Span.start(self) -> Int { @pieces.first()?.start else panic("the span has
 
 // Returns the text of each piece of a span. The span has to fit the text, as a parsed one does.
 pub fn Document.excerpts(self, span: Span) -> List<Str> {
+  claim result.size == span.pieces.size
+    and every at, piece in span.pieces { result[at] == @text.bytes[piece.start..piece.end] }
+
   span.pieces.map(piece => {
     @text.slice(piece.start, piece.end) else panic("the span doesn't fit this document's text")
   })
