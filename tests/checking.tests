@@ -1,4 +1,4 @@
-import spanmark { Document, Span }
+import spanmark { Document, Flaw, Link, Span }
 import ./helpers { flaws_of, span }
 
 fn fits(ranges: [(Int, Int)]) -> Bool {
@@ -46,4 +46,65 @@ test "a point is one empty piece" {
   expect span("pb", [(2, 2)]).is_point()
   expect not span("w", [(2, 3)]).is_point()
   expect not span("q", [(2, 2), (4, 4)]).is_point()
+}
+
+type Name = a | b | c
+type Extent = left | right | whole | outside
+
+// With so few choices, spans often share an id or cross.
+data Sketch { layer: Name, extent: Extent, id: Name?, targets: List<Name> }
+
+fn span_from(sketch: Sketch) -> Span {
+  range = match sketch.extent {
+    :left => (0, 2)
+    :right => (1, 3)
+    :whole => (0, 3)
+    :outside => (0, 4)
+  }
+
+  Span {
+    ..span("w", [range]),
+    layer: sketch.layer.name,
+    id: sketch.id?.name,
+    links: sketch.targets.map(target => Link { role: "to", target: target.name }),
+  }
+}
+
+test "no flaw is left out, or listed twice" (given: List<Sketch>) {
+  may_be_outside = each(false, true)
+  sketches = given.filter(sketch => may_be_outside or sketch.extent != :outside)
+  var expected = List<Flaw>()
+  for index, sketch in sketches {
+    if sketch.extent == :outside { expected.push(:bad_pieces(index)) }
+    if sketch.id is not none
+        and sketches[..index].find_where(other => other.id == sketch.id) is some(first) {
+      expected.push(:repeated_id(index, first))
+    }
+
+    for target in sketch.targets {
+      if not sketches.any(other => other.id == target) {
+        expected.push(:broken_link(index, target.name))
+      }
+    }
+  }
+
+  crossed_layers = [Name.a, :b].filter(layer => {
+    extents = sketches.filter(sketch => sketch.layer == layer).map(sketch => sketch.extent)
+    extents.has(:left)
+      and extents.has(:right)
+      and not sketches.any(sketch => sketch.extent == :outside)
+  })
+
+  flaws = flaws_of(Document {
+    text: "xyz",
+    spans: sketches.map(span_from),
+    nested_layers: Set.of(["a", "b"]),
+  })
+
+  expect flaws.filter(flaw => flaw is not :crossing(_, _)).map(flaw => "{flaw}").sorted()
+    == expected.map(flaw => "{flaw}").sorted()
+  expect flaws
+      .filter_map(flaw => if flaw is :crossing(later, _) { sketches[later].layer } else { none })
+      .sorted_by(layer => layer.name)
+    == crossed_layers
 }

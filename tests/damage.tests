@@ -1,4 +1,5 @@
-import spanmark { parse, write }
+import spanmark { Place, parse, write }
+import ./helpers { problems_of }
 
 const sample = """
   <!nested v>
@@ -31,11 +32,28 @@ const fragments: List<Text> = [
   "<!nested>",
 ]
 
+// The plain model of a place, which counts from the start each time.
+fn place_in(markup: Str, offset: Size) -> Place {
+  var line = 1, column = 1
+  for c in markup[..offset].chars {
+    (line, column) = if c == '\n' { (line + 1, 1) } else { (line, column + 1) }
+  }
+
+  Place { offset, line, column }
+}
+
 // Markup is either refused with a place inside it, or gives a document that can be written back.
 fn expect_sound(markup: Str) {
   document = parse(markup) catch failure {
     expect not failure.problems.is_empty()
     expect failure.problems.all(problem => markup.is_boundary(problem.place.offset))
+    expect failure.problems.map(problem => problem.place.offset).is_sorted()
+    for problem in failure.problems {
+      for place in problem.related + [problem.place] {
+        expect place == place_in(markup, place.offset)
+      }
+    }
+
     return
   }
 
@@ -62,4 +80,12 @@ test "any stretch of the sample can be dropped, or replaced by a piece of syntax
 
 test "pieces of syntax can come in any order" (picks: List<u8>, text: Text) {
   expect_sound(picks.map(pick => fragments[Int(pick) % fragments.size]).join("") + text)
+}
+
+test "each of many problems has its own line and column" (texts: List<Text>) {
+  gap = each("", "é", "\n", "\r\n\né")
+  markup = texts.map(text => "{text.replace("<", "")}<q>{gap}<-q>").join("")
+  expect_sound(markup)
+  expect problems_of(markup).map(problem => markup[problem.place.offset..].first_bytes(4))
+    == texts.map(_ => "<-q>")
 }
