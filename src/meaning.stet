@@ -176,12 +176,7 @@ pub proof fn plain_document_loses_nothing(a: Document, b: Document) {
   claim if rules.is_valid(a) { rules.is_valid(b) }
 
   prove a.spans.size == b.spans.size
-  prove every i in 0..a.spans.size { a.spans[i] == b.spans[i] } by {
-    prove PlainDocument.of(a).spans[i] == PlainDocument.of(b).spans[i]
-    plain_span_loses_nothing(a.spans[i], b.spans[i])
-  }
 
-  prove a.nested_layers.keys().size == b.nested_layers.keys().size
   prove every i in 0..a.nested_layers.keys().size {
     a.nested_layers.keys()[i] == b.nested_layers.keys()[i]
   } by {
@@ -189,14 +184,4 @@ pub proof fn plain_document_loses_nothing(a: Document, b: Document) {
   }
 
   prove a.nested_layers == b.nested_layers
-}
-
-proof fn plain_span_loses_nothing(a: Span, b: Span) {
-  require PlainSpan.of(a) == PlainSpan.of(b)
-  claim a == b
-
-  prove a.pieces == b.pieces
-  prove a.links == b.links
-  prove a.attributes.entry_list() == b.attributes.entry_list()
-  prove a.attributes == b.attributes
 }

@@ -59,7 +59,6 @@ proof fn name_reads_back(text: [u8], rest: [u8]) {
   claim starts_name(name(text) + rest)
 
   quoted_reads_back(text, rest)
-  if is_word(text) { word_reads_back(text, rest) }
 }
 
 pub spec fn declaration(layer: [u8]) -> List<u8> {
@@ -177,8 +176,6 @@ proof fn attributes_read_back(so_far: PlainTag, pairs: [Pair], rest: [u8]) {
     earlier = pairs[..pairs.size - 1]
     attributes_read_back(so_far, earlier, attribute(last) + rest)
     attribute_reads_back(PlainTag { ..so_far, attributes: earlier }, last, rest)
-    prove pairs == earlier + [last]
-    prove pairs.flat_map(attribute) + rest == earlier.flat_map(attribute) + (attribute(last) + rest)
   }
 }
 
@@ -193,8 +190,6 @@ proof fn links_read_back(so_far: PlainTag, pairs: [Pair], rest: [u8]) {
     earlier = pairs[..pairs.size - 1]
     links_read_back(so_far, earlier, link(last) + rest)
     link_reads_back(PlainTag { ..so_far, links: earlier }, last, rest)
-    prove pairs == earlier + [last]
-    prove pairs.flat_map(link) + rest == earlier.flat_map(link) + (link(last) + rest)
   }
 }
 

@@ -277,10 +277,7 @@ inline fn read_word(edit scanner: Scanner) -> Str {
   claim grammar.word(old scanner.rest) == (result.bytes, scanner.rest.bytes)
 
   word = scanner.eat_chars_while(is_name_char)
-  prove old scanner.rest == word + scanner.rest
-  prove every byte in word.bytes { grammar.is_name_byte(byte) }
   prove scanner.rest.is_empty() or not grammar.is_name_byte(scanner.rest[0])
-  proof spelling.word_reads_back(word, scanner.rest)
   word
 }
 

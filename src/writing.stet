@@ -134,41 +134,18 @@ fn in_order(brackets: [Bracket], spans: ProofOnly<List<Span>>) -> List<Event> {
 
   var events = List<Event>()
   for at, bracket in reverse brackets {
-    invariant has_ordered_ties(events)
     invariant every event in events {
       any later in at..brackets.size { is_late_end(event, brackets[later]) }
     }
 
-    invariant every later in at..brackets.size { has_late_end(events, brackets[later]) }
-
-    if bracket.end() is some(end) and end.offset > bracket.start_offset {
-      prove every event in events {
-        every later in at + 1..brackets.size {
-          if is_late_end(event, brackets[later]) {
-            event.offset != end.offset or wins_tie(event, end)
-          }
-        }
-      } by {
-        late_ends_never_tie(spans, brackets, at, later, event, end)
-      }
-
-      events.push(end)
-    }
+    if bracket.end() is some(end) and end.offset > bracket.start_offset { events.push(end) }
   }
 
   for at, bracket in brackets {
     invariant has_ordered_ties(events)
     invariant every event in events { is_listed(event, brackets, at) }
     invariant every each in brackets { has_late_end(events, each) }
-    invariant every done in 0..at { has_both_ends(events, brackets[done]) }
 
-    prove every event in events {
-      if event.offset == bracket.start_offset { wins_tie(event, bracket.start()) }
-    } by {
-      listed_event_wins_tie(spans, brackets, at, event, bracket.start())
-    }
-
-    prove is_bracket_of(bracket, spans)
     events.push(bracket.start())
     if bracket.end() is some(end) and end.offset == bracket.start_offset { events.push(end) }
   }

@@ -20,14 +20,6 @@ proof fn size_grows_where_covered(pieces: [Piece], at: Int) {
   if pieces.size > 0 { size_grows_where_covered(pieces[..pieces.size - 1], at) }
 }
 
-proof fn size_at_the_ends(pieces: [Piece]) {
-  require rules.is_in_order(pieces)
-  claim size_before(pieces, 0) == 0
-  claim size_before(pieces, Int.max_value()) == total_size(pieces)
-
-  if pieces.size > 0 { size_at_the_ends(pieces[..pieces.size - 1]) }
-}
-
 spec fn covers_all(outer: [Piece], inner: [Piece]) -> Bool {
   every at: Int {
     if rules.covers(inner, at) { rules.covers(outer, at) }
@@ -46,12 +38,8 @@ proof fn holder_is_larger_before(outer: [Piece], inner: [Piece], end: Int) {
 
   decreases end
 
-  if end == 0 {
-    size_at_the_ends(outer)
-    size_at_the_ends(inner)
-  } else {
+  if end > 0 {
     holder_is_larger_before(outer, inner, end - 1)
-    size_grows_where_covered(outer, end - 1)
     size_grows_where_covered(inner, end - 1)
   }
 }
@@ -62,11 +50,7 @@ proof fn holder_is_heavier(outer: [Piece], inner: [Piece]) {
     covers_all(inner, outer)
   }
 
-  if covers_all(outer, inner) {
-    holder_is_larger_before(outer, inner, Int.max_value())
-    size_at_the_ends(outer)
-    size_at_the_ends(inner)
-  }
+  if covers_all(outer, inner) { holder_is_larger_before(outer, inner, Int.max_value()) }
 }
 
 // ## What's true of the sorted runs
@@ -135,7 +119,6 @@ proof fn weights_rank_spans(runs: [Run], spans: [Span], members: [Size]) {
       if a.weight <= b.weight and holds(runs, a.span, b.span) { holds(runs, b.span, a.span) }
     }
   } by {
-    prove covers_all(spans[a.span].pieces, spans[b.span].pieces)
     holder_is_heavier(spans[a.span].pieces, spans[b.span].pieces)
   }
 }
@@ -157,12 +140,12 @@ proof fn unheld_run_crosses(runs: [Run], at: Size, outer: Size) {
   run = runs[at]
   earlier = runs[outer]
   prove run_covers(runs, run.span, run.start) and run_covers(runs, earlier.span, run.start)
-  if earlier.outranks(run) {
-    prove run_covers(runs, run.span, earlier.end)
-    prove not holds(runs, earlier.span, run.span)
+
+  // The span that outranks the other would have to hold it, but lacks this byte.
+  prove if earlier.outranks(run) {
+    run_covers(runs, run.span, earlier.end)
   } else {
-    prove run_covers(runs, earlier.span, run.start - 1)
-    prove not holds(runs, run.span, earlier.span)
+    run_covers(runs, earlier.span, run.start - 1)
   }
 }
 
@@ -201,15 +184,12 @@ proof fn lesser_outer_crosses(runs: [Run], outers: [Size?], count: Int, one: Siz
     prove every i in 0..runs.size {
       if runs[i].span == holder { not runs[i].start <= start < runs[i].end }
     } by {
-      prove runs[i].outranks(runs[other])
-      prove i < other
       if outers[other] is some(greater) and i < greater {
         earlier_outranks(runs, outers, count, greater, i)
       }
     }
 
     prove run_covers(runs, runs[one].span, start) and not run_covers(runs, holder, start)
-    prove not holds(runs, holder, runs[one].span)
     prove run_covers(runs, runs[one].span, runs[one].start)
       and run_covers(runs, holder, runs[one].start)
   }

@@ -20,15 +20,6 @@ spec fn takes_steps_in_turn(events: [Event], spans: [Span]) -> Bool {
   }
 }
 
-proof fn earlier_event_is_earlier_step(events: [Event], spans: [Span]) {
-  require have_ordered_pieces(spans), is_schedule(events, spans)
-  claim every i in 0..events.size {
-    every j in 0..i {
-      if events[j].span == events[i].span { events[j].step < events[i].step }
-    }
-  }
-}
-
 proof fn done_steps_come_first(events: [Event], spans: [Span], count: Int, span: Int) {
   require have_ordered_pieces(spans), is_schedule(events, spans)
   require 0 <= count <= events.size, 0 <= span < spans.size
@@ -41,14 +32,7 @@ proof fn done_steps_come_first(events: [Event], spans: [Span], count: Int, span:
 
   decreases count
 
-  if count > 0 {
-    done_steps_come_first(events, spans, count - 1, span)
-    earlier_event_is_earlier_step(events, spans)
-    if events[count - 1].span == span {
-      prove has_event(events, span, steps_done(events, count - 1, span))
-      prove events[count - 1].step == steps_done(events, count - 1, span)
-    }
-  }
+  if count > 0 { done_steps_come_first(events, spans, count - 1, span) }
 }
 
 proof fn schedule_takes_all_steps(events: [Event], spans: [Span]) {
@@ -58,14 +42,12 @@ proof fn schedule_takes_all_steps(events: [Event], spans: [Span]) {
 
   prove every at, event in events { event.step == steps_done(events, at, event.span) } by {
     done_steps_come_first(events, spans, at, event.span)
-    done_steps_come_first(events, spans, at + 1, event.span)
   }
 
   prove every index, span in spans {
     steps_done(events, events.size, index) == step_count(span)
   } by {
     done_steps_come_first(events, spans, events.size, index)
-    prove has_event(events, index, step_count(span) - 1)
   }
 }
 
@@ -228,15 +210,6 @@ proof fn lone_span_is_clear(spans: [Span], events: [Event], at: Int, unfinished:
     label_of(span),
     state_at(span, events[at].step),
   )
-  prove events[at].step == 0
-    or is_waiting(
-      spans,
-      events,
-      at,
-      events[at].span,
-      label_of(span),
-      state_at(span, events[at].step),
-    )
 }
 
 // ## What the identifiers have to be

@@ -154,33 +154,6 @@ spec fn is_listed(event: Event, brackets: [Bracket], done: Int) -> Bool {
   }
 }
 
-proof fn listed_event_wins_tie(
-  spans: [Span],
-  brackets: [Bracket],
-  at: Int,
-  event: Event,
-  next: Event,
-) {
-  require are_ready(brackets, spans), 0 <= at < brackets.size
-  require is_listed(event, brackets, at),
-    is_at_start(next, brackets[at]),
-    event.offset == next.offset
-  claim wins_tie(event, next)
-}
-
-proof fn late_ends_never_tie(
-  spans: [Span],
-  brackets: [Bracket],
-  at: Int,
-  later: Int,
-  event: Event,
-  next: Event,
-) {
-  require are_ready(brackets, spans), 0 <= at < later < brackets.size
-  require is_late_end(event, brackets[later]), is_late_end(next, brackets[at])
-  claim event.offset != next.offset or wins_tie(event, next)
-}
-
 proof fn brackets_give_all_events(spans: [Span], brackets: [Bracket], events: [Event]) {
   require are_ready(brackets, spans), every bracket in brackets { has_both_ends(events, bracket) }
   claim has_all_events(events, spans)

@@ -55,17 +55,6 @@ proof fn tag_takes_one_step(spans: [Span], event: Event, needed: Map<Size, Ident
         event.offset,
       )
     }
-
-  if event.step == 0 {
-    prove pieces_at(span, 1) == [PlainPiece { start: event.offset, end: event.offset }]
-  } else {
-    prove pieces_at(span, event.step + 1)
-      == meaning.continued(
-        draft_at(span, event.step, identifier),
-        kind_at(span, event.step),
-        event.offset,
-      ).span.pieces
-  }
 }
 
 // ## All the spans

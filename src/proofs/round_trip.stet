@@ -22,13 +22,10 @@ proof fn declarations_read_back(layers: [List<u8>], rest: [u8], markup: [u8]) {
   if layers.last() is some(last) {
     earlier = layers[..layers.size - 1]
     at_last = spelling.declaration(last) + rest
-    prove layers == earlier + [last]
-    prove markup == declarations(earlier) + at_last
     declarations_read_back(earlier, at_last, markup)
     spelling.declaration_reads_back(last, rest)
     prove at_last.starts_with("<!") and grammar.unescaped(at_last, '<') == ([], at_last)
     prove meaning.with_layer(earlier, last) == layers
-    prove spelling.declaration(last).last() == '\n'
   }
 }
 
@@ -169,11 +166,8 @@ proof fn order_is_stable_sort(spans: [Span], order: [Int], sorted: [Span]) {
     and every at, index in order { identical(sorted[at], spans[index]) }
 
   gathered = order.map(index => spans[index])
-  prove order.all_distinct(index => index)
-  prove every index in 0..spans.size { order.count_of(index) == 1 }
   pigeonhole_in_range(order, index => index, 0, spans.size)
   pigeonhole(range_list(0, spans.size), index => index, order)
-  prove order.size == spans.size
   keeps_ties_by_indexes(gathered, spans, order, rules.starts_before)
   stable_sorts_agree(gathered, sorted, spans, rules.starts_before)
 }
@@ -196,9 +190,6 @@ proof fn last_drafts_are_the_spans(
   spans_begin_once(spans, events, events.size)
   spans_begin_in_order(spans, events, events.size)
   order_is_stable_sort(spans, begun_spans(events, events.size), sorted)
-  prove every at, draft in drafts {
-    draft.state == :closed and draft.span == PlainSpan.of(sorted[at])
-  }
 }
 
 // ## The whole document
@@ -229,7 +220,6 @@ proof fn markup_reads_back(
   nested_layers = meaning.plain_layers(document.nested_layers)
   last_text = stretch(document.text, offset_after(events, events.size), document.text.size)
   ending = spelling.escaped(last_text, '<')
-  schedule_cuts_text(document, events)
   all_tags_are_paired(document.spans, events, needed, events.size)
   declarations_read_back(
     nested_layers,
@@ -238,8 +228,6 @@ proof fn markup_reads_back(
   )
   tags_read_back(document, events, needed, events.size, ending, markup)
   spelling.text_reads_back(last_text, '<', [])
-  prove stretch(document.text, 0, offset_after(events, events.size)) + last_text
-    == document.text.bytes
   if paired(document.spans, events, needed, events.size) is some(drafts) {
     prove meaning.read_on(markup, markup, PlainReading {})
       == PlainReading { text: document.text.bytes, drafts, nested_layers }

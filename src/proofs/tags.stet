@@ -16,21 +16,9 @@ proof fn plain_run_is_read_as_it_is(input: [u8], stop: u8) {
   if end > 0 { plain_run_is_read_as_it_is(input[1..], stop) }
 }
 
-proof fn plain_run_is_written_as_it_is(text: [u8], stop: u8, end: Int) {
-  require 0 <= end <= text.size, every i in 0..end { text[i] != stop }
-  claim spelling.escaped(text, stop) == text[..end] + spelling.escaped(text[end..], stop)
-
-  if end > 0 { plain_run_is_written_as_it_is(text[1..], stop, end - 1) }
-}
-
 proof fn replacing_escapes(text: [u8], stop: u8) {
   claim text.replace([stop], [stop, stop]) == spelling.escaped(text, stop)
   decreases text.size
 
-  if text.find_bytes([stop]) is some(at) {
-    plain_run_is_written_as_it_is(text, stop, at)
-    replacing_escapes(text[at + 1..], stop)
-  } else {
-    plain_run_is_written_as_it_is(text, stop, text.size)
-  }
+  if text.find_bytes([stop]) is some(at) { replacing_escapes(text[at + 1..], stop) }
 }
