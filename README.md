@@ -74,26 +74,45 @@ parse and 0.2 s to write.
 
 ## What's proved
 
-- In any document that `parse` returns, or that `check` or `write` accepts:
-  - no two spans have the same id, and every link reaches a span
-  - no two spans cross in a layer that's in its `nested_layers`
-  - every span has pieces, and they're in order, inside the text and between characters. For `parse`
-    this is checked on every call, and a bug would panic.
-- `check` and `write` accept every such document that has no nested layers.
-- Once a closing tag, a pause or a resumption has been read, it's accepted exactly when there is one
-  span that it could belong to. It changes no other span.
-- Markup is refused if any span that was read is still open or paused at the end.
-- `parse`, `check` and `write` always end, and no index is out of range. No arithmetic overflows,
-  apart from a few counts of spans, which are checked at run time.
+A document is *valid* if ([src/rules.stet](src/rules.stet)):
+- every span has pieces, and they're in order, inside the text and between characters
+- no two spans have the same id, and every link reaches a span
+- no two spans cross in a layer that's in its `nested_layers`
+
+These hold for every input. The claims are in [spanmark.stet](spanmark.stet) and
+[proved.stet](proved.stet).
+
+- **The round trip.** Any valid document can be written, and its markup parses to an equal document,
+  with its spans sorted by their starts. That covers the text, offsets, names, layers, ids,
+  attributes, links and nested layers.
+- **`parse` returns what the markup says.** It accepts markup exactly when a slow, plain reader finds
+  a valid document in it, and returns that document. The reader is
+  [src/grammar.stet](src/grammar.stet) for the syntax, and [src/meaning.stet](src/meaning.stet) for
+  pairing and offsets. Text that has no `<` is kept as it is.
+- **It never guesses.** A closing tag, a pause or a resumption is accepted exactly when there is one
+  span that it could belong to, and changes no other span.
+- **Unfinished spans are reported.** Markup that leaves a span open or paused is refused. Unless a bad
+  tag stopped the parser first, there are as many `never_closed` problems as open spans, and as many
+  `never_resumed` ones as paused spans.
+- **`check` and `write` accept exactly the valid documents,** so a layer that is nested is accepted.
+  Each flaw that they report is real, so two spans that are said to cross do.
+- **Nothing crashes.** `parse`, `check` and `write` always end and never panic, though they can run
+  out of memory. On a parsed document, you can call `excerpts` and `start` and follow every link
+  without a panic. An `InvalidMarkup` has at least one problem, and its offsets can slice the markup.
+
+The proofs rely on the claims of Stet's standard library. Only `excerpts` and `start` check anything
+at run time that a caller can break, which is that a span you built fits the text and has pieces.
 
 ## What's only tested
 
-- **The round trip,** on generated documents, every set of three small spans, and damaged markup.
-- **Reading** tags, text and declarations, and the offsets that spans get. Every list of up to five
-  tags, from a choice of 20, is compared with a plain model.
-- **That a layer which is nested is accepted,** and that two spans which are reported really cross.
-  This is compared with a plain model too.
-- **That each problem is listed,** with its message and place.
-- **That no input reaches one of the package's own `panic` lines,** which state what its code assumes.
+- **That the plain reader has the syntax that's described above.** It's proved to agree with `parse`,
+  so a mistake in both would pass. The tests have examples of each rule, and a second model of
+  pairing. That's compared on every list of up to five tags from a choice of 20, on every list of up
+  to four from 40 that have layers and ids, and on longer lists that are generated.
+- **The details of a problem:** its message, which tags it points to, its line and column, the order
+  of the problems, and any kind but those of the unfinished spans.
+- **That every flaw is listed.** It's proved that an invalid document gets at least one.
+- **That the markup is tidy,** with marks only where they're needed, and inner spans closed first.
+- **`is_point`, and the value that `start` returns.**
 - **That time doesn't grow quadratically,** with 200,000 spans, layers or errors
   ([test/large.stet](test/large.stet)).
