@@ -1,33 +1,43 @@
-// Runs large documents through the built package. Each has a shape that would take hours if the
-// parser, the writer or a check were quadratic.
+// Runs large documents through the built package. Each has a shape that would go far over the
+// limits if the parser, the writer or a check were quadratic.
 
 import spanmark
+import tasks
 
 const count = 200_000
+
+// The slowest shape takes about 3 s in an unoptimized build.
+const limits = tasks.Limits { cpu: :total(30s), memory: 4 << 30 }
 
 data Mismatch { shape: Text }
 
 fn repeated(tag: fn(Int) -> Text) -> Text { List.filled_by(count, n => tag(n)).join("") }
 
 fn round_trip(shape: Str, markup: Str, spans: Int) {
-  start = Clock.monotonic()
-  document = spanmark.parse(markup)
-  parsed = Clock.monotonic()
-  written = spanmark.write(document)
-  Console.print(
-    "{shape}: {markup.size} bytes, parse {parsed - start}, write {Clock.monotonic() - parsed}"
-  )
-  if document.spans.size != spans or spanmark.parse(written) != document { fail Mismatch { shape } }
+  Console.print("{shape}: {markup.size} bytes")
+  tasks.isolated(limits, () => {
+    start = Clock.monotonic()
+    document = spanmark.parse(markup)
+    parsed = Clock.monotonic()
+    written = spanmark.write(document)
+    Console.print("  parse {parsed - start}, write {Clock.monotonic() - parsed}")
+    if document.spans.size != spans or spanmark.parse(written) != document {
+      fail Mismatch { shape }
+    }
+  })
 }
 
 fn refuse(shape: Str, markup: Str, places: Int) {
-  start = Clock.monotonic()
-  _ = spanmark.parse(markup) catch failure {
-    Console.print("{shape}: {markup.size} bytes, refused in {Clock.monotonic() - start}")
-    if failure.problems.sum(problem => 1 + problem.related.size) == places { return }
-  }
+  Console.print("{shape}: {markup.size} bytes")
+  tasks.isolated(limits, () => {
+    start = Clock.monotonic()
+    _ = spanmark.parse(markup) catch failure {
+      Console.print("  refused in {Clock.monotonic() - start}")
+      if failure.problems.sum(problem => 1 + problem.related.size) == places { return }
+    }
 
-  fail Mismatch { shape }
+    fail Mismatch { shape }
+  })
 }
 
 fn main() {
@@ -40,6 +50,9 @@ fn main() {
     count,
   )
   round_trip("many pieces", "<!nested><q>{"a<-q>b<+q>".repeat(count)}</q>", 1)
+  long_id = "x".repeat(20 * count)
+  pieces = "a<-q>b<+q>".repeat(count)
+  round_trip("many pieces and a long id", "<q#{long_id}>{pieces}</q>", 1)
   round_trip("many layers", repeated(n => "<!nested {n}><{n}:q>a</{n}:q>"), count)
   round_trip("chain of links", repeated(n => "<p#{n} next=#{(n + 1) % count}/>"), count)
   round_trip("many attributes", "<p{repeated(n => " a{n}=\"\"")}/>", 1)
