@@ -1,0 +1,76 @@
+// What's written once is paid for once. Each kind of large tag is tried with each kind of small one
+// that can follow it many times, so work that's done on the large one for each of the others goes
+// hundreds of times over the limits.
+
+import spanmark
+import tasks
+
+const count = 50_000
+
+// The slowest case takes about 0.3 s in an unoptimized build.
+const limits = tasks.Limits { cpu: :total(5s), memory: 1 << 30 }
+
+// The markup before and after the small tags. It has a span `q` that's open between the two.
+data Large { name: Text, before: Text, after: Text = "</q>" }
+
+// Markup that's repeated while that span is open. If it has a mistake, the whole is refused.
+data Small { name: Text, markup: Text, is_valid: Bool = true }
+
+data WrongVerdict {}
+
+fn large_parts() -> List<Large> {
+  long = "x".repeat(80 * count)
+  [
+    Large { name: "a long id", before: "<q#{long}>" },
+    Large { name: "a long mark", before: "<q~{long}>" },
+    Large { name: "a long attribute", before: "<q {long}=\"{long}\">" },
+    Large { name: "a long link", before: "<p#{long}/><q {long}=#{long}>" },
+    Large { name: "a long name", before: "<{long}><q>", after: "</q></{long}>" },
+    Large {
+      name: "a long layer",
+      before: "<!nested {long}><{long}:q><q>",
+      after: "</q></{long}:q>",
+    },
+    Large { name: "a long text", before: "<q>{long}" },
+    Large {
+      name: "many attributes",
+      before: "<q{List.filled_by(count, n => " a{n}=\"\"").join("")}>",
+    },
+    Large { name: "many links", before: "<q#q{" to=#q".repeat(count)}>" },
+  ]
+}
+
+const small_parts: List<Small> = [
+  Small { name: "pauses", markup: "a<-q>b<+q>" },
+  Small { name: "empty pauses", markup: "<-q><+q>" },
+  Small { name: "spans in its pauses", markup: "a<-q><q>b</q><+q>" },
+  Small { name: "spans inside it", markup: "<q~1>a</q~1>b" },
+  Small { name: "points", markup: "<q/>" },
+  Small { name: "declarations", markup: "<!nested>" },
+  Small { name: "unfinished spans", markup: "<p><-p>", is_valid: false },
+  Small { name: "repeated ids", markup: "<p#a/>", is_valid: false },
+  Small { name: "broken links", markup: "<p to=#a/>", is_valid: false },
+]
+
+// Does all that a caller would with the markup, and returns whether it was accepted.
+fn use_markup(markup: Str) -> Bool {
+  document = spanmark.parse(markup) catch failure {
+    _ = "{failure}"
+    return false
+  }
+
+  _ = spanmark.write(document)
+  true
+}
+
+fn main() {
+  for large in large_parts() {
+    for small in small_parts {
+      markup = "<!nested>{large.before}{small.markup.repeat(count)}{large.after}"
+      Console.print("{large.name}, and many {small.name}")
+      start = Clock.monotonic()
+      if tasks.isolated(limits, () => use_markup(markup)) != small.is_valid { fail WrongVerdict {} }
+      Console.print("  {Clock.monotonic() - start}")
+    }
+  }
+}
