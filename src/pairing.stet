@@ -9,16 +9,13 @@ import ./tags { Identifier, Label, Tag, TagKind }
 
 pub type State = open | paused | closed
 
-// Tells apart the unfinished spans that have one label.
-type Handle = given(Identifier) | position(Size)
-
-// The position of each unfinished draft, so that a tag finds its span without a search.
-type Waiting { groups: Map<(Label, State), Map<Handle, Size>> = Map() }
+// The positions of the unfinished drafts, by their labels and states.
+type Waiting { groups: Map<(Label, State), Set<Size>> = Map() }
 
 // A span as far as it has been read.
 pub data Draft {
   span: Span,
-  handle: Handle,
+  identifier: Identifier?,
   state: State,
   // The offsets in the markup of its first tag and its latest one.
   opened_at: Size,
@@ -28,25 +25,23 @@ pub data Draft {
 pub type Pairing {
   // These are in the order of their first tags.
   pub readonly drafts: List<Draft> = [],
+  // These two let a tag find its span without a search. An identifier can be long, and a pause
+  // needn't repeat it, so it's kept apart from the state, which a pause changes.
   waiting: Waiting = Waiting {},
+  identified: Map<(Label, Identifier), Size> = Map(),
 }
-  claim every index, draft in @drafts { is_listed(@waiting, draft, index) }
   claim every key: (Label, State) {
-    every handle: Handle {
-      if @waiting.find(key, handle) is some(index) {
-        index < @drafts.size and is_entry_for(key, handle, @drafts[index])
-      }
+    every index: Size {
+      @waiting.has(key, index) == (index < @drafts.size and is_waiting_as(key, @drafts[index]))
     }
   }
-  // A pause or a resumption never takes the entry of another draft.
-  claim every label: Label {
-    every handle: Handle {
-      @waiting.find((label, :open), handle) is none
-        or @waiting.find((label, :paused), handle) is none
-    }
+  claim every key, index in @identified {
+    index < @drafts.size and is_identified_as(key, @drafts[index])
   }
   claim every index, draft in @drafts {
-    if draft.handle is :position(own) { own == index }
+    if draft.state != :closed and draft.identifier is some(identifier) {
+      @identified.get((Label.of(draft.span), identifier)) == index
+    }
   }
   claim every draft in @drafts { draft.span.pieces.size > 0 }
 
@@ -122,16 +117,8 @@ fn Pairing.begin(edit self, take tag: Tag, state: State, at: Size, offset: Size)
       == plain_drafts(old @drafts) + [meaning.begun(PlainTag.of(old tag), offset)]
   }
 
-  index = @drafts.size
-  handle: Handle = if tag.identifier is some(identifier) {
-    :given(identifier)
-  } else {
-    :position(index)
-  }
-
-  namesake =
-    @waiting.find((tag.label, :open), handle) else @waiting.find((tag.label, :paused), handle)
-  if namesake is some(earlier) {
+  if tag.identifier is some(identifier)
+      and @identified.get((tag.label, identifier)) is some(earlier) {
     fail Finding {
       kind: :repeated_identifier,
       message: "{tag} repeats the identifier of an unfinished span",
@@ -140,7 +127,10 @@ fn Pairing.begin(edit self, take tag: Tag, state: State, at: Size, offset: Size)
     }
   }
 
-  if state != :closed { @waiting.put((tag.label, state), handle, index) }
+  if state != :closed {
+    @waiting.add((tag.label, state), @drafts.size)
+    if tag.identifier is some(identifier) { @identified[(tag.label, identifier)] = @drafts.size }
+  }
 
   span = Span {
     name: take tag.label.name,
@@ -151,7 +141,13 @@ fn Pairing.begin(edit self, take tag: Tag, state: State, at: Size, offset: Size)
     links: take tag.links,
   }
 
-  @drafts.push(Draft { span, handle, state, opened_at: at, changed_at: at })
+  @drafts.push(Draft {
+    span,
+    identifier: take tag.identifier,
+    state,
+    opened_at: at,
+    changed_at: at,
+  })
 }
 
 // Returns the position of the one draft in this state that the tag can belong to.
@@ -189,12 +185,12 @@ fn Pairing.candidates(self, tag: Tag, state: State) -> List<Size> {
   claim if result.size > 1 { result[0] != result[1] }
 
   if tag.identifier is some(identifier) {
-    index = @waiting.find((tag.label, state), :given(identifier)) else return []
-    return [index]
+    index = @identified.get((tag.label, identifier)) else return []
+    return if @drafts[index].state == state { [index] } else { [] }
   }
 
   group = @waiting.groups.get((tag.label, state)) else return []
-  group.values()
+  group.keys()
 }
 
 fn Pairing.unmatched(self, tag: Tag, state: State, at: Size) -> Finding {
@@ -232,8 +228,12 @@ fn Pairing.advance(edit self, index: Size, state: State, at: Size, offset: Size)
 
   edit draft = @drafts[index]
   label = Label.of(draft.span)
-  @waiting.remove((label, draft.state), draft.handle)
-  if state != :closed { @waiting.put((label, state), draft.handle, index) }
+  @waiting.remove((label, draft.state), index)
+  if state != :closed {
+    @waiting.add((label, state), index)
+  } else if draft.identifier is some(identifier) {
+    @identified.swap_remove((label, identifier))
+  }
 
   if state == :open {
     draft.span.pieces.push(Piece { start: offset, end: offset })
@@ -287,30 +287,22 @@ pub fn Pairing.unfinished(self) -> List<Finding> {
 
 pub fn Pairing.into_drafts(take self) -> List<Draft> { take @drafts }
 
-fn Waiting.find(self, key: (Label, State), handle: Handle) -> Size? {
-  group = try @groups.get(key)
-  group.get(handle)
+fn Waiting.add(edit self, key: (Label, State), index: Size) {
+  claim @has(key, index) and differs_only_at(self, old self, key, index)
+
+  @groups.get_or_insert(key, Set()).add(index)
 }
 
-fn Waiting.put(edit self, key: (Label, State), handle: Handle, index: Size) {
-  claim @find(key, handle) == index
-  claim differs_only_at(self, old self, key, handle)
+fn Waiting.remove(edit self, key: (Label, State), index: Size) {
+  proved require @has(key, index)
+  claim not @has(key, index) and differs_only_at(self, old self, key, index)
 
-  @groups.get_or_insert(key, Map())[handle] = index
-}
-
-fn Waiting.remove(edit self, key: (Label, State), handle: Handle) {
-  proved require @find(key, handle) is not none
-  claim @find(key, handle) is none
-  claim differs_only_at(self, old self, key, handle)
-
-  @groups[key].swap_remove(handle)
+  @groups[key].swap_remove(index)
 }
 
 pub Draft is Shown {
   fn text(self) -> Text {
-    identifier: Identifier? = if @handle is :given(given) { given } else { none }
-    "{Tag { kind: :open, label: Label.of(@span), identifier }}"
+    "{Tag { kind: :open, label: Label.of(@span), identifier: @identifier }}"
   }
 }
 
@@ -337,7 +329,7 @@ pub spec fn plain_drafts(drafts: [Draft]) -> List<PlainDraft> { drafts.map(plain
 pub spec fn plain_draft(draft: Draft) -> PlainDraft {
   PlainDraft {
     span: PlainSpan.of(draft.span),
-    identifier: if draft.handle is :given(given) { grammar.plain_identifier(given) } else { none },
+    identifier: grammar.plain_identifier(draft.identifier),
     state: draft.state,
   }
 }
@@ -347,7 +339,7 @@ pub spec fn could_own(draft: Draft, tag: Tag, state: State) -> Bool {
   draft.state == state
     and draft.span.layer == tag.label.layer
     and draft.span.name == tag.label.name
-    and (tag.identifier is none or (draft.handle is :given(own) and tag.identifier == own))
+    and (tag.identifier is none or tag.identifier == draft.identifier)
 }
 
 pub spec fn is_only_owner(drafts: [Draft], owner: Int, tag: Tag, state: State) -> Bool {
@@ -370,29 +362,23 @@ pub spec fn state_after(kind: TagKind) -> State {
   }
 }
 
-spec fn is_listed(waiting: Waiting, draft: Draft, index: Int) -> Bool {
-  draft.state == :closed
-    or (waiting.find((Label.of(draft.span), draft.state), draft.handle) is some(found)
-      and found == index)
+spec fn Waiting.has(self, key: (Label, State), index: Size) -> Bool {
+  @groups.get(key) is some(group) and group.has(index)
 }
 
-spec fn differs_only_at(
-  after: Waiting,
-  before: Waiting,
-  key: (Label, State),
-  handle: Handle,
-) -> Bool {
+spec fn differs_only_at(after: Waiting, before: Waiting, key: (Label, State), index: Size) -> Bool {
   every other_key: (Label, State) {
-    every other: Handle {
-      (other_key == key and other == handle)
-        or after.find(other_key, other) == before.find(other_key, other)
+    every other: Size {
+      (other_key == key and other == index)
+        or after.has(other_key, other) == before.has(other_key, other)
     }
   }
 }
 
-spec fn is_entry_for(key: (Label, State), handle: Handle, draft: Draft) -> Bool {
-  key.0 == Label.of(draft.span)
-    and key.1 == draft.state
-    and draft.state != :closed
-    and handle == draft.handle
+spec fn is_waiting_as(key: (Label, State), draft: Draft) -> Bool {
+  draft.state != :closed and key.0 == Label.of(draft.span) and key.1 == draft.state
+}
+
+spec fn is_identified_as(key: (Label, Identifier), draft: Draft) -> Bool {
+  draft.state != :closed and key.0 == Label.of(draft.span) and draft.identifier == key.1
 }
