@@ -35,6 +35,12 @@ test "a span that has an id needs no mark" {
     == "<q#1>a<q>bc</q#1>d</q>"
 }
 
+test "one ambiguous tag doesn't put a span's id on all the others" {
+  id = "x".repeat(1000)
+  markup = "<q#{id}>{"a<-q>b<+q>".repeat(100)}c<q>d</q#{id}>e</q>"
+  expect write(parse(markup)).size == markup.size
+}
+
 test "a document with a flaw isn't written" {
   expect written([span("q", [(0, 5)])]) fails spanmark.InvalidDocument { flaws: [:bad_pieces(0)] }
 }
