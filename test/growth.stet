@@ -22,6 +22,11 @@ fn large_parts() -> List<Large> {
   long = "x".repeat(80 * count)
   [
     Large { name: "a long id", before: "<q#{long}>" },
+    Large {
+      name: "a long id that one tag needs",
+      before: "<q#{long}>",
+      after: "a<-q><q>b<-q><+q#{long}>c</q><+q>d</q>",
+    },
     Large { name: "a long mark", before: "<q~{long}>" },
     Large { name: "a long attribute", before: "<q {long}=\"{long}\">" },
     Large { name: "a long link", before: "<p#{long}/><q {long}=#{long}>" },

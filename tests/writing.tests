@@ -1,5 +1,5 @@
 import spanmark { Document, Link, Piece, Span, parse, write }
-import ./helpers { span }
+import ./helpers { problems_of, span }
 
 fn written(spans: List<Span>) -> Text { write(Document { text: "abcd", spans }) }
 
@@ -112,6 +112,44 @@ fn document_from(text: Str, sketches: [Sketch]) -> Document {
 
 test "any text and spans come back the same" (text: Text, sketches: List<Sketch>) {
   expect_round_trip(document_from(text, sketches))
+}
+
+// Takes out each id and mark that the writer chose to put in, and expects the parser to miss it.
+// The spans have to be named q, with no markup characters in the text or the ids.
+fn expect_no_needless_identifier(document: Document) {
+  markup = write(document)
+  for at, byte in markup.bytes {
+    if byte is not '#' | '~' { continue }
+    is_first_tag = markup[..at].ends_with("<q")
+    if is_first_tag and byte == '#' { continue }
+    without = markup[..at] + markup[at + markup[at..].find_or_end('>')..]
+    expect problems_of(without).map(problem => problem.kind)
+      == [if is_first_tag { :unmatched } else { :ambiguous }]
+  }
+}
+
+test "three small spans get no id or mark that the parser could do without" {
+  shapes = small_shapes()
+  for a in shapes {
+    for b in shapes {
+      for c in shapes {
+        spans: List<Span> = [span("q", a), Span { ..span("q", b), id: "b" }, span("q", c)]
+        expect_no_needless_identifier(Document { text: "xy", spans })
+      }
+    }
+  }
+}
+
+test "no spans get an id or a mark that the parser could do without" (
+  shapes: List<(List<u8>, Bool)>,
+) {
+  var sketches = List<Sketch>()
+  for index, (cuts, has_id) in shapes {
+    id: Text? = if has_id { "{index}" } else { none }
+    sketches.push(Sketch { label: none, cuts, id, attributes: Map(), links: [] })
+  }
+
+  expect_no_needless_identifier(document_from("abcdefghijkl", sketches))
 }
 
 // The plain model of nesting: the bytes that a span covers.
