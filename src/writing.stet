@@ -35,7 +35,8 @@ pub fn write(document: Document) -> Text {
   }
 
   events = events_of(document.spans)
-  pairing_identifiers = identifiers_needed(document.spans, events)
+  is_ambiguous = find_ambiguous(document.spans, events)
+  pairing_identifiers = identifiers_needed(document.spans, events, is_ambiguous)
   proof schedule_cuts_text(document, events)
 
   var markup = "", written = 0
@@ -52,10 +53,15 @@ pub fn write(document: Document) -> Text {
 
     tags.write_text(edit markup, text_between(document, written, event.offset))
     written = event.offset
-    tags.write_tag(
-      edit markup,
-      tag_for(span_of(document.spans, event), event.step, pairing_identifiers.get(event.span)),
-    )
+
+    // An id can be long, so a later tag only repeats it if it has to.
+    needed: Identifier? = if event.step == 0 or is_ambiguous[at] {
+      pairing_identifiers.get(event.span)
+    } else {
+      none
+    }
+
+    tags.write_tag(edit markup, tag_for(span_of(document.spans, event), event.step, needed))
   }
 
   tags.write_text(edit markup, text_between(document, written, document.text.size))
@@ -156,10 +162,10 @@ fn in_order(brackets: [Bracket], spans: ProofOnly<List<Span>>) -> List<Event> {
   events
 }
 
-// Returns an identifier for each span that has a tag which would be ambiguous without one.
-fn identifiers_needed(spans: [Span], events: [Event]) -> Map<Size, Identifier> {
+// Returns, for each event, whether its tag could belong to several spans if it had no identifier.
+fn find_ambiguous(spans: [Span], events: [Event]) -> List<Bool> {
   proved require takes_steps_in_turn(events, spans)
-  claim are_identifiers_of(result, spans) and settles(result, spans, events, events.size)
+  claim result.size == events.size and flags_ambiguous(result, spans, events)
 
   prove every label: Label {
     is_count_of(Unfinished {}, spans, events, 0, PlainLabel.of(label))
@@ -168,34 +174,51 @@ fn identifiers_needed(spans: [Span], events: [Event]) -> Map<Size, Identifier> {
     none_wait_at_first(spans, events, spans.size, PlainLabel.of(label), :paused)
   }
 
-  var needed = Map<Size, Identifier>(), marks = 0, counts = Map<Label, Unfinished>()
+  var is_ambiguous = List<Bool>(), counts = Map<Label, Unfinished>()
   for at, event in events {
-    invariant are_counts(counts, spans, events, at) and settles(needed, spans, events, at)
-    invariant are_identifiers_of(needed, spans)
-      and are_marks_up_to(needed, marks)
-      and 0 <= marks <= at
+    invariant are_counts(counts, spans, events, at)
+    invariant is_ambiguous.size == at and flags_ambiguous(is_ambiguous, spans, events)
 
     span = span_of(spans, event)
     kind = kind_of(span, event.step)
     edit unfinished = counts.get_or_insert(Label.of(span), Unfinished {})
     prove is_count_of(unfinished, spans, events, at, label_of(span))
-    proof lone_span_is_clear(spans, events, at, unfinished)
-    if unfinished.is_ambiguous(kind) and not needed.has(event.span) {
-      if span.id is some(id) {
-        needed[event.span] = :id(id)
-      } else {
-        marks += 1
-        proof int_reads_back(marks, 0)
-        needed[event.span] = :mark("{marks}")
-      }
-    }
-
+    proof only_lone_span_is_clear(spans, events, at, unfinished)
+    is_ambiguous.push(unfinished.is_ambiguous(kind))
     unfinished.count(kind)
     prove every label: Label {
       is_count_of(counts.get(label) else Unfinished {}, spans, events, at + 1, PlainLabel.of(label))
     } by {
       event_moves_one_span(spans, events, at, spans.size, PlainLabel.of(label), :open)
       event_moves_one_span(spans, events, at, spans.size, PlainLabel.of(label), :paused)
+    }
+  }
+
+  is_ambiguous
+}
+
+// Returns an identifier for each span that has an ambiguous tag.
+fn identifiers_needed(
+  spans: [Span],
+  events: [Event],
+  is_ambiguous: [Bool],
+) -> Map<Size, Identifier> {
+  proved require takes_steps_in_turn(events, spans)
+  proved require is_ambiguous.size == events.size, flags_ambiguous(is_ambiguous, spans, events)
+  claim are_identifiers_of(result, spans) and settles(result, spans, events, events.size)
+
+  var needed = Map<Size, Identifier>(), marks = 0
+  for at, event in events {
+    invariant are_identifiers_of(needed, spans) and settles(needed, spans, events, at)
+    invariant are_marks_up_to(needed, marks) and 0 <= marks <= at
+
+    if not is_ambiguous[at] or needed.has(event.span) { continue }
+    if span_of(spans, event).id is some(id) {
+      needed[event.span] = :id(id)
+    } else {
+      marks += 1
+      proof int_reads_back(marks, 0)
+      needed[event.span] = :mark("{marks}")
     }
   }
 

@@ -27,7 +27,7 @@ test "a mark is added only where a tag would be ambiguous" {
   expect written([span("q", [(0, 2)]), span("q", [(2, 4)])]) == "<q>ab</q><q>cd</q>"
   expect written([span("q", [(0, 3)]), span("q", [(1, 4)])]) == "<q~1>a<q>bc</q~1>d</q>"
   expect written([span("q", [(0, 1), (2, 3)]), span("q", [(1, 2), (3, 4)])])
-    == "<q~1>a<-q~1><q>b<-q><+q~1>c</q~1><+q>d</q>"
+    == "<q~1>a<-q><q>b<-q><+q~1>c</q><+q>d</q>"
 }
 
 test "a span that has an id needs no mark" {
@@ -140,9 +140,11 @@ test "three small spans get no id or mark that the parser could do without" {
   }
 }
 
-test "no spans get an id or a mark that the parser could do without" (
-  shapes: List<(List<u8>, Bool)>,
-) {
+// The markup is parsed again for each tag, so these are kept short.
+type Cuts = List<u8> where it.size <= 8
+type Shapes = List<(Cuts, Bool)> where it.size <= 8
+
+test "no spans get an id or a mark that the parser could do without" (shapes: Shapes) {
   var sketches = List<Sketch>()
   for index, (cuts, has_id) in shapes {
     id: Text? = if has_id { "{index}" } else { none }

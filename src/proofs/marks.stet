@@ -1,4 +1,4 @@
-// Why no tag that the writer leaves without an identifier is ambiguous.
+// Why the writer repeats an identifier on just those tags that would be ambiguous without it.
 
 part of writing
 
@@ -153,6 +153,17 @@ proof fn waiting_spans_are_counted(
     }
   }
 
+  claim if total >= 1 {
+    any a in 0..end { is_waiting(spans, events, count, a, label, state) }
+  }
+
+  claim if total >= 2 {
+    any a in 0..end {
+      is_waiting(spans, events, count, a, label, state)
+        and any b in 0..a { is_waiting(spans, events, count, b, label, state) }
+    }
+  }
+
   decreases end
 
   if end > 0 {
@@ -193,14 +204,18 @@ spec fn is_clear(spans: [Span], events: [Event], at: Int) -> Bool {
   }
 }
 
-proof fn lone_span_is_clear(spans: [Span], events: [Event], at: Int, unfinished: Unfinished) {
+spec fn flags_ambiguous(flags: [Bool], spans: [Span], events: [Event]) -> Bool {
+  every at, flag in flags { flag == not is_clear(spans, events, at) }
+}
+
+proof fn only_lone_span_is_clear(spans: [Span], events: [Event], at: Int, unfinished: Unfinished) {
   require takes_steps_in_turn(events, spans), 0 <= at < events.size
 
   spec span = spans[events[at].span]
 
   require is_count_of(unfinished, spans, events, at, label_of(span))
 
-  claim unfinished.is_ambiguous(kind_at(span, events[at].step)) or is_clear(spans, events, at)
+  claim unfinished.is_ambiguous(kind_at(span, events[at].step)) == not is_clear(spans, events, at)
 
   waiting_spans_are_counted(
     spans,
@@ -234,4 +249,15 @@ spec fn are_marks_up_to(needed: Map<Size, Identifier>, marks: Int) -> Bool {
   every _, identifier in needed {
     if identifier is :mark(mark) { parsed_int(mark) is some(number) and number <= marks }
   }
+}
+
+// A span's first tag has the identifier that the span needs, and so has each ambiguous one.
+spec fn needed_at(
+  spans: [Span],
+  events: [Event],
+  needed: Map<Size, Identifier>,
+  at: Int,
+) -> Identifier? {
+  event = try events.get(at)
+  if event.step == 0 or not is_clear(spans, events, at) { needed.get(event.span) } else { none }
 }

@@ -131,7 +131,7 @@ proof fn next_tag_is_paired(
   require are_drafts_at(drafts, spans, events, needed, at)
 
   spec event = events[at]
-  spec tag = tag_at(spans[event.span], event.step, needed.get(event.span))
+  spec tag = tag_at(spans[event.span], event.step, needed_at(spans, events, needed, at))
   claim meaning.with_tag(drafts, tag, event.offset) is some(next)
     and are_drafts_at(next, spans, events, needed, at + 1)
 
@@ -175,7 +175,7 @@ spec fn paired(
   decreases count
 
   event = events.get(count - 1) else return []
-  tag = tag_at(try spans.get(event.span), event.step, needed.get(event.span))
+  tag = tag_at(try spans.get(event.span), event.step, needed_at(spans, events, needed, count - 1))
   meaning.with_tag(try paired(spans, events, needed, count - 1), tag, event.offset)
 }
 

@@ -48,7 +48,7 @@ spec fn tagged(
   span = document.spans.get(event.span) else return []
   tagged(document, events, needed, count - 1)
     + spelling.escaped(stretch(document.text, offset_after(events, count - 1), event.offset), '<')
-    + spelling.tag(tag_at(span, event.step, needed.get(event.span)))
+    + spelling.tag(tag_at(span, event.step, needed_at(document.spans, events, needed, count - 1)))
 }
 
 // Whether the events cut the text into stretches, from its start.
@@ -108,7 +108,11 @@ proof fn tags_read_back(
 
   if count > 0 and paired(document.spans, events, needed, count - 1) is some(drafts) {
     event = events[count - 1]
-    tag = tag_at(document.spans[event.span], event.step, needed.get(event.span))
+    tag = tag_at(
+      document.spans[event.span],
+      event.step,
+      needed_at(document.spans, events, needed, count - 1),
+    )
     before = stretch(document.text, 0, offset_after(events, count - 1))
     between = stretch(document.text, offset_after(events, count - 1), event.offset)
     at_text = spelling.escaped(between, '<') + (spelling.tag(tag) + rest)
