@@ -2,6 +2,7 @@
 
 import ./document { Document, Piece, Span, is_index_by_id }
 import ./nesting
+import ./problems
 import ./rules
 
 // One thing that's wrong with a document. Each number is a position in its list of spans.
@@ -22,7 +23,8 @@ Flaw is Shown {
       :bad_pieces(span) =>
         "span {span} needs pieces that are in order, inside the text and between characters"
       :repeated_id(span, earlier) => "span {span} has the same id as span {earlier}"
-      :broken_link(span, target) => "span {span} links to #{target}, but no span has that id"
+      :broken_link(span, target) =>
+        "span {span} links to #{problems.printable(target)}, but no span has that id"
       :crossing(span, earlier) => "span {span} crosses span {earlier} in a nested layer"
     }
   }

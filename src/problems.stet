@@ -1,5 +1,7 @@
 // What can be wrong with markup, and where.
 
+import error
+
 pub type ProblemKind =
   // A tag is malformed, or a `<` starts no tag.
   | syntax
@@ -66,12 +68,16 @@ pub fn locate(markup: Str, take findings: List<Finding>) -> InvalidMarkup {
   InvalidMarkup {
     problems: findings.map(finding => Problem {
       kind: finding.kind,
-      message: finding.message,
+      message: printable(finding.message),
       place: place_at(places, finding.at),
       related: finding.related.map(offset => place_at(places, offset)),
     }),
   }
 }
+
+// A message quotes names, which can hold anything, such as a line break or a terminal's escape
+// code.
+pub fn printable(message: Str) -> Text { error.printable(message, Size.max_items()) }
 
 // This makes one pass, since looking up each offset would be quadratic on a single long line.
 fn places_of(markup: Str, offsets: [Size]) -> Map<Size, Place> {
