@@ -7,19 +7,28 @@ import ./src/rules
 
 // Any valid document can be written, and the markup parses to an equal document, with its spans
 // sorted by their starts.
+pub proof fn round_trip(document: Document, spans: List<Span>) {
+  require rules.is_valid(document), rules.is_sorted_by_start(spans, document.spans)
+
+  spec sorted = Document { ..document, spans }
+
+  claim write(document) returns markup and parse(markup) returns parsed and parsed == sorted
+
+  order_keeps_validity(document, spans)
+  if write(document) returns markup and parse(markup) returns parsed {
+    meaning.plain_document_loses_nothing(parsed, sorted)
+  }
+}
+
+// The same, as a caller would test it. This shows that the sorted list above always exists.
 pub fn survives_round_trip(document: Document) -> Bool {
   claim if rules.is_valid(document) { succeeds and result }
 
   markup = write(document)
   var spans = copy document.spans
   spans.sort_by_int(span => span.start())
-  sorted = Document { ..document, spans }
-  prove rules.is_sorted_by_start(sorted.spans, document.spans)
-  proof order_keeps_validity(document, sorted.spans)
-
-  parsed = parse(markup)
-  proof meaning.plain_document_loses_nothing(parsed, sorted)
-  parsed == sorted
+  proof round_trip(document, spans)
+  parse(markup) == Document { ..document, spans }
 }
 
 // The spans of a parsed document can be used as they are, with no checks of the caller's own.
