@@ -48,6 +48,11 @@ test "a point is one empty piece" {
   expect not span("q", [(2, 2), (4, 4)]).is_point()
 }
 
+test "a span starts where its first piece does, even if that's empty" {
+  expect span("w", [(2, 3)]).start() == 2
+  expect span("q", [(1, 1), (4, 6)]).start() == 1
+}
+
 type Name = a | b | c
 type Extent = left | right | whole | outside
 
