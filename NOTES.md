@@ -3,12 +3,25 @@
 ## Open questions
 SPEC.md gives no syntax, so the one in README.md is our own. These are our readings of the rest.
 
+- **May a tag have both an id and a mark, as in `<q#a~1>`?** We say no, so the writer has to repeat a
+  span's id on each of its ambiguous tags. Markup that's made for the purpose, with a very long id,
+  then grows quadratically when it's parsed and written back, and about 2 MB of it could use up the
+  memory. That's a hole in rule 7. Allowing both would close it for parsed documents, but changes the
+  format. A limit on the size that `write` returns would close it for all, but refuses valid ones.
+- **Should a bare name refuse curly quotes and no-break spaces?** We say no: any character beyond
+  ASCII is part of a name. So `<!nested “verse”>` declares a layer whose name has the quotes, and
+  `verse` goes unchecked with no error, as it does if the name is misspelled. Refusing them would
+  catch markup from a word processor, but would also refuse some that parses today.
+- **Is a paused span reported if a bad tag stops the parser first?** We say no. The markup is refused
+  for that tag alone, since whether the span resumes later would be a guess.
+- **Is a byte order mark text?** We say yes. It counts in offsets, and a declaration that follows it
+  doesn't have its line to itself, so the line break stays. The other way is to drop a leading one.
 - **Should a strictly nested layer settle `<s><s></s></s>` by itself?** We say no. SPEC.md makes an
   ambiguous closing tag an error and names only an identifier as the way out, so declaring a layer
   never changes how tags are paired.
 - **Is nesting about the order of the tags, or about the text?** We say the text, since a set of
   spans that was made by a program has no tags. So `<a><b>x</a></b>` is nested. Spans in several
-  pieces may take turns, as long as they share no text.
+  pieces may take turns, as long as they share no text, and an empty piece never crosses anything.
 - **What does an offset count?** Bytes of UTF-8, which is what slices a Stet string.
 
 ## Rules that must always hold
@@ -22,8 +35,9 @@ SPEC.md gives no syntax, so the one in README.md is our own. These are our readi
 7. No markup and no set of spans, however damaged, crashes my program.
 
 ## Other rules
-- Parsing stops at the first tag that's malformed or can't be paired, and reports only that one.
-  Otherwise it reports all the unfinished spans, repeated ids and broken links together.
+- Parsing stops at the first tag that's malformed, can't be paired, or has the label and identifier
+  of an unfinished span, and reports only that one. Otherwise it reports all the unfinished spans,
+  repeated ids and broken links together.
 - Each nested layer reports at most one pair of spans that cross, and none while any span is
   unfinished or has bad pieces.
 - A paused span has to resume before it closes. While it's paused, it doesn't make another span's

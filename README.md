@@ -53,7 +53,7 @@ In a nested layer, any two spans either share no text, or one has all of the oth
 | Call | What it does |
 |-|-|
 | `parse(markup)` | Returns a `Document`, or fails with `InvalidMarkup`. Each of its `problems` has a `kind`, a `message`, a `place` with a line and a column, and the places of `related` tags. |
-| `write(document)` | Returns markup, with marks wherever they're needed. It fails as `check` does. |
+| `write(document)` | Returns markup. It adds a mark, or repeats an id, only where a tag would be ambiguous. It fails as `check` does. |
 | `check(document)` | Fails with `InvalidDocument` if a document has `flaws`: bad pieces, a repeated id, a broken link, or spans that cross in a nested layer. |
 | `document.excerpts(span)` | Returns the text of each piece. It panics if the span doesn't fit the text. |
 | `document.index_by_id()` | Returns a map from each id to its span's position, for following links. |
@@ -70,7 +70,12 @@ Parsing what `write` returned gives an equal document, with its spans sorted by 
 that start together keep their order, so list the outer one first if you want its tag outside.
 
 There are no limits on size or depth. A transcript of 18 MB with 800,000 spans took about 0.6 s to
-parse and 0.2 s to write.
+parse and 0.5 s to write.
+
+What `write` returns can be far larger than the document, since each tag repeats its span's name and
+layer, and each ambiguous one its id. It can also be far larger than the markup that was parsed, since
+tags at one offset may change order: 124 KB that was made for the purpose came back as 160 MB. So
+limit the length of ids before you write back a stranger's markup.
 
 ## What's proved
 
@@ -93,7 +98,7 @@ These hold for every input. The claims are in [spanmark.stet](spanmark.stet) and
   span that it could belong to, and changes no other span.
 - **Unfinished spans are reported.** Markup that leaves a span open or paused is refused. Unless a bad
   tag stopped the parser first, there are as many `never_closed` problems as open spans, and as many
-  `never_resumed` ones as paused spans.
+  `never_resumed` ones as paused spans. Which tags they point to is only tested.
 - **`check` and `write` accept exactly the valid documents,** so a layer that is nested is accepted.
   Each flaw that they report is real, so two spans that are said to cross do.
 - **Nothing crashes.** `parse`, `check` and `write` always end and never panic, though they can run
@@ -110,9 +115,13 @@ at run time that a caller can break, which is that a span you built fits the tex
   pairing. That's compared on every list of up to five tags from a choice of 20, on every list of up
   to four from 40 that have layers and ids, and on longer lists that are generated.
 - **The details of a problem:** its message, which tags it points to, its line and column, the order
-  of the problems, and any kind but those of the unfinished spans.
-- **That every flaw is listed.** It's proved that an invalid document gets at least one.
-- **That the markup is tidy,** with marks only where they're needed, and inner spans closed first.
+  of the problems, and any kind but those of the unfinished spans. A problem or a flaw prints as one
+  line, with any control characters escaped.
+- **That every flaw is listed,** apart from crossings. A layer gets at most one of those, and none
+  while any span has bad pieces. It's proved that an invalid document gets at least one flaw.
+- **That the markup is tidy,** with no id or mark that the parser could do without, and inner spans
+  closed first.
 - **`is_point`, and the value that `start` returns.**
 - **That time doesn't grow quadratically,** with 200,000 spans, layers or errors
-  ([test/large.stet](test/large.stet)).
+  ([test/large.stet](test/large.stet)), or with one very large tag among many small ones
+  ([test/growth.stet](test/growth.stet)). The exception is the size of what `write` returns, as above.
