@@ -174,14 +174,4 @@ pub proof fn plain_document_loses_nothing(a: Document, b: Document) {
   require PlainDocument.of(a) == PlainDocument.of(b)
   claim a == b
   claim if rules.is_valid(a) { rules.is_valid(b) }
-
-  prove a.spans.size == b.spans.size
-
-  prove every i in 0..a.nested_layers.keys().size {
-    a.nested_layers.keys()[i] == b.nested_layers.keys()[i]
-  } by {
-    prove plain_layers(a.nested_layers)[i] == plain_layers(b.nested_layers)[i]
-  }
-
-  prove a.nested_layers == b.nested_layers
 }
