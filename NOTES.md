@@ -12,17 +12,8 @@ SPEC.md gives no syntax, so the one in README.md is our own. These are our readi
   ASCII is part of a name. So `<!nested “verse”>` declares a layer whose name has the quotes, and
   `verse` goes unchecked with no error, as it does if the name is misspelled. Refusing them would
   catch markup from a word processor, but would also refuse some that parses today.
-- **Is a paused span reported if a bad tag stops the parser first?** We say no. The markup is refused
-  for that tag alone, since whether the span resumes later would be a guess.
 - **Is a byte order mark text?** We say yes. It counts in offsets, and a declaration that follows it
   doesn't have its line to itself, so the line break stays. The other way is to drop a leading one.
-- **Should a strictly nested layer settle `<s><s></s></s>` by itself?** We say no. SPEC.md makes an
-  ambiguous closing tag an error and names only an identifier as the way out, so declaring a layer
-  never changes how tags are paired.
-- **Is nesting about the order of the tags, or about the text?** We say the text, since a set of
-  spans that was made by a program has no tags. So `<a><b>x</a></b>` is nested. Spans in several
-  pieces may take turns, as long as they share no text, and an empty piece never crosses anything.
-- **What does an offset count?** Bytes of UTF-8, which is what slices a Stet string.
 
 ## Rules that must always hold
 1. What I write and parse again comes back with the same text, offsets, attributes, ids and links.
@@ -36,8 +27,12 @@ SPEC.md gives no syntax, so the one in README.md is our own. These are our readi
 
 ## Other rules
 - Parsing stops at the first tag that's malformed, can't be paired, or has the label and identifier
-  of an unfinished span, and reports only that one. Otherwise it reports all the unfinished spans,
-  repeated ids and broken links together.
+  of an unfinished span, and reports that one alone, even if a span is paused. Otherwise it reports
+  all the unfinished spans, repeated ids and broken links together.
+- Declaring a layer nested never changes how tags pair, so `<s><s></s></s>` is ambiguous there too.
+- Nesting is about the text, and not the order of the tags, so `<a><b>x</a></b>` is nested. Spans in
+  several pieces may take turns, as long as they share no text, and an empty piece crosses nothing.
+- Offsets count bytes of UTF-8, both in the text and in the markup.
 - Each nested layer reports at most one pair of spans that cross, and none while any span is
   unfinished or has bad pieces.
 - A paused span has to resume before it closes. While it's paused, it doesn't make another span's
@@ -54,3 +49,4 @@ SPEC.md gives no syntax, so the one in README.md is our own. These are our readi
 - A declaration may stand anywhere and covers the whole document. The writer puts them first.
 - `<q></q>` and `<q/>` are the same point. Pieces that are empty or touch are never merged.
 - Tags at one offset may be written in another order than they were read, since only offsets are kept.
+- The package has no licence file, since the owner wants none for now.
