@@ -137,8 +137,30 @@ pub spec fn name(input: [u8]) -> (List<u8>, List<u8>)? {
 }
 
 pub spec fn word(input: [u8]) -> (List<u8>, List<u8>) {
-  end = input.find_where(byte => not is_name_byte(byte)) else input.size
+  end = word_end(input, 0)
   (input[..end], input[end..])
+}
+
+// Returns the first position, from `at` on, that can't be part of a bare name.
+pub spec fn word_end(input: [u8], at: Int) -> Int {
+  claim at <= result <= max(at, input.size)
+  claim every i in at..result { is_bare_at(input, i) }
+  claim not is_bare_at(input, result)
+  decreases input.size - at
+
+  if is_bare_at(input, at) { word_end(input, at + 1) } else { at }
+}
+
+pub spec fn is_bare_at(input: [u8], at: Int) -> Bool {
+  0 <= at < input.size
+    and is_name_byte(input[at])
+    and not (utf8_whole(input, at) and needs_quotes(utf8_point(input, at)))
+}
+
+// The code points beyond ASCII that a bare name can't have.
+pub spec fn needs_quotes(code: Int) -> Bool {
+  code is 0x80..=0xa0 | 0xab | 0xbb | 0x2000..=0x200b | 0x2018..=0x201f
+    or code is 0x2028 | 0x2029 | 0x202f | 0x205f | 0x3000 | 0xfeff
 }
 
 pub spec fn is_name_byte(byte: u8) -> Bool {

@@ -31,7 +31,7 @@ pub proof fn quoted_reads_back(text: [u8], rest: [u8]) {
 }
 
 pub spec fn is_word(text: [u8]) -> Bool {
-  every byte in text { grammar.is_name_byte(byte) }
+  every at in 0..text.size { grammar.is_bare_at(text, at) }
 }
 
 pub proof fn word_reads_back(text: [u8], rest: [u8]) {

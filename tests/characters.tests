@@ -30,3 +30,50 @@ test "a name that has one is written in quotes" {
   expect write(document) == `<q#"O’Brien">x</q>`
   expect parse(write(document)) == document
 }
+
+const ranges: List<(u32, u32)> = [
+  (0x80, 0xa0),
+  (0xab, 0xab),
+  (0xbb, 0xbb),
+  (0x2000, 0x200b),
+  (0x2018, 0x201f),
+  (0x2028, 0x2029),
+  (0x202f, 0x202f),
+  (0x205f, 0x205f),
+  (0x3000, 0x3000),
+  (0xfeff, 0xfeff),
+]
+
+fn is_listed(code: u32) -> Bool { ranges.any(((first, last)) => first <= code <= last) }
+
+// This has every part of a tag and a declaration. Its quotes and brackets have no other use.
+const sample = `<!nested v ><!nested>a<v:l#a n = "1" to=#b>b<q~1>c<-q~1 ></v:l#a><"p"#b /><+q></q>`
+
+test "each is refused by name wherever it's in a tag, unless it's in quotes" {
+  (first, last) = each(ranges)
+  c = Char.of(each(first..=last)) else panic("the ranges have no surrogates")
+  var is_in_tag = false, is_in_quotes = false
+  for at, byte in sample.bytes {
+    markup = "{sample[..at]}{c}{sample[at..]}"
+    if is_in_tag and not is_in_quotes {
+      expect_refused_for(markup, "U+{Int(c).hex(4).upper_ascii()}")
+      expect problems_of(markup)[0].place.offset == at
+    } else if at > 0 {
+      expect write(parse(markup)).count("{c}") == 1
+    }
+
+    if byte is '<' | '>' { is_in_tag = byte == '<' }
+    if byte == '"' { is_in_quotes = not is_in_quotes }
+  }
+}
+
+test "of all the characters beyond ASCII, just those need quotes" {
+  set_time_limit(120s)
+  for code in u32(0x80)..=0x10_ffff {
+    c = Char.of(code) else continue
+    document = Document { text: "", spans: [span("a{c}", [(0, 0)])] }
+    markup = write(document)
+    expect markup == if is_listed(code) { "<\"a{c}\"/>" } else { "<a{c}/>" }
+    expect parse(markup) == document
+  }
+}
