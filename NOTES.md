@@ -8,10 +8,6 @@ SPEC.md gives no syntax, so the one in README.md is our own. These are our readi
   then grows quadratically when it's parsed and written back, and about 2 MB of it could use up the
   memory. That's a hole in rule 7. Allowing both would close it for parsed documents, but changes the
   format. A limit on the size that `write` returns would close it for all, but refuses valid ones.
-- **Should a bare name refuse curly quotes and no-break spaces?** We say no: any character beyond
-  ASCII is part of a name. So `<!nested “verse”>` declares a layer whose name has the quotes, and
-  `verse` goes unchecked with no error, as it does if the name is misspelled. Refusing them would
-  catch markup from a word processor, but would also refuse some that parses today.
 - **Is a byte order mark text?** We say yes. It counts in offsets, and a declaration that follows it
   doesn't have its line to itself, so the line break stays. The other way is to drop a leading one.
 
@@ -44,6 +40,7 @@ SPEC.md gives no syntax, so the one in README.md is our own. These are our readi
 - Attributes and links go on a span's first tag. An attribute can't be given twice, but a link's role
   can. Links may point forward, form cycles or reach their own span.
 - A `<` that starts no tag is an error, and isn't taken as text.
+- A problem with a character that needs quotes points at that character, and not at its tag's start.
 - Names are compared byte by byte. Text, spaces and line endings are kept as they are, except that a
   declaration with a line to itself takes its line break with it.
 - A declaration may stand anywhere and covers the whole document. The writer puts them first.

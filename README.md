@@ -39,8 +39,14 @@ fn main() {
 | `<!nested verse>` | A declaration that a layer is strictly nested. `<!nested>` is for the layer `""`. |
 | `<<` | A `<` in the text. Nothing else needs escaping. |
 
-A name, layer, id or mark is made of ASCII letters and digits, `_`, `-`, `.` and any characters
-beyond ASCII. Put any other in quotes, as in `<pos:"PRP$">`, and also a name or layer that starts with `-`.
+A name, layer, id, mark, attribute name, role or link target is made of ASCII letters and digits, `_`,
+`-`, `.` and most characters beyond ASCII. Put any other in quotes, as in `<pos:"PRP$">`, and also a
+name or layer that starts with `-`.
+
+The characters beyond ASCII that need quotes are those that look like a quote, a space or nothing:
+U+0080 to U+00A0, U+00AB, U+00BB, U+2000 to U+200B, U+2018 to U+201F, U+2028, U+2029, U+202F, U+205F,
+U+3000 and U+FEFF. In a tag or a declaration, outside quotes, each is a syntax error whose message
+names it. So `<!nested “verse”>` is refused, and `<q#"O’Brien">` isn't.
 
 A closing tag or a pause belongs to an open span with the same layer and name, and a resumption to a
 paused one. If there are several, it has to repeat the id or mark of its opening tag. So

@@ -90,7 +90,9 @@ pub fn read_declaration(edit scanner: Scanner) -> Text? fails Finding {
   at = scanner.offset()
   if not scanner.eat("<!") { return none }
   if read_word(edit scanner) != "nested" {
-    fail Finding { kind: :syntax, message: "expected `<!nested LAYER>`", at }
+    form = "`<!nested LAYER>`"
+    if scanner.peek() is some(next) and is_lookalike(next) { fail expected(scanner, form) }
+    fail Finding { kind: :syntax, message: "expected {form}", at }
   }
 
   skip_spaces(edit scanner)
@@ -289,11 +291,24 @@ inline fn skip_spaces(edit scanner: Scanner) {
 }
 
 fn is_name_char(c: Char) -> Bool {
-  c is 'a'..='z' | 'A'..='Z' | '0'..='9' | '_' | '-' | '.' or Int(c) > 127
+  c is 'a'..='z' | 'A'..='Z' | '0'..='9' | '_' | '-' | '.' or (Int(c) > 127 and not is_lookalike(c))
+}
+
+// Whether a character beyond ASCII looks like a quote, a space or nothing at all. A word processor
+// slips these in, and a bare name that took one wouldn't be the name that its author sees.
+fn is_lookalike(c: Char) -> Bool {
+  Int(c) is 0x80..=0xa0 | 0xab | 0xbb | 0x2000..=0x200b | 0x2018..=0x201f
+    or Int(c) is 0x2028 | 0x2029 | 0x202f | 0x205f | 0x3000 | 0xfeff
 }
 
 fn expected(scanner: Scanner, what: Str) -> Finding {
-  Finding { kind: :syntax, message: "expected {what}", at: scanner.offset() }
+  var message = "expected {what}"
+  if scanner.peek() is some(next) and is_lookalike(next) {
+    code = Int(next).hex(4).upper_ascii()
+    message.add(", but found U+{code}, which a tag can only have inside straight quotes")
+  }
+
+  Finding { kind: :syntax, message, at: scanner.offset() }
 }
 
 pub fn write_tag(edit markup: Text, tag: Tag) {

@@ -44,11 +44,17 @@ test complaint {
   "<q#a~1>"         => "4: expected `>` to end the tag"
   "<q"              => "2: expected `>` to end the tag"
   "<q who>"         => "6: expected `=` after the attribute's name"
-  "<q who=“Ann”>"   => "7: expected a value in double quotes"
+  "<q who=Ann>"     => "7: expected a value in double quotes"
   `<q who="Ann>`    => "7: this quote is never closed"
   `<q n="1" n="2">` => "9: the attribute n is given twice"
   `</q n="1">`      => "4: expected `>` to end the tag"
   "</q/>"           => "3: expected `>` to end the tag"
+}
+
+test "a curly quote is named, since it looks like the straight one that's expected" {
+  expect complaint("<q who=“Ann”>")
+    == "7: expected a value in double quotes, but found U+201C, "
+      + "which a tag can only have inside straight quotes"
 }
 
 test "text and a tag read back as they were written" (text: Text, given: Tag) {

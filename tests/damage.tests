@@ -21,6 +21,7 @@ const fragments: List<Text> = [
   " ",
   "\r\n",
   "é",
+  "\u{a0}",
   "q",
   "<q>",
   "</q>",

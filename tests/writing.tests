@@ -227,6 +227,8 @@ test "the markup's own characters can be anywhere" {
     "\r\n",
     "\u{0}",
     "é",
+    "’",
+    "\u{a0}",
   )
   sketch = Sketch {
     label: (odd, odd),
