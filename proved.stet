@@ -44,15 +44,15 @@ pub fn uses_every_span(markup: Str) {
   }
 }
 
-// Text that has no `<` is kept as it is.
+// Text that has no `<` is kept as it is, apart from one byte order mark at its start.
 pub proof fn bare_text_is_kept(text: Str) {
   require not text.has('<')
 
-  spec bare = Document { text }
+  spec bare = Document { text: text.trim_prefix("\u{feff}") }
 
   claim parse(text) == bare
 
-  bare_text_is_read_whole(text)
+  bare_text_is_read_whole(bare.text)
   prove meaning.document_in(text) == PlainDocument.of(bare)
   prove rules.is_valid(bare)
   if parse(text) returns parsed { meaning.plain_document_loses_nothing(parsed, bare) }

@@ -125,8 +125,11 @@ pub spec fn declaration(input: [u8], is_first_on_line: Bool) -> (List<u8>, List<
 
 // Whether the input, which is the end of the markup, starts a line of it.
 pub spec fn starts_line(markup: [u8], input: [u8]) -> Bool {
-  input.size == markup.size or markup.get(markup.size - input.size - 1) == '\n'
+  input.size == without_bom(markup).size or markup.get(markup.size - input.size - 1) == '\n'
 }
+
+// Drops one byte order mark from the very start.
+pub spec fn without_bom(markup: [u8]) -> List<u8> { after(markup, "\u{feff}") else markup }
 
 pub spec fn name(input: [u8]) -> (List<u8>, List<u8>)? {
   claim if result is some((_, rest)) { rest.size < input.size }

@@ -64,7 +64,9 @@ pub spec data PlainReading {
 // document is also valid is for rules.stet to say.
 pub spec fn document_in(markup: [u8]) -> PlainDocument? { finished(try reading_of(markup)) }
 
-pub spec fn reading_of(markup: [u8]) -> PlainReading? { read_on(markup, markup, PlainReading {}) }
+pub spec fn reading_of(markup: [u8]) -> PlainReading? {
+  read_on(markup, grammar.without_bom(markup), PlainReading {})
+}
 
 pub spec fn finished(reading: PlainReading) -> PlainDocument? {
   if any draft in reading.drafts { draft.state != :closed } { return none }

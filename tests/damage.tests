@@ -1,5 +1,7 @@
-import spanmark { Place, parse, write }
+import spanmark { Place, Problem, parse, write }
 import ./helpers { problems_of }
+
+const bom = "\u{feff}"
 
 const sample = """
   <!nested v>
@@ -22,6 +24,7 @@ const fragments: List<Text> = [
   "\r\n",
   "é",
   "\u{a0}",
+  bom,
   "q",
   "<q>",
   "</q>",
@@ -36,15 +39,33 @@ const fragments: List<Text> = [
 // The plain model of a place, which counts from the start each time.
 fn place_in(markup: Str, offset: Size) -> Place {
   var line = 1, column = 1
-  for c in markup[..offset].chars {
+  for c in markup[..offset].trim_prefix(bom).chars {
     (line, column) = if c == '\n' { (line + 1, 1) } else { (line, column + 1) }
   }
 
   Place { offset, line, column }
 }
 
+// A byte order mark in front of markup changes nothing but the offsets of its problems.
+fn expect_same_after_bom(markup: Str) {
+  document = parse(markup) catch failure {
+    expect problems_of(bom + markup) == failure.problems.map(problem => Problem {
+      ..problem,
+      place: after_bom(problem.place),
+      related: problem.related.map(after_bom),
+    })
+
+    return
+  }
+
+  expect parse(bom + markup) == document
+}
+
+fn after_bom(place: Place) -> Place { Place { ..place, offset: place.offset + 3 } }
+
 // Markup is either refused with a place inside it, or gives a document that can be written back.
 fn expect_sound(markup: Str) {
+  if not markup.starts_with(bom) { expect_same_after_bom(markup) }
   document = parse(markup) catch failure {
     expect not failure.problems.is_empty()
     expect failure.problems.all(problem => markup.is_boundary(problem.place.offset))

@@ -229,6 +229,7 @@ test "the markup's own characters can be anywhere" {
     "é",
     "’",
     "\u{a0}",
+    "\u{feff}",
   )
   sketch = Sketch {
     label: (odd, odd),
