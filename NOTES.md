@@ -8,8 +8,6 @@ SPEC.md gives no syntax, so the one in README.md is our own. These are our readi
   then grows quadratically when it's parsed and written back, and about 2 MB of it could use up the
   memory. That's a hole in rule 7. Allowing both would close it for parsed documents, but changes the
   format. A limit on the size that `write` returns would close it for all, but refuses valid ones.
-- **Is a byte order mark text?** We say yes. It counts in offsets, and a declaration that follows it
-  doesn't have its line to itself, so the line break stays. The other way is to drop a leading one.
 
 ## Rules that must always hold
 1. What I write and parse again comes back with the same text, offsets, attributes, ids and links.
@@ -42,7 +40,8 @@ SPEC.md gives no syntax, so the one in README.md is our own. These are our readi
 - A `<` that starts no tag is an error, and isn't taken as text.
 - A problem with a character that needs quotes points at that character, and not at its tag's start.
 - Names are compared byte by byte. Text, spaces and line endings are kept as they are, except that a
-  declaration with a line to itself takes its line break with it.
+  declaration with a line to itself takes its line break with it. A byte order mark before it
+  doesn't count as part of the line.
 - A declaration may stand anywhere and covers the whole document. The writer puts them first.
 - `<q></q>` and `<q/>` are the same point. Pieces that are empty or touch are never merged.
 - Tags at one offset may be written in another order than they were read, since only offsets are kept.

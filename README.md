@@ -52,6 +52,10 @@ A closing tag or a pause belongs to an open span with the same layer and name, a
 paused one. If there are several, it has to repeat the id or mark of its opening tag. So
 `<q>a<q>b</q>c</q>` is an error, and `<q~1>a<q>b</q~1>c</q>` isn't.
 
+One U+FEFF at the very start of the markup is a byte order mark, and is dropped. It counts in a
+problem's offset, but not in its column. Any other U+FEFF outside a tag is text, so `write` puts one
+more in front if its markup would start with one.
+
 In a nested layer, any two spans either share no text, or one has all of the other's.
 
 ## The calls
@@ -99,7 +103,7 @@ These hold for every input. The claims are in [spanmark.stet](spanmark.stet) and
 - **`parse` returns what the markup says.** It accepts markup exactly when a slow, plain reader finds
   a valid document in it, and returns that document. The reader is
   [src/grammar.stet](src/grammar.stet) for the syntax, and [src/meaning.stet](src/meaning.stet) for
-  pairing and offsets. Text that has no `<` is kept as it is.
+  pairing and offsets. Text that has no `<` is kept as it is, apart from a byte order mark.
 - **It never guesses.** A closing tag, a pause or a resumption is accepted exactly when there is one
   span that it could belong to, and changes no other span.
 - **Unfinished spans are reported.** Markup that leaves a span open or paused is refused. Unless a bad

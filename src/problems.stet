@@ -1,6 +1,7 @@
 // What can be wrong with markup, and where.
 
 import error
+import ./tags
 
 pub type ProblemKind =
   // A tag is malformed, or a `<` starts no tag.
@@ -20,7 +21,7 @@ pub type ProblemKind =
   | crossing
 
 // A place in the markup. `offset` counts bytes from 0. Lines and columns count from 1, and a column
-// is one Char.
+// is one Char. A byte order mark at the start counts in the offset, but takes no column.
 pub data Place { offset: Size, line: Int, column: Int }
 
 // `related` has the other tags that are involved, such as those that an ambiguous one could close.
@@ -91,7 +92,9 @@ fn places_of(markup: Str, offsets: [Size]) -> Map<Size, Place> {
   for done, offset in ascending {
     invariant place.offset == if done == 0 { 0 } else { ascending[done - 1] }
 
-    passed = markup.slice(place.offset, offset) else panic("a finding is at a place in the markup")
+    var passed =
+      markup.slice(place.offset, offset) else panic("a finding is at a place in the markup")
+    if place.offset == 0 { passed = passed.trim_prefix(tags.bom) }
     place = match passed.cut_last('\n') {
       (_, some(last_line)) => Place {
         offset,

@@ -36,6 +36,9 @@ pub Tag is Shown {
   }
 }
 
+// The byte order mark, which some editors put at the start of a file. Anywhere else, it's text.
+pub const bom = "\u{feff}"
+
 const spaces = ascii_set(" \t\r\n")
 
 // Reads up to the next tag or the end, and appends the text that it stands for.
@@ -100,7 +103,8 @@ pub fn read_declaration(edit scanner: Scanner) -> Text? fails Finding {
   skip_spaces(edit scanner)
   if not scanner.eat(">") { fail expected(scanner, "`>` to end the declaration") }
 
-  starts_line = at == 0 or scanner.text.get(at - 1) == '\n'
+  start = if scanner.text.starts_with(bom) { bom.size } else { 0 }
+  starts_line = at == start or scanner.text.get(at - 1) == '\n'
   if starts_line { _ = scanner.eat("\n") or scanner.eat("\r\n") }
   layer
 }

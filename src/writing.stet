@@ -66,6 +66,9 @@ pub fn write(document: Document) -> Text {
 
   tags.write_text(edit markup, text_between(document, written, document.text.size))
   prove markup == markup_of(document, events, pairing_identifiers)
+
+  // The parser drops one of these, which mustn't be the text's own.
+  if markup.starts_with(tags.bom) { markup.insert(0, tags.bom) }
   prove every spans: List<Span> {
     if rules.is_sorted_by_start(spans, document.spans) {
       meaning.document_in(markup) == PlainDocument.of(Document { ..document, spans })
