@@ -17,6 +17,7 @@ data Large { name: Text, before: Text, after: Text = "</q>" }
 data Small { name: Text, markup: Text, is_valid: Bool = true }
 
 data WrongVerdict {}
+data Grew { from: Size, to: Size }
 
 fn large_parts() -> List<Large> {
   long = "x".repeat(80 * count)
@@ -50,6 +51,7 @@ const small_parts: List<Small> = [
   Small { name: "empty pauses", markup: "<-q><+q>" },
   Small { name: "spans in its pauses", markup: "a<-q><q>b</q><+q>" },
   Small { name: "spans inside it", markup: "<q~1>a</q~1>b" },
+  Small { name: "pauses that change order", markup: "<q~1>a<-q~1><-q>b<+q~1><+q>a</q~1>" },
   Small { name: "points", markup: "<q/>" },
   Small { name: "declarations", markup: "<!nested>" },
   Small { name: "unfinished spans", markup: "<p><-p>", is_valid: false },
@@ -64,7 +66,8 @@ fn use_markup(markup: Str) -> Bool {
     return false
   }
 
-  _ = spanmark.write(document)
+  written = spanmark.write(document)
+  if written.size > 2 * markup.size { fail Grew { from: markup.size, to: written.size } }
   true
 }
 
