@@ -20,7 +20,7 @@ SPEC.md gives no syntax, so the one in README.md is our own. These are our readi
 7. No markup and no set of spans, however damaged, crashes my program.
 
 ## Other rules
-- Parsing stops at the first tag that's malformed, can't be paired, or has the label and identifier
+- Parsing stops at the first tag that's malformed, can't be paired, or has the label and an identifier
   of an unfinished span, and reports that one alone, even if a span is paused. Otherwise it reports
   all the unfinished spans, repeated ids and broken links together.
 - Declaring a layer nested never changes how tags pair, so `<s><s></s></s>` is ambiguous there too.
@@ -33,8 +33,9 @@ SPEC.md gives no syntax, so the one in README.md is our own. These are our readi
   closing tag ambiguous.
 - An identifier on an opening tag settles nothing unless the later tag repeats it. A later tag may
   leave it out if only one span fits.
-- A tag has an id or a mark, but not both. A mark can't be a link's target, and is free again once
-  its span has closed.
+- A mark can't be a link's target, and is free again once its span has closed.
+- An opening tag or a point is refused if an unfinished span with its layer and name has its id or
+  its mark. If one span has the id and another the mark, the problem points to both.
 - Attributes and links go on a span's first tag. An attribute can't be given twice, but a link's role
   can. Links may point forward, form cycles or reach their own span.
 - A `<` that starts no tag is an error, and isn't taken as text.

@@ -35,6 +35,7 @@ fn main() {
 | `<q who="Ann">` | An attribute. Write `""` for a quote in its value. |
 | `<q#a>…</q#a>` | A span with an id, which is unique in the document. |
 | `<q~1>…</q~1>` | A mark, which pairs tags as an id does, but isn't kept and can be used again. |
+| `<q#a~1>…</q~1>` | An id and a mark, in that order. A later tag may give either, but not both. |
 | `<q answers=#a>` | A link, with the role `answers`, to the span whose id is `a`. |
 | `<!nested verse>` | A declaration that a layer is strictly nested. `<!nested>` is for the layer `""`. |
 | `<<` | A `<` in the text. Nothing else needs escaping. |
@@ -123,7 +124,7 @@ at run time that a caller can break, which is that a span you built fits the tex
 - **That the plain reader has the syntax that's described above.** It's proved to agree with `parse`,
   so a mistake in both would pass. The tests have examples of each rule, and a second model of
   pairing. That's compared on every list of up to five tags from a choice of 20, on every list of up
-  to four from 40 that have layers and ids, and on longer lists that are generated.
+  to four from 50 that have layers and ids, and on longer lists that are generated.
 - **The details of a problem:** its message, which tags it points to, its line and column, the order
   of the problems, and any kind but those of the unfinished spans. A problem or a flaw prints as one
   line, with any control characters escaped.

@@ -2,11 +2,10 @@
 // none of the code that it judges. Each function returns what it read and the input that's left.
 
 import ./document { Link }
-import ./tags { Identifier, Label, Tag, TagKind }
+import ./tags { Label, Tag, TagKind }
 
 // The plain types are the code's, with bytes for each text and a list for each map.
 pub spec data PlainLabel { layer: List<u8>, name: List<u8> }
-pub spec type PlainIdentifier = id(List<u8>) | mark(List<u8>)
 
 // An attribute's name and value, or a link's role and target.
 pub spec data Pair { key: List<u8>, value: List<u8> }
@@ -14,7 +13,8 @@ pub spec data Pair { key: List<u8>, value: List<u8> }
 pub spec data PlainTag {
   kind: TagKind,
   label: PlainLabel,
-  identifier: PlainIdentifier?,
+  id: List<u8>?,
+  mark: List<u8>?,
   attributes: List<Pair> = [],
   links: List<Pair> = [],
 }
@@ -23,7 +23,8 @@ pub spec fn PlainTag.of(tag: Tag) -> PlainTag {
   PlainTag {
     kind: tag.kind,
     label: PlainLabel.of(tag.label),
-    identifier: plain_identifier(tag.identifier),
+    id: plain_identifier(tag.id),
+    mark: plain_identifier(tag.mark),
     attributes: plain_attributes(tag.attributes),
     links: plain_links(tag.links),
   }
@@ -33,12 +34,8 @@ pub spec fn PlainLabel.of(label: Label) -> PlainLabel {
   PlainLabel { layer: label.layer.bytes, name: label.name.bytes }
 }
 
-pub spec fn plain_identifier(identifier: Identifier?) -> PlainIdentifier? {
-  match identifier {
-    some(:id(id)) => :id(id.bytes)
-    some(:mark(mark)) => :mark(mark.bytes)
-    none => none
-  }
+pub spec fn plain_identifier(identifier: Text?) -> List<u8>? {
+  if identifier is some(given) { given.bytes } else { none }
 }
 
 pub spec fn plain_attributes(attributes: Map<Text, Text>) -> List<Pair> {
@@ -49,15 +46,17 @@ pub spec fn plain_links(links: [Link]) -> List<Pair> {
   links.map(link => Pair { key: link.role.bytes, value: link.target.bytes })
 }
 
-// Reads a tag such as `<speech:q#a who="Ann" to=#b>`.
+// Reads a tag such as `<speech:q#a~1 who="Ann" to=#b>`.
 pub spec fn tag(input: [u8]) -> (PlainTag, List<u8>)? {
   claim if result is some((_, rest)) { rest.size < input.size }
 
   (kind, at_label) = try opening(input)
-  (found_label, at_identifier) = try label(at_label)
-  (found_identifier, rest) = try identifier(at_identifier)
-  head = PlainTag { kind, label: found_label, identifier: found_identifier }
+  (found_label, at_id) = try label(at_label)
+  (id, at_mark) = try identifier(at_id, "#")
+  (mark, rest) = try identifier(at_mark, "~")
+  head = PlainTag { kind, label: found_label, id, mark }
   if kind == :open { return details(head, after_spaces(rest)) }
+  if id is not none and mark is not none { return none }
   (head, try after(after_spaces(rest), ">"))
 }
 
@@ -75,10 +74,11 @@ pub spec fn label(input: [u8]) -> (PlainLabel, List<u8>)? {
   (PlainLabel { layer: first, name: second }, left)
 }
 
-pub spec fn identifier(input: [u8]) -> (PlainIdentifier?, List<u8>)? {
-  if not input.starts_with("#") and not input.starts_with("~") { return (none, input) }
-  (given, rest) = try name(input[1..])
-  (if input[0] == '#' { :id(given) } else { :mark(given) }, rest)
+// Reads an id or a mark, if the input starts with its sign.
+pub spec fn identifier(input: [u8], sign: [u8]) -> (List<u8>?, List<u8>)? {
+  at_name = after(input, sign) else return (none, input)
+  (given, rest) = try name(at_name)
+  (given, rest)
 }
 
 // Reads the attributes and links of a span's first tag, and then the `>` or `/>` that ends it.

@@ -2,7 +2,7 @@
 // and it calls none of the code that it judges.
 
 import ./document { Document, Piece, Span }
-import ./grammar { Pair, PlainIdentifier, PlainLabel, PlainTag }
+import ./grammar { Pair, PlainLabel, PlainTag }
 import ./pairing { State }
 import ./problems { InvalidMarkup }
 import ./rules
@@ -51,7 +51,7 @@ pub spec fn plain_pieces(pieces: [Piece]) -> List<PlainPiece> {
 }
 
 // A span as far as it has been read. A piece that's still open ends where it starts.
-pub spec data PlainDraft { span: PlainSpan, identifier: PlainIdentifier?, state: State }
+pub spec data PlainDraft { span: PlainSpan, mark: List<u8>?, state: State }
 
 // The markup as far as it has been read.
 pub spec data PlainReading {
@@ -112,32 +112,30 @@ pub spec fn with_tag(drafts: [PlainDraft], tag: PlainTag, offset: Int) -> List<P
 }
 
 pub spec fn has_identifier_of(draft: PlainDraft, tag: PlainTag) -> Bool {
-  draft.state != :closed
-    and draft.span.label == tag.label
-    and tag.identifier is not none
-    and tag.identifier == draft.identifier
+  draft.state != :closed and draft.span.label == tag.label and is_named_by(draft, tag)
+}
+
+spec fn is_named_by(draft: PlainDraft, tag: PlainTag) -> Bool {
+  (tag.id is not none and tag.id == draft.span.id)
+    or (tag.mark is not none and tag.mark == draft.mark)
 }
 
 pub spec fn could_continue(draft: PlainDraft, tag: PlainTag) -> Bool {
   draft.state == (if tag.kind == :resume { :paused } else { :open })
     and draft.span.label == tag.label
-    and (tag.identifier is none or tag.identifier == draft.identifier)
+    and ((tag.id is none and tag.mark is none) or is_named_by(draft, tag))
 }
 
 pub spec fn begun(tag: PlainTag, offset: Int) -> PlainDraft {
   span = PlainSpan {
     label: tag.label,
-    id: if tag.identifier is some(:id(id)) { id } else { none },
+    id: tag.id,
     attributes: tag.attributes,
     links: tag.links,
     pieces: [PlainPiece { start: offset, end: offset }],
   }
 
-  PlainDraft {
-    span,
-    identifier: tag.identifier,
-    state: if tag.kind == :point { :closed } else { :open },
-  }
+  PlainDraft { span, mark: tag.mark, state: if tag.kind == :point { :closed } else { :open } }
 }
 
 pub spec fn continued(draft: PlainDraft, kind: TagKind, offset: Int) -> PlainDraft {

@@ -15,7 +15,7 @@ type Waiting { groups: Map<(Label, State), Set<Size>> = Map() }
 // A span as far as it has been read.
 pub data Draft {
   span: Span,
-  identifier: Identifier?,
+  mark: Text?,
   state: State,
   // The offsets in the markup of its first tag and its latest one.
   opened_at: Size,
@@ -39,8 +39,13 @@ pub type Pairing {
     index < @drafts.size and is_identified_as(key, @drafts[index])
   }
   claim every index, draft in @drafts {
-    if draft.state != :closed and draft.identifier is some(identifier) {
-      @identified.get((Label.of(draft.span), identifier)) == index
+    if draft.state != :closed and draft.span.id is some(id) {
+      @identified.get((Label.of(draft.span), :id(id))) == index
+    }
+  }
+  claim every index, draft in @drafts {
+    if draft.state != :closed and draft.mark is some(mark) {
+      @identified.get((Label.of(draft.span), :mark(mark))) == index
     }
   }
   claim every draft in @drafts { draft.span.pieces.size > 0 }
@@ -117,37 +122,53 @@ fn Pairing.begin(edit self, take tag: Tag, state: State, at: Size, offset: Size)
       == plain_drafts(old @drafts) + [meaning.begun(PlainTag.of(old tag), offset)]
   }
 
-  if tag.identifier is some(identifier)
-      and @identified.get((tag.label, identifier)) is some(earlier) {
+  earlier = @named_by(tag)
+  if not earlier.is_empty() {
     fail Finding {
       kind: :repeated_identifier,
       message: "{tag} repeats the identifier of an unfinished span",
       at,
-      related: [@drafts[earlier].opened_at],
+      related: earlier.map(index => @drafts[index].opened_at).sorted(),
     }
   }
 
   if state != :closed {
     @waiting.add((tag.label, state), @drafts.size)
-    if tag.identifier is some(identifier) { @identified[(tag.label, identifier)] = @drafts.size }
+    if tag.id is some(id) { @identified[(tag.label, :id(id))] = @drafts.size }
+    if tag.mark is some(mark) { @identified[(tag.label, :mark(mark))] = @drafts.size }
   }
 
   span = Span {
     name: take tag.label.name,
     layer: take tag.label.layer,
-    id: if tag.identifier is some(:id(id)) { id } else { none },
+    id: take tag.id,
     pieces: [Piece { start: offset, end: offset }],
     attributes: take tag.attributes,
     links: take tag.links,
   }
 
-  @drafts.push(Draft {
-    span,
-    identifier: take tag.identifier,
-    state,
-    opened_at: at,
-    changed_at: at,
-  })
+  @drafts.push(Draft { span, mark: take tag.mark, state, opened_at: at, changed_at: at })
+}
+
+// Returns the positions of the unfinished drafts that have the tag's label, and its id or its mark.
+fn Pairing.named_by(self, tag: Tag) -> List<Size> {
+  claim every index in result { index < @drafts.size and is_named_by(@drafts[index], tag) }
+  claim every index, draft in @drafts {
+    if is_named_by(draft, tag) { result.has(index) }
+  }
+
+  claim result.size <= 2 and if result.size > 1 { result[0] != result[1] }
+
+  var found = List<Size>()
+  if tag.id is some(id) and @identified.get((tag.label, :id(id))) is some(index) {
+    found.push(index)
+  }
+
+  if tag.mark is some(mark) and @identified.get((tag.label, :mark(mark))) is some(index) {
+    found.push_unique(index)
+  }
+
+  found
 }
 
 // Returns the position of the one draft in this state that the tag can belong to.
@@ -184,9 +205,8 @@ fn Pairing.candidates(self, tag: Tag, state: State) -> List<Size> {
 
   claim if result.size > 1 { result[0] != result[1] }
 
-  if tag.identifier is some(identifier) {
-    index = @identified.get((tag.label, identifier)) else return []
-    return if @drafts[index].state == state { [index] } else { [] }
+  if tag.id is not none or tag.mark is not none {
+    return @named_by(tag).filter(index => @drafts[index].state == state)
   }
 
   group = @waiting.groups.get((tag.label, state)) else return []
@@ -231,8 +251,9 @@ fn Pairing.advance(edit self, index: Size, state: State, at: Size, offset: Size)
   @waiting.remove((label, draft.state), index)
   if state != :closed {
     @waiting.add((label, state), index)
-  } else if draft.identifier is some(identifier) {
-    @identified.swap_remove((label, identifier))
+  } else {
+    if draft.span.id is some(id) { @identified.swap_remove((label, :id(id))) }
+    if draft.mark is some(mark) { @identified.swap_remove((label, :mark(mark))) }
   }
 
   if state == :open {
@@ -302,7 +323,7 @@ fn Waiting.remove(edit self, key: (Label, State), index: Size) {
 
 pub Draft is Shown {
   fn text(self) -> Text {
-    "{Tag { kind: :open, label: Label.of(@span), identifier: @identifier }}"
+    "{Tag { kind: :open, label: Label.of(@span), id: @span.id, mark: @mark }}"
   }
 }
 
@@ -329,7 +350,7 @@ pub spec fn plain_drafts(drafts: [Draft]) -> List<PlainDraft> { drafts.map(plain
 pub spec fn plain_draft(draft: Draft) -> PlainDraft {
   PlainDraft {
     span: PlainSpan.of(draft.span),
-    identifier: grammar.plain_identifier(draft.identifier),
+    mark: grammar.plain_identifier(draft.mark),
     state: draft.state,
   }
 }
@@ -339,7 +360,16 @@ pub spec fn could_own(draft: Draft, tag: Tag, state: State) -> Bool {
   draft.state == state
     and draft.span.layer == tag.label.layer
     and draft.span.name == tag.label.name
-    and (tag.identifier is none or tag.identifier == draft.identifier)
+    and ((tag.id is none and tag.mark is none) or shares_identifier(draft, tag))
+}
+
+spec fn is_named_by(draft: Draft, tag: Tag) -> Bool {
+  draft.state != :closed and Label.of(draft.span) == tag.label and shares_identifier(draft, tag)
+}
+
+spec fn shares_identifier(draft: Draft, tag: Tag) -> Bool {
+  (tag.id is not none and tag.id == draft.span.id)
+    or (tag.mark is not none and tag.mark == draft.mark)
 }
 
 pub spec fn is_only_owner(drafts: [Draft], owner: Int, tag: Tag, state: State) -> Bool {
@@ -380,5 +410,8 @@ spec fn is_waiting_as(key: (Label, State), draft: Draft) -> Bool {
 }
 
 spec fn is_identified_as(key: (Label, Identifier), draft: Draft) -> Bool {
-  draft.state != :closed and key.0 == Label.of(draft.span) and draft.identifier == key.1
+  draft.state != :closed and key.0 == Label.of(draft.span) and match key.1 {
+    :id(id) => draft.span.id == id
+    :mark(mark) => draft.mark == mark
+  }
 }

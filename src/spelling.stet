@@ -1,7 +1,7 @@
 // The bytes that are written for each part of the markup, and the proofs that the grammar reads
 // them back. Only claims use these.
 
-import ./grammar { Pair, PlainIdentifier, PlainLabel, PlainTag }
+import ./grammar { Pair, PlainLabel, PlainTag }
 import ./tags { TagKind }
 
 pub spec fn escaped(text: [u8], stop: u8) -> List<u8> {
@@ -98,22 +98,18 @@ proof fn label_reads_back(given: PlainLabel, rest: [u8]) {
   name_reads_back(given.layer, [':'] + (name(given.name) + rest))
 }
 
-pub spec fn identifier(given: PlainIdentifier?) -> List<u8> {
-  match given {
-    some(:id(id)) => ['#'] + name(id)
-    some(:mark(mark)) => ['~'] + name(mark)
-    none => []
-  }
+pub spec fn identifier(sign: u8, given: List<u8>?) -> List<u8> {
+  if given is some(text) { [sign] + name(text) } else { [] }
 }
 
 // Whether the input starts as it does after a tag's identifier, attribute or link.
 spec fn ends_detail(input: [u8]) -> Bool { input.size > 0 and input[0] is ' ' | '/' | '>' }
 
-proof fn identifier_reads_back(given: PlainIdentifier?, rest: [u8]) {
-  require ends_detail(rest)
-  claim grammar.identifier(identifier(given) + rest) == (given, rest)
+proof fn identifier_reads_back(sign: u8, given: List<u8>?, rest: [u8]) {
+  require ends_name(rest), rest[0] != sign
+  claim grammar.identifier(identifier(sign, given) + rest, [sign]) == (given, rest)
 
-  if given is some(:id(text) | :mark(text)) { name_reads_back(text, rest) }
+  if given is some(text) { name_reads_back(text, rest) }
 }
 
 pub spec fn attribute(pair: Pair) -> List<u8> {
@@ -209,16 +205,18 @@ pub spec fn ending(kind: TagKind) -> List<u8> {
 pub spec fn tag(given: PlainTag) -> List<u8> {
   opening(given.kind)
     + label(given.label)
-    + identifier(given.identifier)
+    + identifier('#', given.id)
+    + identifier('~', given.mark)
     + given.attributes.flat_map(attribute)
     + given.links.flat_map(link)
     + ending(given.kind)
 }
 
-// Only a span's first tag can have attributes and links.
+// Only a span's first tag can have attributes and links, or both an id and a mark.
 pub spec fn is_writable(given: PlainTag) -> Bool {
   has_distinct_keys(given.attributes)
     and (given.kind is :open | :point or (given.attributes.is_empty() and given.links.is_empty()))
+    and (given.kind is :open | :point or given.id is none or given.mark is none)
 }
 
 pub proof fn tag_reads_back(given: PlainTag, rest: [u8]) {
@@ -231,16 +229,18 @@ pub proof fn tag_reads_back(given: PlainTag, rest: [u8]) {
     and (tag(given) + rest)[1] is not '<' | '!'
 
   kind: TagKind = if given.kind == :point { :open } else { given.kind }
-  head = PlainTag { kind, label: given.label, identifier: given.identifier }
+  head = PlainTag { kind, label: given.label, id: given.id, mark: given.mark }
   at_ending = ending(given.kind) + rest
   at_links = given.links.flat_map(link) + at_ending
   at_attributes = given.attributes.flat_map(attribute) + at_links
-  at_identifier = identifier(given.identifier) + at_attributes
-  at_label = label(given.label) + at_identifier
+  at_mark = identifier('~', given.mark) + at_attributes
+  at_id = identifier('#', given.id) + at_mark
+  at_label = label(given.label) + at_id
   links_read_back(PlainTag { ..head, attributes: given.attributes }, given.links, at_ending)
   attributes_read_back(head, given.attributes, at_links)
-  identifier_reads_back(given.identifier, at_attributes)
-  label_reads_back(given.label, at_identifier)
+  identifier_reads_back('~', given.mark, at_attributes)
+  identifier_reads_back('#', given.id, at_mark)
+  label_reads_back(given.label, at_id)
   prove tag(given) + rest == opening(given.kind) + at_label
   prove grammar.opening(tag(given) + rest) == (kind, at_label)
   prove grammar.after_spaces(at_ending) == at_ending

@@ -22,7 +22,9 @@ pub type Identifier = id(Text) | mark(Text)
 pub data Tag {
   kind: TagKind,
   label: Label,
-  identifier: Identifier? = none,
+  // Only a span's first tag can have both.
+  id: Text? = none,
+  mark: Text? = none,
   attributes: Map<Text, Text> = Map(),
   links: List<Link> = [],
 }
@@ -144,7 +146,14 @@ pub fn read_tag(edit scanner: Scanner) -> Tag fails Finding {
   }
 
   label = read_label(edit scanner)
-  var tag = Tag { kind, label, identifier: read_identifier(edit scanner) }
+  id = read_identifier(edit scanner, "#", "an id after `#`")
+  mark = if kind == :open or id is none {
+    read_identifier(edit scanner, "~", "a mark after `~`")
+  } else {
+    none
+  }
+
+  var tag = Tag { kind, label, id, mark }
   skip_spaces(edit scanner)
   if kind == :open {
     while scanner.peek() is some(next) and (next == '"' or is_name_char(next)) {
@@ -178,19 +187,18 @@ fn read_label(edit scanner: Scanner) -> Label fails Finding {
   Label { layer: first, name: read_name(edit scanner, "a name after the layer") }
 }
 
-fn read_identifier(edit scanner: Scanner) -> Identifier? fails Finding {
+// Reads an id or a mark, or returns none if its sign doesn't come next.
+fn read_identifier(edit scanner: Scanner, sign: Str, what: Str) -> Text? fails Finding {
   proved require is_in_place(scanner)
   claim keeps_place(scanner, old scanner)
   claim if fails finding { problems.is_inside(finding, scanner.text) }
-  claim if grammar.identifier(old scanner.rest) is some((plain, rest)) {
+  claim if grammar.identifier(old scanner.rest, sign) is some((plain, rest)) {
     succeeds and grammar.plain_identifier(result) == plain and scanner.rest == rest
   } else {
     fails
   }
 
-  if scanner.eat("#") { return :id(read_name(edit scanner, "an id after `#`")) }
-  if scanner.eat("~") { return :mark(read_name(edit scanner, "a mark after `~`")) }
-  none
+  if scanner.eat(sign) { read_name(edit scanner, what) } else { none }
 }
 
 fn read_attribute_or_link(edit scanner: Scanner, edit tag: Tag) fails Finding {
@@ -327,11 +335,8 @@ pub fn write_tag(edit markup: Text, tag: Tag) {
 
   if not tag.label.layer.is_empty() { write_name(edit markup, "", tag.label.layer, ":") }
   write_name(edit markup, "", tag.label.name, "")
-  match tag.identifier {
-    some(:id(id)) => write_name(edit markup, "#", id, "")
-    some(:mark(mark)) => write_name(edit markup, "~", mark, "")
-    none => {}
-  }
+  if tag.id is some(id) { write_name(edit markup, "#", id, "") }
+  if tag.mark is some(mark) { write_name(edit markup, "~", mark, "") }
 
   spec plain = PlainTag.of(tag)
   spec head = markup
@@ -339,7 +344,8 @@ pub fn write_tag(edit markup: Text, tag: Tag) {
     == old markup
       + spelling.opening(plain.kind)
       + spelling.label(plain.label)
-      + spelling.identifier(plain.identifier)
+      + spelling.identifier('#', plain.id)
+      + spelling.identifier('~', plain.mark)
   for name, value in tag.attributes {
     invariant markup
       == head

@@ -14,17 +14,17 @@ test "a tag has a layer, a name, an identifier and attributes" {
   expect tag_in(`<speech:q#a who="Ann ""Nan"" Lee" tone="<dry>">`) == Tag {
     kind: :open,
     label: Label { layer: "speech", name: "q" },
-    identifier: :id("a"),
+    id: "a",
     attributes: Map.of_pairs([("who", `Ann "Nan" Lee`), ("tone", "<dry>")]),
   }
 
-  expect tag_in("</q~1>")
-    == Tag { kind: :close, label: Label { layer: "", name: "q" }, identifier: :mark("1") }
+  expect tag_in("</q~1>") == Tag { kind: :close, label: Label { layer: "", name: "q" }, mark: "1" }
 }
 
 test tidied {
   "<pb\r\n\tn = \"2\" />"         => `<pb n="2"/>`
   "<-q#a >"                       => "<-q#a>"
+  `<q#"a"~"1" />`                 => "<q#a~1/>"
   "<+s:q~1>"                      => "<+s:q~1>"
   `<"-LRB-">`                     => `<"-LRB-">`
   `<q to=#a to="#a" to = #"b c">` => `<q to="#a" to=#a to=#"b c">`
@@ -41,7 +41,10 @@ test complaint {
   "<q#>"            => "3: expected an id after `#`"
   "<q to=#>"        => "7: expected an id after `#`"
   "<q~>"            => "3: expected a mark after `~`"
-  "<q#a~1>"         => "4: expected `>` to end the tag"
+  "<q#a~>"          => "5: expected a mark after `~`"
+  "<q~1#a>"         => "4: expected `>` to end the tag"
+  "<q#a~1~2>"       => "6: expected `>` to end the tag"
+  "</q#a~1>"        => "5: expected `>` to end the tag"
   "<q"              => "2: expected `>` to end the tag"
   "<q who>"         => "6: expected `=` after the attribute's name"
   "<q who=Ann>"     => "7: expected a value in double quotes"
@@ -58,11 +61,12 @@ test "a curly quote is named, since it looks like the straight one that's expect
 }
 
 test "text and a tag read back as they were written" (text: Text, given: Tag) {
-  // Only the first tag of a span has attributes and links.
+  // Only the first tag of a span has attributes and links, or both an id and a mark.
   tag = if given.kind is :open | :point {
     given
   } else {
-    Tag { kind: given.kind, label: given.label, identifier: given.identifier }
+    mark: Text? = if given.id is none { given.mark } else { none }
+    Tag { kind: given.kind, label: given.label, id: given.id, mark }
   }
 
   var markup = ""

@@ -3,7 +3,7 @@
 part proofs/order, proofs/marks, proofs/rebuilding, proofs/round_trip
 
 import ./document { Document, Piece, Span }
-import ./grammar { PlainIdentifier, PlainLabel, PlainTag }
+import ./grammar { PlainLabel, PlainTag }
 import ./meaning { PlainDocument, PlainDraft, PlainPiece, PlainReading, PlainSpan }
 import ./pairing { State }
 import ./rules
@@ -261,9 +261,12 @@ fn tag_for(span: Span, step: Int, needed: Identifier?) -> Tag {
 
   kind = kind_of(span, step)
   label = Label.of(span)
-  if kind is not :open | :point { return Tag { kind, label, identifier: needed } }
-  identifier: Identifier? = if span.id is some(id) { :id(id) } else { needed }
-  Tag { kind, label, identifier, attributes: span.attributes, links: span.links }
+  mark: Text? = if needed is some(:mark(given)) { given } else { none }
+  if kind is :open | :point {
+    return Tag { kind, label, id: span.id, mark, attributes: span.attributes, links: span.links }
+  }
+
+  Tag { kind, label, id: if needed is some(:id(id)) { id } else { none }, mark }
 }
 
 fn span_of(spans: [Span], event: Event) -> read Span {

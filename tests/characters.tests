@@ -47,7 +47,8 @@ const ranges: List<(u32, u32)> = [
 fn is_listed(code: u32) -> Bool { ranges.any(((first, last)) => first <= code <= last) }
 
 // This has every part of a tag and a declaration. Its quotes and brackets have no other use.
-const sample = `<!nested v ><!nested>a<v:l#a n = "1" to=#b>b<q~1>c<-q~1 ></v:l#a><"p"#b /><+q></q>`
+const sample =
+  `<!nested v ><!nested>a<v:l#a~2 n = "1" to=#b>b<q~1>c<-q~1 ></v:l#a><"p"#b /><+q></q>`
 
 test "each is refused by name wherever it's in a tag, unless it's in quotes" {
   (first, last) = each(ranges)

@@ -5,7 +5,7 @@ const bom = "\u{feff}"
 
 const sample = """
   <!nested v>
-  <v:l#a n="1 ""x">é<q~1 to=#b>1<<<q>2<-q~1></v:l><"p b"#b/>3</q><+q>4</q~1>
+  <v:l#a~2 n="1 ""x">é<q~1 to=#b>1<<<q>2<-q~1></v:l><"p b"#b/>3</q><+q>4</q~1>
   """
 
 const fragments: List<Text> = [

@@ -11,8 +11,10 @@ table Action | opening: Str | ending: Str {
   close      | "</"         | ">"
 }
 
-// What a tag says about its span. The identifier is as it's written, with its `#` or `~`.
-data Naming { layer: Text = "", name: Text = "q", identifier: Text = "" }
+// What a tag says about its span. The id and the mark are as they're written, with `#` or `~`.
+data Naming { layer: Text = "", name: Text = "q", id: Text = "", mark: Text = "" }
+
+fn Naming.identifiers(self) -> List<Text> { [@id, @mark].filter(given => given != "") }
 
 data Step { action: Action, naming: Naming }
 type Status = open | paused | closed
@@ -20,12 +22,13 @@ data Tracked { naming: Naming, status: Status, pieces: List<Piece> }
 data Refused { kinds: List<ProblemKind> }
 
 fn matching(spans: [Tracked], step: Step, status: Status) -> List<Int> {
+  given = step.naming.identifiers()
   List.filled_by(spans.size, index => index).filter(index => {
     found = spans[index]
     found.status == status
       and found.naming.layer == step.naming.layer
       and found.naming.name == step.naming.name
-      and (step.naming.identifier == "" or step.naming.identifier == found.naming.identifier)
+      and (given.is_empty() or given.any(one => found.naming.identifiers().has(one)))
   })
 }
 
@@ -37,7 +40,7 @@ fn model(steps: [Step]) -> List<Span> fails Refused {
     paused = matching(spans, step, :paused)
     here = Piece { start: offset, end: offset }
     if step.action is :open | :point {
-      if step.naming.identifier != "" and open.size + paused.size > 0 {
+      if step.naming.identifiers().size > 0 and open.size + paused.size > 0 {
         fail Refused { kinds: [:repeated_identifier] }
       }
 
@@ -46,6 +49,7 @@ fn model(steps: [Step]) -> List<Span> fails Refused {
       continue
     }
 
+    if step.naming.identifiers().size > 1 { fail Refused { kinds: [:syntax] } }
     owners = if step.action == :resume { paused } else { open }
     if owners.size > 1 { fail Refused { kinds: [:ambiguous] } }
     if owners.is_empty() {
@@ -62,7 +66,7 @@ fn model(steps: [Step]) -> List<Span> fails Refused {
     }
   }
 
-  ids = spans.map(found => found.naming.identifier).filter(given => given.starts_with("#"))
+  ids = spans.map(found => found.naming.id).filter(given => given.starts_with("#"))
   kinds = List.filled(ids.size - Set.of(ids).size, ProblemKind.repeated_identifier)
     + List.filled(spans.count(found => found.status == :open), ProblemKind.never_closed)
     + List.filled(spans.count(found => found.status == :paused), ProblemKind.never_resumed)
@@ -70,15 +74,15 @@ fn model(steps: [Step]) -> List<Span> fails Refused {
   spans.map(found => Span {
     name: found.naming.name,
     layer: found.naming.layer,
-    id: found.naming.identifier.strip_prefix("#"),
+    id: found.naming.id.strip_prefix("#"),
     pieces: found.pieces,
   })
 }
 
 fn markup_of(step: Step) -> Text {
-  Naming { layer, name, identifier } = step.naming
+  Naming { layer, name, id, mark } = step.naming
   prefix = if layer == "" { "" } else { "{layer}:" }
-  "{step.action.opening}{prefix}{name}{identifier}{step.action.ending}x"
+  "{step.action.opening}{prefix}{name}{id}{mark}{step.action.ending}x"
 }
 
 // Compares these steps, and returns whether more steps could still make them parse.
@@ -111,12 +115,7 @@ fn compare_from(edit steps: List<Step>, choices: [Step], more: Int) {
 
 test "every list of up to five tags is paired as the model pairs it" {
   set_time_limit(120s)
-  namings = [
-    Naming { name: "p" },
-    Naming {},
-    Naming { identifier: "~1" },
-    Naming { identifier: "~2" },
-  ]
+  namings = [Naming { name: "p" }, Naming {}, Naming { mark: "~1" }, Naming { mark: "~2" }]
   var steps = List<Step>()
   compare_from(edit steps, steps_for(namings), 5)
 }
@@ -124,12 +123,14 @@ test "every list of up to five tags is paired as the model pairs it" {
 // These share as much as they can: an id and a mark, an id in two labels, and a layer and a name.
 const lookalikes: List<Naming> = [
   Naming {},
-  Naming { identifier: "~1" },
-  Naming { identifier: "#1" },
-  Naming { identifier: "#2" },
+  Naming { mark: "~1" },
+  Naming { id: "#1" },
+  Naming { id: "#2" },
+  Naming { id: "#1", mark: "~1" },
+  Naming { id: "#2", mark: "~1" },
   Naming { layer: "v" },
-  Naming { layer: "v", identifier: "~1" },
-  Naming { layer: "v", identifier: "#1" },
+  Naming { layer: "v", mark: "~1" },
+  Naming { layer: "v", id: "#1" },
   Naming { layer: "q", name: "v" },
 ]
 

@@ -1,4 +1,4 @@
-import spanmark { Document, Place, Span, parse }
+import spanmark { Document, Place, Span, parse, write }
 import ./helpers { messages, problems_of, span }
 
 test "text without tags is kept as it is" {
@@ -40,6 +40,30 @@ test "an id or a mark settles a closing tag, and only an id is kept" {
 
   expect parse("<q~1>1<q>2</q~1>3<q~1>4</q~1></q>").spans
     == [span("q", [(0, 2)]), span("q", [(1, 4)]), span("q", [(3, 4)])]
+}
+
+test "a first tag may have an id and a mark, and a later one may give either" {
+  document = parse("<q#a~1>a<q>b</q{each("~1", "#a")}>c</q>")
+  expect document == Document {
+    text: "abc",
+    spans: [Span { ..span("q", [(0, 2)]), id: "a" }, span("q", [(1, 3)])],
+  }
+
+  expect write(document) == "<q#a>a<q>b</q#a>c</q>"
+}
+
+test "the id comes first, and a later tag can't give both" {
+  expect problems_of(each("<q~1#a>x</q>", "<q#a~1>x</q#a~1>")).map(problem => problem.kind)
+    == [:syntax]
+}
+
+test "neither the id nor the mark can be an unfinished span's" {
+  expect problems_of("<q#a~1>x<q~1>y</q></q>").map(problem => (problem.kind, problem.place.offset))
+    == [(:repeated_identifier, 8)]
+  expect messages("<q#a~1><q#a~1>")
+    == ["1:8: <q#a~1> repeats the identifier of an unfinished span (see 1:1)"]
+  expect messages("<q~1><q#a><q#a~1/>")
+    == ["1:11: <q#a~1/> repeats the identifier of an unfinished span (see 1:1, 1:6)"]
 }
 
 test "a closing tag needs an open span with its label and identifier" {

@@ -2,21 +2,26 @@
 
 part of writing
 
-spec fn first_identifier(span: Span, needed: Identifier?) -> PlainIdentifier? {
-  if span.id is some(id) { :id(id.bytes) } else { grammar.plain_identifier(needed) }
+spec fn id_in(needed: Identifier?) -> List<u8>? {
+  if needed is some(:id(id)) { id.bytes } else { none }
+}
+
+spec fn mark_in(needed: Identifier?) -> List<u8>? {
+  if needed is some(:mark(mark)) { mark.bytes } else { none }
 }
 
 spec fn tag_at(span: Span, step: Int, needed: Identifier?) -> PlainTag {
   kind = kind_at(span, step)
   label = label_of(span)
   if step != 0 {
-    return PlainTag { kind, label, identifier: grammar.plain_identifier(needed) }
+    return PlainTag { kind, label, id: id_in(needed), mark: mark_in(needed) }
   }
 
   PlainTag {
     kind,
     label,
-    identifier: first_identifier(span, needed),
+    id: grammar.plain_identifier(span.id),
+    mark: mark_in(needed),
     attributes: grammar.plain_attributes(span.attributes),
     links: grammar.plain_links(span.links),
   }
@@ -35,7 +40,7 @@ spec fn pieces_at(span: Span, steps: Int) -> List<PlainPiece> {
 spec fn draft_at(span: Span, steps: Int, needed: Identifier?) -> PlainDraft {
   PlainDraft {
     span: PlainSpan { ..PlainSpan.of(span), pieces: pieces_at(span, steps) },
-    identifier: first_identifier(span, needed),
+    mark: mark_in(needed),
     state: state_at(span, steps),
   }
 }
@@ -108,8 +113,10 @@ proof fn identifiers_differ(spans: [Span], needed: Map<Size, Identifier>, a: Int
   require rules.has_unique_ids(spans), are_identifiers_of(needed, spans)
   require 0 <= a < spans.size, 0 <= b < spans.size, a != b
 
-  spec own = first_identifier(spans[a], needed.get(a))
-  claim own is none or own != first_identifier(spans[b], needed.get(b))
+  spec id = grammar.plain_identifier(spans[a].id)
+  spec mark = mark_in(needed.get(a))
+  claim id is none or id != grammar.plain_identifier(spans[b].id)
+  claim mark is none or mark != mark_in(needed.get(b))
 }
 
 // All that pairing relies on.
