@@ -1,16 +1,11 @@
 # Notes
 
 ## Open questions
-SPEC.md gives no syntax, so the one in README.md is our own. These are our readings of the rest.
-
-- **May a tag have both an id and a mark, as in `<q#a~1>`?** We say no, so the writer has to repeat a
-  span's id on each of its ambiguous tags. Markup that's made for the purpose, with a very long id,
-  then grows quadratically when it's parsed and written back, and about 2 MB of it could use up the
-  memory. That's a hole in rule 7. Allowing both would close it for parsed documents, but changes the
-  format. A limit on the size that `write` returns would close it for all, but refuses valid ones.
+None. SPEC.md gives no syntax, so the one in README.md is our own.
 
 ## Rules that must always hold
-1. What I write and parse again comes back with the same text, offsets, attributes, ids and links.
+1. What I write and parse again comes back with the same text, offsets, attributes, ids and links,
+   whatever characters its text and names have.
 2. The parser never guesses. A tag that could belong to two spans is an error, unless an identifier
    settles it.
 3. A span that I paused and never resumed, or opened and never closed, is reported.
@@ -18,6 +13,7 @@ SPEC.md gives no syntax, so the one in README.md is our own. These are our readi
 5. In a layer that I declared nested, two spans either share no text, or one holds all of the other.
 6. Every offset is inside the text and between characters, so I can slice the text with it.
 7. No markup and no set of spans, however damaged, crashes my program.
+8. Markup that I parse and write back grows only in proportion to its size, however it was made.
 
 ## Other rules
 - Parsing stops at the first tag that's malformed, can't be paired, or has the label and an identifier
@@ -45,5 +41,7 @@ SPEC.md gives no syntax, so the one in README.md is our own. These are our readi
   doesn't count as part of the line.
 - A declaration may stand anywhere and covers the whole document. The writer puts them first.
 - `<q></q>` and `<q/>` are the same point. Pieces that are empty or touch are never merged.
+- The writer numbers its marks from 1, in the order of each span's first ambiguous tag. An id's 32
+  bytes are its own, without any quotes that it's written in.
 - Tags at one offset may be written in another order than they were read, since only offsets are kept.
 - The package has no licence file, since the owner wants none for now.

@@ -64,7 +64,7 @@ In a nested layer, any two spans either share no text, or one has all of the oth
 | Call | What it does |
 |-|-|
 | `parse(markup)` | Returns a `Document`, or fails with `InvalidMarkup`. Each of its `problems` has a `kind`, a `message`, a `place` with a line and a column, and the places of `related` tags. |
-| `write(document)` | Returns markup. It adds a mark, or repeats an id, only where a tag would be ambiguous. It fails as `check` does. |
+| `write(document)` | Returns markup. It adds a mark, or repeats an id, only where a tag would be ambiguous. An id of more than 32 bytes is never repeated, and its span gets a mark instead. It fails as `check` does. |
 | `check(document)` | Fails with `InvalidDocument` if a document has `flaws`: bad pieces, a repeated id, a broken link, or spans that cross in a nested layer. |
 | `document.excerpts(span)` | Returns the text of each piece. It panics if the span doesn't fit the text. |
 | `document.index_by_id()` | Returns a map from each id to its span's position, for following links. |
@@ -83,10 +83,10 @@ that start together keep their order, so list the outer one first if you want it
 There are no limits on size or depth. A transcript of 18 MB with 800,000 spans took about 0.6 s to
 parse and 0.5 s to write.
 
-What `write` returns can be far larger than the document, since each tag repeats its span's name and
-layer, and each ambiguous one its id. It can also be far larger than the markup that was parsed, since
-tags at one offset may change order: 124 KB that was made for the purpose came back as 160 MB. So
-limit the length of ids before you write back a stranger's markup.
+Markup that's parsed and written back grows only in proportion to its size. It can grow, since tags
+at one offset may change order, and then need a mark or a short id. For a document that you built,
+what `write` returns can be far larger than the document, since each tag repeats its span's name and
+layer.
 
 ## What's proved
 
@@ -135,4 +135,4 @@ at run time that a caller can break, which is that a span you built fits the tex
 - **`is_point`, and the value that `start` returns.**
 - **That time doesn't grow quadratically,** with 200,000 spans, layers or errors
   ([test/large.stet](test/large.stet)), or with one very large tag among many small ones
-  ([test/growth.stet](test/growth.stet)). The exception is the size of what `write` returns, as above.
+  ([test/growth.stet](test/growth.stet)).

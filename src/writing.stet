@@ -10,6 +10,10 @@ import ./rules
 import ./spelling
 import ./tags { Identifier, Label, Tag, TagKind }
 
+// A longer id is written just once. Tags at one offset may be written in another order than they
+// were read, so any number of them could need an id that the markup only had once.
+const longest_repeated_id = 32
+
 // A tag that has to be written at an offset in the text, for the span at a position in the list.
 // `step` is how many of that span's tags come before it.
 data Event { offset: Int, span: Size, step: Int }
@@ -54,7 +58,7 @@ pub fn write(document: Document) -> Text {
     tags.write_text(edit markup, text_between(document, written, event.offset))
     written = event.offset
 
-    // An id can be long, so a later tag only repeats it if it has to.
+    // A later tag only repeats the identifier if it has to.
     needed: Identifier? = if event.step == 0 or is_ambiguous[at] {
       pairing_identifiers.get(event.span)
     } else {
@@ -200,7 +204,7 @@ fn find_ambiguous(spans: [Span], events: [Event]) -> List<Bool> {
   is_ambiguous
 }
 
-// Returns an identifier for each span that has an ambiguous tag.
+// Returns an identifier for each span that has an ambiguous tag: its id if that's short, or a mark.
 fn identifiers_needed(
   spans: [Span],
   events: [Event],
@@ -216,7 +220,7 @@ fn identifiers_needed(
     invariant are_marks_up_to(needed, marks) and 0 <= marks <= at
 
     if not is_ambiguous[at] or needed.has(event.span) { continue }
-    if span_of(spans, event).id is some(id) {
+    if span_of(spans, event).id is some(id) and id.size <= longest_repeated_id {
       needed[event.span] = :id(id)
     } else {
       marks += 1

@@ -53,6 +53,8 @@ fn main() {
   long_id = "x".repeat(20 * count)
   pieces = "a<-q>b<+q>".repeat(count)
   round_trip("many pieces and a long id", "<q#{long_id}>{pieces}</q>", 1)
+  turns = "<-q~1><-q>b<+q~1><+q>a".repeat(count)
+  round_trip("taking turns with a long id", "<q#{long_id}><q~1>a{turns}</q~1></q>", 2)
   round_trip("many layers", repeated(n => "<!nested {n}><{n}:q>a</{n}:q>"), count)
   round_trip("chain of links", repeated(n => "<p#{n} next=#{(n + 1) % count}/>"), count)
   round_trip("many attributes", "<p{repeated(n => " a{n}=\"\"")}/>", 1)

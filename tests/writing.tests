@@ -30,15 +30,17 @@ test "a mark is added only where a tag would be ambiguous" {
     == "<q~1>a<-q><q>b<-q><+q~1>c</q><+q>d</q>"
 }
 
-test "a span that has an id needs no mark" {
+test "a span that has a short id needs no mark" {
   expect written([Span { ..span("q", [(0, 3)]), id: "1" }, span("q", [(1, 4)])])
     == "<q#1>a<q>bc</q#1>d</q>"
 }
 
-test "one ambiguous tag doesn't put a span's id on all the others" {
-  id = "x".repeat(1000)
-  markup = "<q#{id}>{"a<-q>b<+q>".repeat(100)}c<q>d</q#{id}>e</q>"
-  expect write(parse(markup)).size == markup.size
+test "one ambiguous tag doesn't put a span's id or mark on all the others" {
+  (short, long) = ("x".repeat(32), "x".repeat(1000))
+  middle = "{"a<-q>b<+q>".repeat(100)}c<q>d"
+  markup = "<q#{short}>{middle}</q#{short}>e</q>"
+  expect write(parse(markup)) == markup
+  expect write(parse("<q#{long}>{middle}</q#{long}>e</q>")) == "<q#{long}~1>{middle}</q~1>e</q>"
 }
 
 test "a document with a flaw isn't written" {
@@ -61,12 +63,13 @@ fn small_shapes() -> List<List<(Int, Int)>> {
 }
 
 test "any three small spans with one name come back the same" {
+  // One id is the same as the first mark that the writer makes up, and the other needs a mark.
+  id = each("1", "x".repeat(33))
   shapes = small_shapes()
   for a in shapes {
     for b in shapes {
       for c in shapes {
-        // The id is the same as the first mark that the writer makes up.
-        spans: List<Span> = [span("q", a), Span { ..span("q", b), id: "1" }, span("q", c)]
+        spans: List<Span> = [span("q", a), Span { ..span("q", b), id }, span("q", c)]
         expect_round_trip(Document { text: "<x", spans })
       }
     }
@@ -120,7 +123,8 @@ fn expect_no_needless_identifier(document: Document) {
   markup = write(document)
   for at, byte in markup.bytes {
     if byte is not '#' | '~' { continue }
-    is_first_tag = markup[..at].ends_with("<q")
+    (_, tag_so_far) = markup[..at].cut_last('<')
+    is_first_tag = tag_so_far?.first_bytes(1) == "q"
     if is_first_tag and byte == '#' { continue }
     without = markup[..at] + markup[at + markup[at..].find_or_end('>')..]
     expect problems_of(without).map(problem => problem.kind)
@@ -147,7 +151,12 @@ type Shapes = List<(Cuts, Bool)> where it.size <= 8
 test "no spans get an id or a mark that the parser could do without" (shapes: Shapes) {
   var sketches = List<Sketch>()
   for index, (cuts, has_id) in shapes {
-    id: Text? = if has_id { "{index}" } else { none }
+    id: Text? = if has_id {
+      "{index}".repeat(if index % 2 == 0 { 1 } else { 33 })
+    } else {
+      none
+    }
+
     sketches.push(Sketch { label: none, cuts, id, attributes: Map(), links: [] })
   }
 

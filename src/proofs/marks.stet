@@ -229,13 +229,12 @@ proof fn only_lone_span_is_clear(spans: [Span], events: [Event], at: Int, unfini
 
 // ## What the identifiers have to be
 
-// A span that has an id goes by that, and no two of the others have the same mark.
+// A span goes by its own id, or by a mark that no other has.
 spec fn are_identifiers_of(needed: Map<Size, Identifier>, spans: [Span]) -> Bool {
   every index, identifier in needed {
     index < spans.size and match identifier {
       :id(id) => spans[index].id == id
-      :mark(_) => spans[index].id is none
-        and every other, its in needed { other == index or its != identifier }
+      :mark(_) => every other, its in needed { other == index or its != identifier }
     }
   }
 }
