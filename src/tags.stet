@@ -291,7 +291,8 @@ inline fn read_word(edit scanner: Scanner) -> Str {
   claim grammar.word(old scanner.rest) == (result.bytes, scanner.rest.bytes)
 
   word = scanner.eat_chars_while(is_name_char)
-  prove scanner.rest.is_empty() or not grammar.is_name_byte(scanner.rest[0])
+  prove every at in 0..word.size { grammar.is_bare_at(old scanner.rest, at) }
+  prove not grammar.is_bare_at(old scanner.rest, word.size)
   word
 }
 

@@ -73,12 +73,13 @@ pub fn write(document: Document) -> Text {
 
   // The parser drops one of these, which mustn't be the text's own.
   if markup.starts_with(tags.bom) { markup.insert(0, tags.bom) }
+  prove grammar.without_bom(markup) == markup_of(document, events, pairing_identifiers)
   prove every spans: List<Span> {
     if rules.is_sorted_by_start(spans, document.spans) {
       meaning.document_in(markup) == PlainDocument.of(Document { ..document, spans })
     }
   } by {
-    markup_reads_back(document, events, pairing_identifiers, spans)
+    markup_reads_back(document, events, pairing_identifiers, spans, markup)
   }
 
   markup

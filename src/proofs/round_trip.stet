@@ -9,12 +9,12 @@ spec fn declarations(layers: [List<u8>]) -> List<u8> {
 }
 
 proof fn declarations_read_back(layers: [List<u8>], rest: [u8], markup: [u8]) {
-  require markup == declarations(layers) + rest
+  require grammar.without_bom(markup) == declarations(layers) + rest
   require every i in 0..layers.size {
     every j in 0..i { layers[j] != layers[i] }
   }
 
-  claim meaning.read_on(markup, markup, PlainReading {})
+  claim meaning.reading_of(markup)
     == meaning.read_on(markup, rest, PlainReading { nested_layers: layers })
   claim grammar.starts_line(markup, rest)
   decreases layers.size
@@ -198,6 +198,7 @@ proof fn last_drafts_are_the_spans(
 
 // ## The whole document
 
+// All the markup, apart from any byte order mark that's put in front.
 spec fn markup_of(document: Document, events: [Event], needed: Map<Size, Identifier>) -> List<u8> {
   declarations(meaning.plain_layers(document.nested_layers))
     + tagged(document, events, needed, events.size)
@@ -212,15 +213,15 @@ proof fn markup_reads_back(
   events: [Event],
   needed: Map<Size, Identifier>,
   sorted: List<Span>,
+  markup: [u8],
 ) {
   require rules.has_sound_pieces(document),
     is_schedule(events, document.spans),
     is_plan(document.spans, events, needed)
   require rules.is_sorted_by_start(sorted, document.spans)
-  claim meaning.document_in(markup_of(document, events, needed))
-    == PlainDocument.of(Document { ..document, spans: sorted })
+  require grammar.without_bom(markup) == markup_of(document, events, needed)
+  claim meaning.document_in(markup) == PlainDocument.of(Document { ..document, spans: sorted })
 
-  markup = markup_of(document, events, needed)
   nested_layers = meaning.plain_layers(document.nested_layers)
   last_text = stretch(document.text, offset_after(events, events.size), document.text.size)
   ending = spelling.escaped(last_text, '<')
@@ -233,7 +234,7 @@ proof fn markup_reads_back(
   tags_read_back(document, events, needed, events.size, ending, markup)
   spelling.text_reads_back(last_text, '<', [])
   if paired(document.spans, events, needed, events.size) is some(drafts) {
-    prove meaning.read_on(markup, markup, PlainReading {})
+    prove meaning.reading_of(markup)
       == PlainReading { text: document.text.bytes, drafts, nested_layers }
     last_drafts_are_the_spans(drafts, document.spans, events, needed, sorted)
   }
