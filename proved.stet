@@ -4,6 +4,7 @@ import ./spanmark { Document, Span, parse, write }
 import ./src/grammar
 import ./src/meaning { PlainDocument }
 import ./src/rules
+import ./src/sizes
 
 // Any valid document can be written, and the markup parses to an equal document, with its spans
 // sorted by their starts.
@@ -29,6 +30,15 @@ pub fn survives_round_trip(document: Document) -> Bool {
   spans.sort_by_int(span => span.start())
   proof round_trip(document, spans)
   parse(markup) == Document { ..document, spans }
+}
+
+// Nothing that's large in a parsed document was small in its markup.
+pub proof fn parsed_is_no_larger(markup: Str) {
+  claim if parse(markup) returns document {
+    sizes.least_size(PlainDocument.of(document)) <= markup.size
+  }
+
+  sizes.markup_is_no_smaller(markup)
 }
 
 // The spans of a parsed document can be used as they are, with no checks of the caller's own.
