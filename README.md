@@ -101,6 +101,8 @@ These hold for every input. The claims are in [spanmark.stet](spanmark.stet) and
 - **The round trip.** Any valid document can be written, and its markup parses to an equal document,
   with its spans sorted by their starts. That covers the text, offsets, names, layers, ids,
   attributes, links and nested layers.
+- **Markup grows only in proportion.** Whatever markup is parsed, writing it back gives at most 30
+  times its size. That allows for every `<-q>` gaining an id of 32 quotes, each of them doubled.
 - **`parse` returns what the markup says.** It accepts markup exactly when a slow, plain reader finds
   a valid document in it, and returns that document. The reader is
   [src/grammar.stet](src/grammar.stet) for the syntax, and [src/meaning.stet](src/meaning.stet) for
@@ -131,7 +133,8 @@ at run time that a caller can break, which is that a span you built fits the tex
 - **That every flaw is listed,** apart from crossings. A layer gets at most one of those, and none
   while any span has bad pieces. It's proved that an invalid document gets at least one flaw.
 - **That the markup is tidy,** with no id or mark that the parser could do without, and inner spans
-  closed first.
+  closed first. So is the choice between an id and a mark, how marks are numbered, and that a byte
+  order mark is only written where it's needed.
 - **`is_point`, and the value that `start` returns.**
 - **That time doesn't grow quadratically,** with 200,000 spans, layers or errors
   ([test/large.stet](test/large.stet)), or with one very large tag among many small ones

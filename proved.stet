@@ -32,10 +32,10 @@ pub fn survives_round_trip(document: Document) -> Bool {
   parse(markup) == Document { ..document, spans }
 }
 
-// Nothing that's large in a parsed document was small in its markup.
-pub proof fn parsed_is_no_larger(markup: Str) {
+// Markup that's parsed can be written back, and grows only in proportion to its size.
+pub proof fn grows_in_proportion(markup: Str) {
   claim if parse(markup) returns document {
-    sizes.least_size(PlainDocument.of(document)) <= markup.size
+    write(document) returns written and written.size <= 30 * markup.size
   }
 
   sizes.markup_is_no_smaller(markup)

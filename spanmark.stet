@@ -11,6 +11,7 @@ import ./src/meaning { PlainDocument }
 import ./src/parsing
 import ./src/problems
 import ./src/rules
+import ./src/sizes
 import ./src/writing
 
 pub type Document = model.Document
@@ -60,6 +61,11 @@ pub fn write(document: Document) -> Text fails InvalidDocument {
     if succeeds and rules.is_sorted_by_start(spans, document.spans) {
       meaning.document_in(result) == PlainDocument.of(Document { ..document, spans })
     }
+  }
+
+  // However many tags a span has, its id is only counted once here.
+  claim if succeeds {
+    result.size <= 30 * sizes.least_size(PlainDocument.of(document))
   }
 
   claim never panics

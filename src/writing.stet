@@ -1,12 +1,13 @@
 // Turns a document that has no flaws into markup.
 
-part proofs/order, proofs/marks, proofs/rebuilding, proofs/round_trip
+part proofs/order, proofs/marks, proofs/rebuilding, proofs/round_trip, proofs/growth
 
 import ./document { Document, Piece, Span }
-import ./grammar { PlainLabel, PlainTag }
+import ./grammar { Pair, PlainLabel, PlainTag }
 import ./meaning { PlainDocument, PlainDraft, PlainPiece, PlainReading, PlainSpan }
 import ./pairing { State }
 import ./rules
+import ./sizes
 import ./spelling
 import ./tags { Identifier, Label, Tag, TagKind }
 
@@ -37,6 +38,8 @@ pub fn write(document: Document) -> Text {
       meaning.document_in(result) == PlainDocument.of(Document { ..document, spans })
     }
   }
+
+  claim result.size <= 30 * sizes.least_size(PlainDocument.of(document))
 
   events = events_of(document.spans)
   is_ambiguous = find_ambiguous(document.spans, events)
@@ -70,6 +73,8 @@ pub fn write(document: Document) -> Text {
 
   tags.write_text(edit markup, text_between(document, written, document.text.size))
   prove markup == markup_of(document, events, pairing_identifiers)
+
+  proof markup_is_short(document, events, pairing_identifiers)
 
   // The parser drops one of these, which mustn't be the text's own.
   if markup.starts_with(tags.bom) { markup.insert(0, tags.bom) }
@@ -214,11 +219,13 @@ fn identifiers_needed(
   proved require takes_steps_in_turn(events, spans)
   proved require is_ambiguous.size == events.size, flags_ambiguous(is_ambiguous, spans, events)
   claim are_identifiers_of(result, spans) and settles(result, spans, events, events.size)
+  claim are_short(result)
 
   var needed = Map<Size, Identifier>(), marks = 0
   for at, event in events {
     invariant are_identifiers_of(needed, spans) and settles(needed, spans, events, at)
     invariant are_marks_up_to(needed, marks) and 0 <= marks <= at
+    invariant are_short(needed)
 
     if not is_ambiguous[at] or needed.has(event.span) { continue }
     if span_of(spans, event).id is some(id) and id.size <= longest_repeated_id {
