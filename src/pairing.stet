@@ -190,6 +190,8 @@ fn Pairing.owner(self, tag: Tag, state: State, at: Size) -> Size fails Finding {
     }
   }
 
+  // Naming the owner saves the prover a long search for it.
+  prove is_only_owner(@drafts, found[0], tag, state)
   found[0]
 }
 

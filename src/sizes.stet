@@ -64,23 +64,12 @@ proof fn name_is_paid_for(input: [u8]) {
   if input.size > 0 { text_is_paid_for(input[1..], '"') }
 }
 
-proof fn declaration_is_paid_for(input: [u8], is_first_on_line: Bool) {
-  claim if grammar.declaration(input, is_first_on_line) is some((layer, rest)) {
-    layer.size + 1 + rest.size <= input.size
-  }
-
-  if grammar.after(input, "<!") is some(at_keyword) {
-    name_is_paid_for(grammar.after_spaces(grammar.word(at_keyword).1))
-  }
-}
-
 proof fn label_is_paid_for(input: [u8]) {
   claim if grammar.label(input) is some((label, rest)) {
     bare_tag_size(label) - 2 + rest.size <= input.size
   }
 
   name_is_paid_for(input)
-  if grammar.name(input) is some((_, rest)) and rest.size > 0 { name_is_paid_for(rest[1..]) }
 }
 
 spec fn tag_size(tag: PlainTag) -> Int {
@@ -124,7 +113,6 @@ proof fn tag_is_paid_for(input: [u8]) {
     head = PlainTag { kind, label, id, mark }
     label_is_paid_for(at_label)
     if at_id.size > 0 { name_is_paid_for(at_id[1..]) }
-    prove tag_size(head) + rest.size <= input.size + 1
     details_are_paid_for(head, grammar.after_spaces(rest))
   }
 }
@@ -148,13 +136,6 @@ proof fn pairing_is_paid_for(drafts: [PlainDraft], tag: PlainTag, offset: Int) {
   claim if meaning.with_tag(drafts, tag, offset) is some(next) {
     have_pieces(next) and next.sum(draft_size) <= drafts.sum(draft_size) + tag_size(tag)
   }
-
-  if tag.kind is :open | :point {
-    prove draft_size(meaning.begun(tag, offset)) == tag_size(tag)
-  } else if drafts.find_where(draft => meaning.could_continue(draft, tag)) is some(owner) {
-    prove draft_size(meaning.continued(drafts[owner], tag.kind, offset))
-      <= draft_size(drafts[owner]) + bare_tag_size(tag.label)
-  }
 }
 
 spec fn reading_size(reading: PlainReading) -> Int {
@@ -176,7 +157,6 @@ proof fn reading_is_paid_for(markup: [u8], input: [u8], so_far: PlainReading) {
   if at_tag.starts_with("<!") {
     if grammar.declaration(at_tag, is_first_on_line) is some((layer, rest)) {
       nested_layers = meaning.with_layer(so_far.nested_layers, layer)
-      declaration_is_paid_for(at_tag, is_first_on_line)
       reading_is_paid_for(markup, rest, PlainReading { ..so_far, text, nested_layers })
     }
   } else if grammar.tag(at_tag) is some((tag, rest))

@@ -135,8 +135,6 @@ proof fn attribute_reads_back(so_far: PlainTag, pair: Pair, rest: [u8]) {
   prove grammar.after_spaces(attribute(pair) + rest) == at_key
   prove grammar.after(grammar.after_spaces(['='] + at_value), "=") == at_value
   prove grammar.after_spaces(at_value) == at_value
-  prove grammar.detail(so_far, at_key)
-    == (PlainTag { ..so_far, attributes: so_far.attributes + [pair] }, rest)
 }
 
 proof fn link_reads_back(so_far: PlainTag, pair: Pair, rest: [u8]) {

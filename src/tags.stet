@@ -292,7 +292,6 @@ inline fn read_word(edit scanner: Scanner) -> Str {
 
   word = scanner.eat_chars_while(is_name_char)
   prove every at in 0..word.size { grammar.is_bare_at(old scanner.rest, at) }
-  prove not grammar.is_bare_at(old scanner.rest, word.size)
   word
 }
 

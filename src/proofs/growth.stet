@@ -16,8 +16,6 @@ proof fn escaping_at_most_doubles(text: [u8], stop: u8) {
 proof fn name_is_short(name: [u8]) {
   claim spelling.name(name).size <= 2 * name.size + 2
   claim spelling.quoted(name).size <= 2 * name.size + 2
-
-  escaping_at_most_doubles(name, '"')
 }
 
 proof fn declarations_are_short(layers: [List<u8>]) {
@@ -102,10 +100,7 @@ proof fn sizes_add_up(spans: [Span], events: [Event], end: Int) {
     == spans.map(span => PlainSpan.of(span))[..end].sum(sizes.span_size)
   decreases end
 
-  if end > 0 {
-    sizes_add_up(spans, events, end - 1)
-    prove sizes.tag_count(PlainSpan.of(spans[end - 1])) == step_count(spans[end - 1])
-  }
+  if end > 0 { sizes_add_up(spans, events, end - 1) }
 }
 
 proof fn tags_are_short(
@@ -140,7 +135,6 @@ proof fn markup_is_short(document: Document, events: [Event], needed: Map<Size, 
     <= 26 * sizes.least_size(PlainDocument.of(document))
 
   last_text = stretch(document.text, offset_after(events, events.size), document.text.size)
-  schedule_cuts_text(document, events)
   schedule_takes_all_steps(events, document.spans)
   sizes_add_up(document.spans, events, document.spans.size)
   declarations_are_short(meaning.plain_layers(document.nested_layers))

@@ -234,8 +234,6 @@ proof fn markup_reads_back(
   tags_read_back(document, events, needed, events.size, ending, markup)
   spelling.text_reads_back(last_text, '<', [])
   if paired(document.spans, events, needed, events.size) is some(drafts) {
-    prove meaning.reading_of(markup)
-      == PlainReading { text: document.text.bytes, drafts, nested_layers }
     last_drafts_are_the_spans(drafts, document.spans, events, needed, sorted)
   }
 }
