@@ -36,6 +36,8 @@ None. SPEC.md gives no syntax, so the one in README.md is our own.
   can. Links may point forward, form cycles or reach their own span.
 - A `<` that starts no tag is an error, and isn't taken as text.
 - A problem with a character that needs quotes points at that character, and not at its tag's start.
+- An unseen character that isn't on README.md's list, such as U+00AD, U+200E or U+2060, is part of a
+  bare name. A declaration that has one names another layer, as a misspelled one does.
 - Names are compared byte by byte. Text, spaces and line endings are kept as they are, except that a
   declaration with a line to itself takes its line break with it. A byte order mark before it
   doesn't count as part of the line.

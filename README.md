@@ -44,7 +44,7 @@ A name, layer, id, mark, attribute name, role or link target is made of ASCII le
 `-`, `.` and most characters beyond ASCII. Put any other in quotes, as in `<pos:"PRP$">`, and also a
 name or layer that starts with `-`.
 
-The characters beyond ASCII that need quotes are those that look like a quote, a space or nothing:
+Beyond ASCII, just these need quotes. They're quotes, spaces and unseen characters from word processors:
 U+0080 to U+00A0, U+00AB, U+00BB, U+2000 to U+200B, U+2018 to U+201F, U+2028, U+2029, U+202F, U+205F,
 U+3000 and U+FEFF. In a tag or a declaration, outside quotes, each is a syntax error whose message
 names it. So `<!nested “verse”>` is refused, and `<q#"O’Brien">` isn't.
@@ -83,10 +83,9 @@ that start together keep their order, so list the outer one first if you want it
 There are no limits on size or depth. A transcript of 18 MB with 800,000 spans took about 0.6 s to
 parse and 0.5 s to write.
 
-Markup that's parsed and written back grows only in proportion to its size. It can grow, since tags
-at one offset may change order, and then need a mark or a short id. For a document that you built,
-what `write` returns can be far larger than the document, since each tag repeats its span's name and
-layer.
+Markup that's parsed and written back can grow, since tags at one offset may change order and then
+need a mark or a short id, but only in proportion to its size. For a document that you built, what
+`write` returns can be far larger than the document, since each tag repeats its span's name and layer.
 
 ## What's proved
 
@@ -102,7 +101,7 @@ These hold for every input. The claims are in [spanmark.stet](spanmark.stet) and
   with its spans sorted by their starts. That covers the text, offsets, names, layers, ids,
   attributes, links and nested layers.
 - **Markup grows only in proportion.** Whatever markup is parsed, writing it back gives at most 30
-  times its size. That allows for every `<-q>` gaining an id of 32 quotes, each of them doubled.
+  times its size. The bound is that high because a `<-q>` can gain an id that takes 66 bytes in quotes.
 - **`parse` returns what the markup says.** It accepts markup exactly when a slow, plain reader finds
   a valid document in it, and returns that document. The reader is
   [src/grammar.stet](src/grammar.stet) for the syntax, and [src/meaning.stet](src/meaning.stet) for
@@ -133,8 +132,8 @@ at run time that a caller can break, which is that a span you built fits the tex
 - **That every flaw is listed,** apart from crossings. A layer gets at most one of those, and none
   while any span has bad pieces. It's proved that an invalid document gets at least one flaw.
 - **That the markup is tidy,** with no id or mark that the parser could do without, and inner spans
-  closed first. So is the choice between an id and a mark, how marks are numbered, and that a byte
-  order mark is only written where it's needed.
+  closed first. Also how marks are numbered, that an id of up to 32 bytes is used in place of one, and
+  that a byte order mark is only written where it's needed.
 - **`is_point`, and the value that `start` returns.**
 - **That time doesn't grow quadratically,** with 200,000 spans, layers or errors
   ([test/large.stet](test/large.stet)), or with one very large tag among many small ones

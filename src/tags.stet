@@ -306,8 +306,8 @@ fn is_name_char(c: Char) -> Bool {
   c is 'a'..='z' | 'A'..='Z' | '0'..='9' | '_' | '-' | '.' or (Int(c) > 127 and not is_lookalike(c))
 }
 
-// Whether a character beyond ASCII looks like a quote, a space or nothing at all. A word processor
-// slips these in, and a bare name that took one wouldn't be the name that its author sees.
+// Whether a character is one of the quotes, spaces and unseen ones that a word processor slips in.
+// A bare name that took one wouldn't be the name that its author sees.
 fn is_lookalike(c: Char) -> Bool {
   Int(c) is 0x80..=0xa0 | 0xab | 0xbb | 0x2000..=0x200b | 0x2018..=0x201f
     or Int(c) is 0x2028 | 0x2029 | 0x202f | 0x205f | 0x3000 | 0xfeff
