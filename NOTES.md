@@ -12,8 +12,11 @@ None. SPEC.md gives no syntax, so the one in README.md is our own.
 4. Every link reaches exactly one span.
 5. In a layer that I declared nested, two spans either share no text, or one holds all of the other.
 6. Every offset is inside the text and between characters, so I can slice the text with it.
-7. No markup and no set of spans, however damaged, crashes my program.
+7. No markup, set of spans or list of edits, however damaged, crashes my program.
 8. Markup that I parse and write back grows only in proportion to its size, however it was made.
+9. Editing never moves an annotation onto other text. Each character that's kept is in exactly the
+   spans that it was in before.
+10. An edited document always passes the check, so I can write it.
 
 ## Other rules
 - Parsing stops at the first tag that's malformed, can't be paired, or has the label and an identifier
@@ -46,4 +49,16 @@ None. SPEC.md gives no syntax, so the one in README.md is our own.
 - The writer numbers its marks from 1, in the order of each span's first ambiguous tag. An id's 32
   bytes are its own, without any quotes that it's written in.
 - Tags at one offset may be written in another order than they were read, since only offsets are kept.
+- An edit with equal offsets and no text is still an insertion. It changes nothing, but it's refused
+  strictly inside what another edit replaces.
+- An edit whose new text is the same as the old is still a replacement, so a span that had only part
+  of it loses that part.
+- A point strictly inside replaced text goes right after the new text, and so before anything that's
+  inserted at the replaced text's end.
+- An insertion is judged by the characters that were beside it, even if other edits delete them. So
+  it can be all that a span has left, and that span isn't listed to look at.
+- Of several pairs of edits that overlap, the one that's reported is the first in the text, with the
+  lower position first.
+- Editing can leave the spans out of the order of their starts, since it never reorders them.
+- Finding a phrase looks only at the text, so it works on a document that has flaws.
 - The package has no licence file, since the owner wants none for now.
