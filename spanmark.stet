@@ -1,5 +1,5 @@
-// Parses tags that may overlap, pause and resume into plain text with labeled spans, and writes any
-// set of spans back as markup.
+// Parses tags that may overlap, pause and resume into plain text with labeled spans, edits the text
+// under them, and writes any set of spans back as markup.
 
 pub module
 
@@ -7,6 +7,8 @@ must only panic explicitly
 
 import ./src/checking
 import ./src/document as model
+import ./src/editing
+import ./src/edits as changes
 import ./src/meaning { PlainDocument }
 import ./src/parsing
 import ./src/problems
@@ -18,6 +20,9 @@ pub type Document = model.Document
 pub type Span = model.Span
 pub type Piece = model.Piece
 pub type Link = model.Link
+pub type Edit = changes.Edit
+pub type Edited = editing.Edited
+pub type InvalidEdits = changes.InvalidEdits
 pub type Flaw = checking.Flaw
 pub type InvalidDocument = checking.InvalidDocument
 pub type InvalidMarkup = problems.InvalidMarkup
@@ -84,4 +89,12 @@ pub fn check(document: Document) fails InvalidDocument {
 
   flaws = checking.find_flaws(document)
   if not flaws.is_empty() { fail InvalidDocument { flaws } }
+}
+
+// Returns the document with its text edited, and each span on the text that it had. The edits may
+// be in any order, and all their offsets count in the original text.
+pub fn apply_edits(document: Document, edits: [Edit]) -> Edited
+    fails InvalidDocument | InvalidEdits {
+  check(document)
+  editing.apply(document, edits)
 }

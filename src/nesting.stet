@@ -9,7 +9,7 @@ import ./rules
 type Weight = Int where it >= 0
 
 // A longest stretch of text that one span covers. `weight` is how many bytes the whole span covers.
-data Run { start: Int, end: Int, span: Size, weight: Weight }
+pub data Run { start: Int, end: Int, span: Size, weight: Weight }
 
 // Returns the positions of two spans that cross, out of those whose positions are in `members`.
 pub fn find_crossing(spans: [Span], members: [Size]) -> (Size, Size)? {
@@ -58,7 +58,7 @@ fn sorted_runs(spans: [Span], members: [Size]) -> List<Run> {
 }
 
 // Joins the pieces that touch and drops the empty ones, as neither changes what text is covered.
-fn runs_of(pieces: [Piece], span: Size) -> List<Run> {
+pub fn runs_of(pieces: [Piece], span: Size) -> List<Run> {
   proved require rules.is_in_order(pieces)
   claim every run in result { run.span == span }
   claim every at: Int { run_covers(result, span, at) == rules.covers(pieces, at) }

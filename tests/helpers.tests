@@ -1,7 +1,11 @@
-import spanmark { Document, Flaw, Piece, Problem, Span }
+import spanmark { Document, Edit, Flaw, Piece, Problem, Span }
 
 pub fn span(name: Str, ranges: [(Int, Int)]) -> Span {
   Span { name, pieces: ranges.map(((start, end)) => Piece { start, end }) }
+}
+
+pub fn edits_of(changes: [(Int, Int, Str)]) -> List<Edit> {
+  changes.map(((start, end, text)) => Edit { start, end, text })
 }
 
 pub fn flaws_of(document: Document) -> List<Flaw> {
