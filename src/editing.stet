@@ -2,20 +2,27 @@
 
 import ./document { Document, Piece, Span }
 import ./edits { Edit, InvalidEdits, in_order }
-import ./moves { Move, end_at, point_at, rewrite }
+import ./moves { Move, end_at, is_inside_edit, point_at, rewrite }
 import ./nesting { Run }
 
-pub data Edited { document: Document }
+pub data Edited {
+  document: Document,
+  // The positions of the spans that an annotator should look at again, in ascending order. Each had
+  // text and now has none, or had some but not all of what one edit replaced or deleted.
+  to_review: List<Size>,
+}
 
 pub fn apply(document: Document, edits: [Edit]) -> Edited fails InvalidEdits {
   (text, moves) = rewrite(document.text, edits, in_order(edits, document.text))
-  var spans = List<Span>()
+  var spans = List<Span>(), to_review = List<Size>()
   for index, span in document.spans {
     runs = nesting.runs_of(span.pieces, index)
-    spans.push(Span { ..span, pieces: follow(span.pieces, runs, moves) })
+    pieces = follow(span.pieces, runs, moves)
+    if is_emptied(runs, pieces) or is_cut(runs, moves) { to_review.push(index) }
+    spans.push(Span { ..span, pieces })
   }
 
-  Edited { document: Document { ..document, text, spans } }
+  Edited { document: Document { ..document, text, spans }, to_review }
 }
 
 // Returns what becomes of a span's pieces.
@@ -43,4 +50,13 @@ fn follow_piece(piece: Piece, runs: [Run], moves: [Move]) -> Piece? {
   run = runs[runs.partition_point(each => each.end < piece.end)]
   end = min(point_at(moves, piece.end), end_at(moves, run.end))
   if start < end { Piece { start, end } } else { none }
+}
+
+fn is_emptied(runs: [Run], pieces: [Piece]) -> Bool {
+  not runs.is_empty() and pieces.all(piece => piece.start == piece.end)
+}
+
+// Returns whether the span had some but not all of what one edit replaced.
+fn is_cut(runs: [Run], moves: [Move]) -> Bool {
+  runs.any(run => is_inside_edit(moves, run.start) or is_inside_edit(moves, run.end))
 }

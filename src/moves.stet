@@ -37,6 +37,11 @@ pub fn end_at(moves: [Move], offset: Int) -> Int {
   if offset < last.end { last.new_start } else { last.new_end + (offset - last.end) }
 }
 
+// Returns whether one edit replaced the bytes on both sides of an old offset.
+pub fn is_inside_edit(moves: [Move], offset: Int) -> Bool {
+  last_before(moves, offset) is some(last) and offset < last.end
+}
+
 fn last_before(moves: [Move], offset: Int) -> Move? {
   moves[..moves.partition_point(move => move.start < offset)].last()
 }

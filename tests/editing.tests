@@ -5,7 +5,9 @@ fn edited(markup: Str, changes: [(Int, Int, Str)]) -> Edited {
   apply_edits(parse(markup), edits_of(changes))
 }
 
-fn gives(markup: Str) -> Edited { Edited { document: parse(markup) } }
+fn gives(markup: Str, to_review: List<Size> = []) -> Edited {
+  Edited { document: parse(markup), to_review }
+}
 
 test "spans follow their words, whatever order the edits are in" {
   markup = `<l><q who="Bo">Stay,<-q> he siad, <+q>a </l><l>while.</q></l>`
@@ -28,18 +30,18 @@ test "a point goes after a replacement, unless it's at its start" {
 
 test "a span that had part of what's replaced loses that part" {
   expect edited("<a>one t<b><c>w</c></a>o three</b>", [(4, 7, "2")])
-    == gives("<a>one </a>2<b><c/> three</b>")
-  expect edited("<q>a<-q>b<+q>c</q>", [(0, 3, "X")]) == gives("<q/>X")
+    == gives("<a>one </a>2<b><c/> three</b>", [0, 1, 2])
+  expect edited("<q>a<-q>b<+q>c</q>", [(0, 3, "X")]) == gives("<q/>X", [0])
 }
 
 test "an emptied piece is dropped, and an emptied span is a point that links still reach" {
   expect edited("<q#a>Why?</q> <q answers=#a>So.</q>", [(0, 5, "")])
-    == gives("<q#a/><q answers=#a>So.</q>")
+    == gives("<q#a/><q answers=#a>So.</q>", [0])
   expect edited("<q>a<-q>b<+q>c</q>", [(0, 1, "")]) == gives("b<q>c</q>")
 }
 
 test "a piece that was already empty is kept, and pieces that come to touch aren't merged" {
-  expect edited("<q>a<-q>b<+q></q>", [(0, 1, "")]) == gives("b<q/>")
+  expect edited("<q>a<-q>b<+q></q>", [(0, 1, "")]) == gives("b<q/>", [0])
   expect edited("<q>a<-q>b<+q>c</q>", [(1, 2, "")]) == gives("<q>a<-q><+q>c</q>")
 }
 
@@ -53,6 +55,12 @@ test "pieces that touch get new text as one, so a nested layer stays nested" {
 test "an insertion is judged by the characters that were beside it" {
   expect edited("<w>ab</w>", [(0, 1, ""), (1, 1, "X"), (1, 2, "")]) == gives("<w>X</w>")
   expect edited("<q>a<-q>b<+q>c</q>", [(1, 2, ""), (2, 2, "X")]) == gives("<q>a<-q>X<+q>c</q>")
+}
+
+test "a span is listed once, however many edits cut it, and a point never is" {
+  expect edited("a<w>bc<pb/>d</w>e", [(0, 2, "X"), (2, 3, "Y"), (3, 5, "")])
+    == gives("X<w>Y</w><pb/>", [0])
+  expect edited("a<q><-q>b<+q></q>c", [(0, 3, "")]) == gives("<q><-q><+q></q>")
 }
 
 test "spans keep their order, even if their starts change places" {
