@@ -98,3 +98,9 @@ pub fn apply_edits(document: Document, edits: [Edit]) -> Edited
   check(document)
   editing.apply(document, edits)
 }
+
+// Returns the edits that would replace each occurrence of a phrase in the bare text. It searches
+// byte for byte, from left to right, without overlaps. An empty phrase gives no edits.
+pub fn edits_to_replace(document: Document, phrase: Str, new_text: Str) -> List<Edit> {
+  changes.replacing(document.text, phrase, new_text)
+}

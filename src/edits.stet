@@ -58,3 +58,16 @@ fn sorted_positions(edits: [Edit]) -> List<Size> {
   order.sort_by_int(index => edits[index].start)
   order
 }
+
+// Returns an edit for each occurrence of the phrase, from left to right and without overlaps.
+pub fn replacing(text: Str, phrase: Str, new_text: Str) -> List<Edit> {
+  var edits = List<Edit>(), done = 0
+  if phrase.is_empty() { return edits }
+  while text.bytes[done..].find_bytes(phrase) is some(skipped) {
+    start = done + skipped
+    done = start + phrase.size
+    edits.push(Edit { start, end: done, text: new_text })
+  }
+
+  edits
+}
