@@ -2,7 +2,7 @@
 
 A Stet package for annotations that don't nest, such as a quotation that crosses a page break and is
 interrupted by its speaker. It parses tags that may overlap, pause and resume into plain text with
-labeled spans, and writes any set of spans back as markup.
+labeled spans, lets you edit the text under them, and writes any set of spans back as markup.
 
 Add it to your project with `stet add PATH/TO/spanmark local/spanmark`.
 
@@ -66,6 +66,8 @@ In a nested layer, any two spans either share no text, or one has all of the oth
 | `parse(markup)` | Returns a `Document`, or fails with `InvalidMarkup`. Each of its `problems` has a `kind`, a `message`, a `place` with a line and a column, and the places of `related` tags. |
 | `write(document)` | Returns markup. It adds a mark, or repeats an id, only where a tag would be ambiguous. An id of more than 32 bytes is never repeated, and its span gets a mark instead. It fails as `check` does. |
 | `check(document)` | Fails with `InvalidDocument` if a document has `flaws`: bad pieces, a repeated id, a broken link, or spans that cross in a nested layer. |
+| `apply_edits(document, edits)` | Returns an `Edited`, which has the new `document` and the positions of the spans `to_review`. It fails as `check` does, or with `InvalidEdits`. See [Editing](#editing). |
+| `edits_to_replace(document, phrase, new_text)` | Returns an `Edit` for each occurrence of the phrase in the bare text. It searches byte for byte, from left to right, without overlaps. An empty phrase gives no edits. |
 | `document.excerpts(span)` | Returns the text of each piece. It panics if the span doesn't fit the text. |
 | `document.index_by_id()` | Returns a map from each id to its span's position, for following links. |
 | `span.is_point()` | Says whether the span is one empty piece. |
@@ -86,6 +88,53 @@ parse and 0.5 s to write.
 Markup that's parsed and written back can grow, since tags at one offset may change order and then
 need a mark or a short id, but only in proportion to its size. For a document that you built, what
 `write` returns can be far larger than the document, since each tag repeats its span's name and layer.
+
+## Editing
+
+```stet
+import local/spanmark { Edit }
+
+fn main() {
+  document = spanmark.parse(`<u who="Anna">An<pb/>na met <n>Anna</n> <w>to</w>day</u>`)
+
+  var edits = spanmark.edits_to_replace(document, "Anna", "P1")
+  edits.push(Edit { start: 14, end: 19, text: "later" })
+
+  edited = spanmark.apply_edits(document, edits)
+  Console.print(spanmark.write(edited.document))
+  // <u who="Anna">P1<pb/> met <n>P1</n> <w/>later</u>
+  Console.print("{edited.to_review}")  // [3], since w had only a part of "today"
+}
+```
+
+An `Edit` replaces the bytes from `start` up to `end` with its `text`. With equal offsets it inserts,
+and with no text it deletes. All offsets count in the original text, and every rule is judged on the
+original document. Edits may come in any order, and may touch. An insertion goes after a replacement
+that ends at its offset, and before one that starts there. Insertions at one offset keep their order.
+
+Only the text and the spans' pieces change. No span is added, removed or reordered.
+
+| This | Goes |
+|-|-|
+| A character that's kept | To exactly the spans that it was in. |
+| A replacement's text | To the spans that had all of the replaced text, even in pieces that touch. It joins the piece that had the first byte. A span that had only a part loses that part. |
+| An insertion | To the spans that had the characters on both sides. It joins the piece that had the one before. So text that's inserted at a span's edge stays outside it. |
+| A point, or a piece that was already empty | After text that's inserted at its offset. It stays before a replacement that starts there, and goes after one that it was inside or at the end of. |
+
+A piece that had text and is left with none is dropped. A span that would have no pieces becomes a
+point, where a point at its old start would go, so links to it still work. Pieces that come to touch
+aren't merged.
+
+`to_review` lists the spans that an annotator should look at again, ascending and once each. They
+had text and now have none, or had some but not all of what one edit replaced or deleted.
+
+A refusal prints as a message, and is the first of these that applies:
+
+| Failure | When |
+|-|-|
+| `InvalidDocument { flaws }` | The document has flaws, which are given as `check` gives them. |
+| `InvalidEdits.bad_offsets(positions)` | These edits are backwards, outside the text or inside a character. |
+| `InvalidEdits.overlap(one, other)` | These two edits replace the same byte, or one inserts strictly inside what the other replaces. |
 
 ## What's proved
 
