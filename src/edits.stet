@@ -1,5 +1,7 @@
 // Changes to a text, and the order that they're made in.
 
+import ./edit_rules
+
 // Replaces the bytes from `start` up to `end` with `text`. With equal offsets it inserts, and with
 // no text it deletes.
 pub data Edit { start: Int, end: Int, text: Text = "" }
@@ -27,11 +29,19 @@ InvalidEdits is Shown {
 
 // Returns the positions of the edits, in the order that their new texts will be in.
 pub fn in_order(edits: [Edit], text: Str) -> List<Size> fails InvalidEdits {
+  claim succeeds == edit_rules.can_be_made(edits, text)
+  claim if fails refusal { edit_rules.is_explained(refusal, edits, text) }
+  claim if succeeds { is_order_of(result, edits) }
+
   misfits = find_misfits(edits, text)
   if not misfits.is_empty() { fail :bad_offsets(misfits) }
 
   order = sorted_positions(edits)
   for at in 1..order.size {
+    invariant every i in 0..min(at, order.size) {
+      every j in 0..i { edit_rules.goes_before(edits, order[j], order[i]) }
+    }
+
     (earlier, later) = (order[at - 1], order[at])
     if edits[later].start < edits[earlier].end {
       fail :overlap(min(earlier, later), max(earlier, later))
@@ -42,8 +52,12 @@ pub fn in_order(edits: [Edit], text: Str) -> List<Size> fails InvalidEdits {
 }
 
 fn find_misfits(edits: [Edit], text: Str) -> List<Size> {
+  claim edit_rules.lists_misfits(result, edits, text)
+
   var misfits = List<Size>()
   for index, change in edits {
+    invariant edit_rules.lists_misfits(misfits, edits[..index], text)
+
     if text.slice(change.start, change.end) is none { misfits.push(index) }
   }
 
@@ -53,7 +67,17 @@ fn find_misfits(edits: [Edit], text: Str) -> List<Size> {
 // These sorts are stable, so insertions at one offset keep their order, and go before a
 // replacement that starts there.
 fn sorted_positions(edits: [Edit]) -> List<Size> {
+  claim has_each_position(result, edits.size)
+  claim every i in 0..result.size {
+    every j in 0..i {
+      (a, b) = (edits[result[j]], edits[result[i]])
+      a.start < b.start
+        or (a.start == b.start and (a.end < b.end or (a.end == b.end and result[j] < result[i])))
+    }
+  }
+
   var order: List<Size> = List.filled_by(edits.size, index => index)
+  prove order == range_list(0, edits.size)
   order.sort_by_int(index => edits[index].end)
   order.sort_by_int(index => edits[index].start)
   order
@@ -61,13 +85,33 @@ fn sorted_positions(edits: [Edit]) -> List<Size> {
 
 // Returns an edit for each occurrence of the phrase, from left to right and without overlaps.
 pub fn replacing(text: Str, phrase: Str, new_text: Str) -> List<Edit> {
+  claim edit_rules.can_be_made(result, text)
+
   var edits = List<Edit>(), done = 0
   if phrase.is_empty() { return edits }
   while text.bytes[done..].find_bytes(phrase) is some(skipped) {
+    invariant 0 <= done <= text.size and edit_rules.can_be_made(edits, text)
+    invariant every change in edits { change.end <= done }
+    decreases text.size - done
+
     start = done + skipped
     done = start + phrase.size
+    proof utf8_match(text, phrase, start)
     edits.push(Edit { start, end: done, text: new_text })
   }
 
   edits
+}
+
+pub spec fn is_order_of(order: [Size], edits: [Edit]) -> Bool {
+  has_each_position(order, edits.size) and every i in 0..order.size {
+    every j in 0..i { edit_rules.goes_before(edits, order[j], order[i]) }
+  }
+}
+
+spec fn has_each_position(order: [Size], count: Int) -> Bool {
+  order.size == count
+    and is_permutation(order, range_list(0, count))
+    and (every index in order { index < count })
+    and every index in 0..count { order.has(index) }
 }
