@@ -7,6 +7,7 @@ must only panic explicitly
 
 import ./src/checking
 import ./src/document as model
+import ./src/edit_rules
 import ./src/editing
 import ./src/edits as changes
 import ./src/meaning { PlainDocument }
@@ -95,6 +96,20 @@ pub fn check(document: Document) fails InvalidDocument {
 // be in any order, and all their offsets count in the original text.
 pub fn apply_edits(document: Document, edits: [Edit]) -> Edited
     fails InvalidDocument | InvalidEdits {
+  claim succeeds == (rules.is_valid(document) and edit_rules.can_be_made(edits, document.text))
+  claim if fails refusal {
+    match refusal {
+      InvalidDocument(flawed) => flawed.flaws.size > 0 and checking.are_real(flawed.flaws, document)
+      InvalidEdits(bad) =>
+        rules.is_valid(document) and edit_rules.is_explained(bad, edits, document.text)
+    }
+  }
+
+  claim if succeeds { rules.is_valid(result.document) }
+  claim if succeeds { edit_rules.keeps_labels(result.document, document) }
+  claim never panics
+  claim terminates
+
   check(document)
   editing.apply(document, edits)
 }
@@ -102,5 +117,9 @@ pub fn apply_edits(document: Document, edits: [Edit]) -> Edited
 // Returns the edits that would replace each occurrence of a phrase in the bare text. It searches
 // byte for byte, from left to right, without overlaps. An empty phrase gives no edits.
 pub fn edits_to_replace(document: Document, phrase: Str, new_text: Str) -> List<Edit> {
+  claim edit_rules.can_be_made(result, document.text)
+  claim never panics
+  claim terminates
+
   changes.replacing(document.text, phrase, new_text)
 }

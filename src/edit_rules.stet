@@ -1,6 +1,7 @@
 // What edits have to do. Only claims use these, so they're written to be obvious and not fast. They
 // take the edits as they were listed, and call none of the code that they judge.
 
+import ./document { Document, Span }
 import ./edits { Edit, InvalidEdits }
 
 // ## Which edits are refused
@@ -35,6 +36,19 @@ pub spec fn lists_misfits(positions: [Size], edits: [Edit], text: Str) -> Bool {
   (every i, index in positions {
     index < edits.size and every j in 0..i { positions[j] < index }
   }) and every index, change in edits { positions.has(index) == not fits(change, text) }
+}
+
+// ## What stays as it is
+
+// Whether nothing has changed but the text and the spans' pieces.
+pub spec fn keeps_labels(after: Document, before: Document) -> Bool {
+  identical(after.nested_layers, before.nested_layers)
+    and after.spans.size == before.spans.size
+    and every index, span in after.spans { has_same_labels(span, before.spans[index]) }
+}
+
+pub spec fn has_same_labels(after: Span, before: Span) -> Bool {
+  identical(after, Span { ..before, pieces: after.pieces })
 }
 
 // ## Where the text goes

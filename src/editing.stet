@@ -1,9 +1,16 @@
 // Edits the text of a document that has no flaws, and lets its spans follow.
 
+part proofs/following
+
 import ./document { Document, Piece, Span }
+import ./edit_rules
 import ./edits { Edit, InvalidEdits, in_order }
-import ./moves { Move, end_at, is_inside_edit, point_at, rewrite }
+import ./moves {
+  Move, Source, are_in_order, boundaries_are_kept, end_at, is_inside_edit, is_rewritten, new_edge,
+  new_point, offsets_part_sources, point_at, points_keep_order, rewrite, source_of,
+}
 import ./nesting { Run }
+import ./rules
 
 pub data Edited {
   document: Document,
@@ -13,23 +20,53 @@ pub data Edited {
 }
 
 pub fn apply(document: Document, edits: [Edit]) -> Edited fails InvalidEdits {
+  proved require rules.is_valid(document)
+  claim succeeds == edit_rules.can_be_made(edits, document.text)
+  claim if fails refusal { edit_rules.is_explained(refusal, edits, document.text) }
+  claim if succeeds { rules.is_valid(result.document) }
+  claim if succeeds { edit_rules.keeps_labels(result.document, document) }
+
   (text, moves) = rewrite(document.text, edits, in_order(edits, document.text))
   var spans = List<Span>(), to_review = List<Size>()
   for index, span in document.spans {
+    invariant spans.size == index and all_follow(spans, document.spans, moves)
+    invariant every i, done in spans { edit_rules.has_same_labels(done, document.spans[i]) }
+    invariant every done in spans { rules.fits(done.pieces, text) }
+
     runs = nesting.runs_of(span.pieces, index)
     pieces = follow(span.pieces, runs, moves)
+    proof pieces_fit(pieces, span.pieces, document.text, text, moves)
     if is_emptied(runs, pieces) or is_cut(runs, moves) { to_review.push(index) }
     spans.push(Span { ..span, pieces })
   }
 
-  Edited { document: Document { ..document, text, spans }, to_review }
+  edited = Document { ..document, text, spans }
+  proof stays_valid(edited, document, moves)
+  Edited { document: edited, to_review }
 }
 
 // Returns what becomes of a span's pieces.
 fn follow(pieces: [Piece], runs: [Run], moves: [Move]) -> List<Piece> {
+  proved require are_in_order(moves), pieces.size > 0, rules.is_in_order(pieces)
+  proved require are_runs(runs, pieces), every piece in pieces { piece.end <= 1 << 56 }
+  claim result.size > 0 and rules.is_in_order(result)
+  claim follows(result, pieces, moves)
+  claim every piece in result { has_old_edges(piece, pieces, moves) }
+
   var kept = List<Piece>()
-  for piece in pieces {
-    if follow_piece(piece, runs, moves) is some(moved) { kept.push(moved) }
+  for done, piece in pieces {
+    invariant rules.is_in_order(kept)
+    invariant every each in kept { has_old_edges(each, pieces, moves) }
+    invariant every each in kept {
+      done > 0 and each.end <= new_point(moves, moves.size, pieces[done - 1].end)
+    }
+
+    invariant every at: Int {
+      rules.covers(kept, at) == any i in 0..done { joins(pieces[i], pieces, moves, at) }
+    }
+
+    proof points_keep_order(moves, pieces.get(done - 1)?.end else 0, piece.start)
+    if follow_piece(piece, runs, moves, proof_only(pieces)) is some(moved) { kept.push(moved) }
   }
 
   if kept.is_empty() {
@@ -41,15 +78,54 @@ fn follow(pieces: [Piece], runs: [Run], moves: [Move]) -> List<Piece> {
 }
 
 // Returns none if the piece had text and is left with none.
-fn follow_piece(piece: Piece, runs: [Run], moves: [Move]) -> Piece? {
+fn follow_piece(
+  piece: Piece,
+  runs: [Run],
+  moves: [Move],
+  pieces: ProofOnly<List<Piece>>,
+) -> Piece? {
+  proved require are_in_order(moves), rules.is_in_order(pieces), pieces.has(piece)
+  proved require are_runs(runs, pieces), every each in pieces { each.end <= 1 << 56 }
+  claim if result is some(moved) {
+    moved.start == new_point(moves, moves.size, piece.start)
+      and 0 <= moved.start <= moved.end <= new_point(moves, moves.size, piece.end)
+      and has_old_edges(moved, pieces, moves)
+  }
+
+  claim every at: Int {
+    (result is some(moved) and moved.start <= at < moved.end) == joins(piece, pieces, moves, at)
+  }
+
   start = point_at(moves, piece.start)
   if piece.start == piece.end { return Piece { start, end: start } }
 
   // New text at the piece's end joins it, but only if the pieces that touch it had the rest of what
   // that text replaces, or the character after it.
-  run = runs[runs.partition_point(each => each.end < piece.end)]
+  run = run_holding(piece, runs, pieces)
+  prove every at: Int {
+    joins(piece, pieces, moves, at)
+      == (start
+        <= at
+        < min(new_point(moves, moves.size, piece.end), new_edge(moves, moves.size, run.end)))
+  } by {
+    joins_between_offsets(piece, pieces, run.end, moves, at)
+  }
+
   end = min(point_at(moves, piece.end), end_at(moves, run.end))
   if start < end { Piece { start, end } } else { none }
+}
+
+fn run_holding(piece: Piece, runs: [Run], pieces: ProofOnly<List<Piece>>) -> Run {
+  proved require are_runs(runs, pieces), pieces.has(piece), piece.start < piece.end
+  claim reaches(piece, pieces, result.end)
+  claim any last in pieces { last.end == result.end }
+
+  prove rules.covers(pieces, piece.end - 1)
+  found = runs[runs.partition_point(run => run.end < piece.end)]
+  prove found.start < piece.end <= found.end
+  prove not rules.covers(pieces, found.end)
+  prove rules.covers(pieces, found.end - 1)
+  found
 }
 
 fn is_emptied(runs: [Run], pieces: [Piece]) -> Bool {

@@ -1,0 +1,123 @@
+// Why spans that follow their text are still valid.
+
+part of editing
+
+// Whether the pieces had every byte of a source.
+spec fn has_source(pieces: [Piece], source: Source) -> Bool {
+  every at in source.start..source.end { rules.covers(pieces, at) }
+}
+
+// Whether the new pieces have just the bytes whose sources the old ones had.
+spec fn follows(after: [Piece], before: [Piece], moves: [Move]) -> Bool {
+  every at: Int {
+    rules.covers(after, at) == has_source(before, source_of(moves, moves.size, at))
+  }
+}
+
+spec fn all_follow(after: [Span], before: [Span], moves: [Move]) -> Bool {
+  after.size <= before.size
+    and every index, span in after { follows(span.pieces, before[index].pieces, moves) }
+}
+
+// Whether a new byte goes to this one of a span's pieces.
+spec fn joins(piece: Piece, pieces: [Piece], moves: [Move], at: Int) -> Bool {
+  source = source_of(moves, moves.size, at)
+  piece.start <= source.start < piece.end and has_source(pieces, source)
+}
+
+// Whether the pieces have all the text from this one's start up to `end`, and not the next byte.
+spec fn reaches(piece: Piece, pieces: [Piece], end: Int) -> Bool {
+  piece.end <= end
+    and (every at in piece.start..end { rules.covers(pieces, at) })
+    and not rules.covers(pieces, end)
+}
+
+// Whether the runs are the longest stretches of text that the pieces cover.
+spec fn are_runs(runs: [Run], pieces: [Piece]) -> Bool {
+  (every i, run in runs {
+    run.start < run.end and every j in 0..i { runs[j].end < run.start }
+  })
+    and every at: Int {
+      rules.covers(pieces, at) == any run in runs { run.start <= at < run.end }
+    }
+}
+
+// Whether a new piece starts and ends where the edges of old pieces have gone.
+spec fn has_old_edges(moved: Piece, pieces: [Piece], moves: [Move]) -> Bool {
+  is_old_edge(moved.start, pieces, moves) and is_old_edge(moved.end, pieces, moves)
+}
+
+spec fn is_old_edge(offset: Int, pieces: [Piece], moves: [Move]) -> Bool {
+  any piece in pieces {
+    offset == new_point(moves, moves.size, piece.start)
+      or offset == new_point(moves, moves.size, piece.end)
+      or offset == new_edge(moves, moves.size, piece.end)
+  }
+}
+
+proof fn pieces_fit(after: [Piece], before: [Piece], text: Str, rewritten: Str, moves: [Move]) {
+  require is_rewritten(text, rewritten, moves), rules.fits(before, text)
+  require after.size > 0, rules.is_in_order(after)
+  require every piece in after { has_old_edges(piece, before, moves) }
+  claim rules.fits(after, rewritten)
+
+  prove every piece in before {
+    rewritten.is_boundary(new_point(moves, moves.size, piece.start))
+      and rewritten.is_boundary(new_point(moves, moves.size, piece.end))
+      and rewritten.is_boundary(new_edge(moves, moves.size, piece.end))
+  } by {
+    boundaries_are_kept(text, rewritten, moves, moves.size, piece.start)
+    boundaries_are_kept(text, rewritten, moves, moves.size, piece.end)
+  }
+}
+
+proof fn joins_between_offsets(piece: Piece, pieces: [Piece], end: Int, moves: [Move], at: Int) {
+  require are_in_order(moves), reaches(piece, pieces, end)
+  claim joins(piece, pieces, moves, at)
+    == (new_point(moves, moves.size, piece.start) <= at
+      and at < new_point(moves, moves.size, piece.end)
+      and at < new_edge(moves, moves.size, end))
+
+  offsets_part_sources(moves, moves.size, at, piece.start)
+  offsets_part_sources(moves, moves.size, at, piece.end)
+  offsets_part_sources(moves, moves.size, at, end)
+}
+
+// A span that held another gets all that the other does, and two that were apart share nothing.
+proof fn no_crossing_is_made(
+  a: [Piece],
+  b: [Piece],
+  old_a: [Piece],
+  old_b: [Piece],
+  moves: [Move],
+) {
+  require are_in_order(moves), follows(a, old_a, moves), follows(b, old_b, moves)
+  claim if rules.cross(a, b) { rules.cross(old_a, old_b) }
+
+  prove every at: Int {
+    if rules.covers(a, at) and rules.covers(b, at) {
+      any old_at: Int { rules.covers(old_a, old_at) and rules.covers(old_b, old_at) }
+    }
+  } by {
+    spec first = source_of(moves, moves.size, at).start
+    prove rules.covers(old_a, first) and rules.covers(old_b, first)
+  }
+}
+
+proof fn stays_valid(after: Document, before: Document, moves: [Move]) {
+  require rules.is_valid(before), rules.has_sound_pieces(after), are_in_order(moves)
+  require edit_rules.keeps_labels(after, before), all_follow(after.spans, before.spans, moves)
+  claim rules.is_valid(after)
+
+  prove rules.has_unique_ids(after.spans)
+  prove rules.has_sound_links(after.spans)
+  prove every i, a in after.spans {
+    every j, b in after.spans {
+      if rules.cross(a.pieces, b.pieces) {
+        rules.cross(before.spans[i].pieces, before.spans[j].pieces)
+      }
+    }
+  } by {
+    no_crossing_is_made(a.pieces, b.pieces, before.spans[i].pieces, before.spans[j].pieces, moves)
+  }
+}

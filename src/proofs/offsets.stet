@@ -1,0 +1,163 @@
+// Why a new offset parts the new text just where the old offset parted the old text.
+
+part of moves
+
+// ## What the moves say
+
+// Where the first `count` moves end, in the old text and in the new.
+spec fn old_end(moves: [Move], count: Int) -> Int { moves.get(count - 1)?.end else 0 }
+spec fn new_end(moves: [Move], count: Int) -> Int { moves.get(count - 1)?.new_end else 0 }
+
+// The moves are in order, and the text between them keeps its size.
+pub spec fn are_in_order(moves: [Move]) -> Bool {
+  every i, move in moves {
+    move.start <= move.end
+      and move.new_start <= move.new_end
+      and move.new_start - new_end(moves, i) == move.start - old_end(moves, i)
+      and every j in 0..i {
+        moves[j].end <= move.start and moves[j].new_end <= move.new_start
+      }
+  }
+}
+
+// The old bytes that a span must have had, to get a byte of the new text.
+pub spec data Source { start: Int, end: Int }
+
+// These three look only at the first `count` moves.
+pub spec fn source_of(moves: [Move], count: Int, at: Int) -> Source {
+  claim if are_in_order(moves) { result.start < result.end }
+  decreases count
+
+  last = moves.get(count - 1) else return Source { start: at, end: at + 1 }
+  if at < last.new_start { return source_of(moves, count - 1, at) }
+  if at >= last.new_end {
+    kept = at - last.new_end + last.end
+    return Source { start: kept, end: kept + 1 }
+  }
+
+  if last.start < last.end { return Source { start: last.start, end: last.end } }
+  Source { start: last.start - 1, end: last.end + 1 }
+}
+
+pub spec fn new_point(moves: [Move], count: Int, offset: Int) -> Int {
+  decreases count
+
+  last = moves.get(count - 1) else return offset
+  if offset <= last.start and offset < last.end { return new_point(moves, count - 1, offset) }
+  last.new_end + max(offset - last.end, 0)
+}
+
+pub spec fn new_edge(moves: [Move], count: Int, offset: Int) -> Int {
+  decreases count
+
+  last = moves.get(count - 1) else return offset
+  if offset <= last.start { return new_edge(moves, count - 1, offset) }
+  if offset < last.end { last.new_start } else { last.new_end + offset - last.end }
+}
+
+// ## The sources are in the order of the old text
+
+proof fn source_is_on_same_side(moves: [Move], count: Int, at: Int, offset: Int) {
+  require are_in_order(moves), 0 <= count <= moves.size, old_end(moves, count) <= offset
+
+  spec source = source_of(moves, count, at)
+
+  claim if at < offset - old_end(moves, count) + new_end(moves, count) {
+    source.start < offset and source.end <= offset + 1
+  } else {
+    source.start >= offset
+  }
+
+  decreases count
+
+  if count > 0 {
+    source_is_on_same_side(moves, count - 1, at, moves[count - 1].start)
+  }
+}
+
+pub proof fn offsets_part_sources(moves: [Move], count: Int, at: Int, offset: Int) {
+  require are_in_order(moves), 0 <= count <= moves.size
+  claim (at < new_point(moves, count, offset)) == (source_of(moves, count, at).start < offset)
+  claim (at < new_edge(moves, count, offset)) == (source_of(moves, count, at).end <= offset)
+  decreases count
+
+  if count > 0 {
+    offsets_part_sources(moves, count - 1, at, offset)
+    source_is_on_same_side(moves, count - 1, at, moves[count - 1].start)
+  }
+}
+
+pub proof fn points_keep_order(moves: [Move], one: Int, other: Int) {
+  require are_in_order(moves)
+  claim if one <= other {
+    new_point(moves, moves.size, one) <= new_point(moves, moves.size, other)
+  }
+
+  spec at = new_point(moves, moves.size, other)
+  offsets_part_sources(moves, moves.size, at, one)
+  offsets_part_sources(moves, moves.size, at, other)
+}
+
+// ## Later moves change nothing before them
+
+proof fn point_ignores_later(moves: [Move], first: Int, count: Int, offset: Int) {
+  require 0 <= first <= count <= moves.size
+  require every i in first..count { offset <= moves[i].start and offset < moves[i].end }
+  claim new_point(moves, count, offset) == new_point(moves, first, offset)
+  decreases count
+
+  if first < count { point_ignores_later(moves, first, count - 1, offset) }
+}
+
+proof fn edge_ignores_later(moves: [Move], first: Int, count: Int, offset: Int) {
+  require 0 <= first <= count <= moves.size, every i in first..count { offset <= moves[i].start }
+  claim new_edge(moves, count, offset) == new_edge(moves, first, offset)
+  decreases count
+
+  if first < count { edge_ignores_later(moves, first, count - 1, offset) }
+}
+
+// ## Offsets stay between characters
+
+// Whether the old text from the end of the first `count` moves up to `end` is in the new text.
+spec fn is_copied(text: Str, rewritten: Str, moves: [Move], count: Int, end: Int) -> Bool {
+  shift = new_end(moves, count) - old_end(moves, count)
+  end <= text.size
+    and end + shift <= rewritten.size
+    and every at in old_end(moves, count)..end { rewritten[at + shift] == text[at] }
+}
+
+spec fn is_rewritten_so_far(text: Str, rewritten: Str, moves: [Move]) -> Bool {
+  are_in_order(moves) and every i, move in moves {
+    move.end <= text.size
+      and rewritten.is_boundary(move.new_start)
+      and rewritten.is_boundary(move.new_end)
+      and is_copied(text, rewritten, moves, i, move.start)
+  }
+}
+
+pub spec fn is_rewritten(text: Str, rewritten: Str, moves: [Move]) -> Bool {
+  is_rewritten_so_far(text, rewritten, moves)
+    and is_copied(text, rewritten, moves, moves.size, text.size)
+    and rewritten.size - new_end(moves, moves.size) == text.size - old_end(moves, moves.size)
+}
+
+pub proof fn boundaries_are_kept(
+  text: Str,
+  rewritten: Str,
+  moves: [Move],
+  count: Int,
+  offset: Int,
+) {
+  require is_rewritten(text, rewritten, moves), text.is_boundary(offset)
+  require 0 <= count <= moves.size, count == moves.size or offset <= moves[count].start
+  claim rewritten.is_boundary(new_point(moves, count, offset))
+  claim rewritten.is_boundary(new_edge(moves, count, offset))
+  decreases count
+
+  prove is_copied(text, rewritten, moves, count, moves.get(count)?.start else text.size)
+
+  if count > 0 and offset <= moves[count - 1].start {
+    boundaries_are_kept(text, rewritten, moves, count - 1, offset)
+  }
+}
