@@ -107,6 +107,12 @@ pub fn apply_edits(document: Document, edits: [Edit]) -> Edited
 
   claim if succeeds { rules.is_valid(result.document) }
   claim if succeeds { edit_rules.keeps_labels(result.document, document) }
+  claim if succeeds { edit_rules.keeps_bytes(result.document, document, edits) }
+  claim if succeeds { edit_rules.adds_new_text(result.document, document, edits) }
+  claim if succeeds {
+    result.document.text.size == document.text.size + edits.sum(edit_rules.growth)
+  }
+
   claim never panics
   claim terminates
 

@@ -1,8 +1,9 @@
 // What edits have to do. Only claims use these, so they're written to be obvious and not fast. They
 // take the edits as they were listed, and call none of the code that they judge.
 
-import ./document { Document, Span }
+import ./document { Document, Piece, Span }
 import ./edits { Edit, InvalidEdits }
+import ./rules
 
 // ## Which edits are refused
 
@@ -51,7 +52,56 @@ pub spec fn has_same_labels(after: Span, before: Span) -> Bool {
   identical(after, Span { ..before, pieces: after.pieces })
 }
 
-// ## Where the text goes
+// Whether each byte that's kept is in its new place, and in exactly the spans that it was in.
+pub spec fn keeps_bytes(after: Document, before: Document, edits: [Edit]) -> Bool {
+  after.spans.size == before.spans.size and every at in 0..before.text.size {
+    if is_kept(edits, at) {
+      moved = new_offset(edits, at)
+      after.text.get(moved) == before.text[at] and every index, span in before.spans {
+        rules.covers(after.spans[index].pieces, moved) == rules.covers(span.pieces, at)
+      }
+    }
+  }
+}
+
+pub spec fn is_kept(edits: [Edit], at: Int) -> Bool {
+  not any change in edits { change.start <= at < change.end }
+}
+
+pub spec fn new_offset(edits: [Edit], at: Int) -> Int {
+  at + edits.sum(change => if change.end <= at { growth(change) } else { 0 })
+}
+
+pub spec fn growth(change: Edit) -> Int { change.text.size - (change.end - change.start) }
+
+// ## Where the new text goes
+
+// Whether each edit's text is in its place, and in exactly the spans that should get it.
+pub spec fn adds_new_text(after: Document, before: Document, edits: [Edit]) -> Bool {
+  after.spans.size == before.spans.size and every position, change in edits {
+    start = new_start(edits, position)
+    appears_at(after.text, change.text, start) and every at in start..start + change.text.size {
+      every index, span in before.spans {
+        rules.covers(after.spans[index].pieces, at) == gets_text(span.pieces, change)
+      }
+    }
+  }
+}
+
+pub spec fn gets_text(pieces: [Piece], change: Edit) -> Bool {
+  if change.start == change.end {
+    rules.covers(pieces, change.start - 1) and rules.covers(pieces, change.start)
+  } else {
+    every at in change.start..change.end { rules.covers(pieces, at) }
+  }
+}
+
+pub spec fn new_start(edits: [Edit], position: Int) -> Int {
+  change = edits.get(position) else return 0
+  change.start + range_list(0, edits.size).sum(other => {
+    if goes_before(edits, other, position) { growth(edits[other]) } else { 0 }
+  })
+}
 
 // Whether one edit's new text is before another's. Insertions at one offset keep their order.
 pub spec fn goes_before(edits: [Edit], one: Int, other: Int) -> Bool {

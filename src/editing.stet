@@ -6,8 +6,9 @@ import ./document { Document, Piece, Span }
 import ./edit_rules
 import ./edits { Edit, InvalidEdits, in_order }
 import ./moves {
-  Move, Source, are_in_order, boundaries_are_kept, end_at, is_inside_edit, is_rewritten, new_edge,
-  new_point, offsets_part_sources, point_at, points_keep_order, rewrite, source_of,
+  Move, Source, are_in_order, boundaries_are_kept, end_at, is_inside_edit, is_outcome,
+  kept_byte_is_placed, new_text_is_placed, size_adds_up, is_rewritten, new_edge, new_point,
+  offsets_part_sources, point_at, points_keep_order, rewrite, source_of,
 }
 import ./nesting { Run }
 import ./rules
@@ -25,8 +26,14 @@ pub fn apply(document: Document, edits: [Edit]) -> Edited fails InvalidEdits {
   claim if fails refusal { edit_rules.is_explained(refusal, edits, document.text) }
   claim if succeeds { rules.is_valid(result.document) }
   claim if succeeds { edit_rules.keeps_labels(result.document, document) }
+  claim if succeeds { edit_rules.keeps_bytes(result.document, document, edits) }
+  claim if succeeds { edit_rules.adds_new_text(result.document, document, edits) }
+  claim if succeeds {
+    result.document.text.size == document.text.size + edits.sum(edit_rules.growth)
+  }
 
-  (text, moves) = rewrite(document.text, edits, in_order(edits, document.text))
+  order = in_order(edits, document.text)
+  (text, moves) = rewrite(document.text, edits, order)
   var spans = List<Span>(), to_review = List<Size>()
   for index, span in document.spans {
     invariant spans.size == index and all_follow(spans, document.spans, moves)
@@ -42,6 +49,7 @@ pub fn apply(document: Document, edits: [Edit]) -> Edited fails InvalidEdits {
 
   edited = Document { ..document, text, spans }
   proof stays_valid(edited, document, moves)
+  proof obeys_rules(edited, document, edits, order, moves)
   Edited { document: edited, to_review }
 }
 

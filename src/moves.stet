@@ -1,6 +1,6 @@
 // Makes edits in a text, and finds where its offsets have gone. Each is found by a binary search.
 
-part proofs/offsets
+part proofs/offsets, proofs/placing
 
 import ./edit_rules
 import ./edits { Edit, is_order_of }

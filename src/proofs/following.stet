@@ -1,4 +1,4 @@
-// Why spans that follow their text are still valid.
+// Why spans that follow their text are still valid, and have the text that the rules say.
 
 part of editing
 
@@ -119,5 +119,42 @@ proof fn stays_valid(after: Document, before: Document, moves: [Move]) {
     }
   } by {
     no_crossing_is_made(a.pieces, b.pieces, before.spans[i].pieces, before.spans[j].pieces, moves)
+  }
+}
+
+proof fn obeys_rules(
+  after: Document,
+  before: Document,
+  edits: [Edit],
+  order: [Size],
+  moves: [Move],
+) {
+  require is_outcome(before.text, edits, order, after.text, moves)
+  require after.spans.size == before.spans.size, all_follow(after.spans, before.spans, moves)
+  claim edit_rules.keeps_bytes(after, before, edits)
+  claim edit_rules.adds_new_text(after, before, edits)
+  claim after.text.size == before.text.size + edits.sum(edit_rules.growth)
+
+  size_adds_up(before.text, edits, order, after.text, moves)
+  prove every at in 0..before.text.size {
+    if edit_rules.is_kept(edits, at) {
+      moved = edit_rules.new_offset(edits, at)
+      after.text.get(moved) == before.text[at] and every index, span in before.spans {
+        rules.covers(after.spans[index].pieces, moved) == rules.covers(span.pieces, at)
+      }
+    }
+  } by {
+    kept_byte_is_placed(before.text, edits, order, after.text, moves, at)
+  }
+
+  prove every position, change in edits {
+    start = edit_rules.new_start(edits, position)
+    appears_at(after.text, change.text, start) and every at in start..start + change.text.size {
+      every index, span in before.spans {
+        rules.covers(after.spans[index].pieces, at) == edit_rules.gets_text(span.pieces, change)
+      }
+    }
+  } by {
+    new_text_is_placed(before.text, edits, order, after.text, moves, position)
   }
 }

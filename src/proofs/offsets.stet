@@ -117,6 +117,14 @@ proof fn edge_ignores_later(moves: [Move], first: Int, count: Int, offset: Int) 
   if first < count { edge_ignores_later(moves, first, count - 1, offset) }
 }
 
+proof fn source_ignores_later(moves: [Move], first: Int, count: Int, at: Int) {
+  require 0 <= first <= count <= moves.size, every i in first..count { at < moves[i].new_start }
+  claim source_of(moves, count, at) == source_of(moves, first, at)
+  decreases count
+
+  if first < count { source_ignores_later(moves, first, count - 1, at) }
+}
+
 // ## Offsets stay between characters
 
 // Whether the old text from the end of the first `count` moves up to `end` is in the new text.
