@@ -124,6 +124,13 @@ pub fn apply_edits(document: Document, edits: [Edit]) -> Edited
 // byte for byte, from left to right, without overlaps. An empty phrase gives no edits.
 pub fn edits_to_replace(document: Document, phrase: Str, new_text: Str) -> List<Edit> {
   claim edit_rules.can_be_made(result, document.text)
+  claim edit_rules.replace_only(result, document.text, phrase, new_text)
+  claim if phrase.is_empty() {
+    result.is_empty()
+  } else {
+    edit_rules.miss_none(result, document.text, phrase, document.text.size)
+  }
+
   claim never panics
   claim terminates
 

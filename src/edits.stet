@@ -86,12 +86,20 @@ fn sorted_positions(edits: [Edit]) -> List<Size> {
 // Returns an edit for each occurrence of the phrase, from left to right and without overlaps.
 pub fn replacing(text: Str, phrase: Str, new_text: Str) -> List<Edit> {
   claim edit_rules.can_be_made(result, text)
+  claim edit_rules.replace_only(result, text, phrase, new_text)
+  claim if phrase.is_empty() {
+    result.is_empty()
+  } else {
+    edit_rules.miss_none(result, text, phrase, text.size)
+  }
 
   var edits = List<Edit>(), done = 0
   if phrase.is_empty() { return edits }
   while text.bytes[done..].find_bytes(phrase) is some(skipped) {
     invariant 0 <= done <= text.size and edit_rules.can_be_made(edits, text)
     invariant every change in edits { change.end <= done }
+    invariant edit_rules.replace_only(edits, text, phrase, new_text)
+    invariant edit_rules.miss_none(edits, text, phrase, done)
     decreases text.size - done
 
     start = done + skipped
