@@ -110,6 +110,10 @@ pub fn apply_edits(document: Document, edits: [Edit]) -> Edited
   claim if succeeds { edit_rules.keeps_bytes(result.document, document, edits) }
   claim if succeeds { edit_rules.adds_new_text(result.document, document, edits) }
   claim if succeeds {
+    edit_rules.lists_for_review(result.to_review, result.document.spans, document.spans, edits)
+  }
+
+  claim if succeeds {
     result.document.text.size == document.text.size + edits.sum(edit_rules.growth)
   }
 

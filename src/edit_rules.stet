@@ -34,9 +34,14 @@ pub spec fn is_explained(refusal: InvalidEdits, edits: [Edit], text: Str) -> Boo
 }
 
 pub spec fn lists_misfits(positions: [Size], edits: [Edit], text: Str) -> Bool {
-  (every i, index in positions {
-    index < edits.size and every j in 0..i { positions[j] < index }
-  }) and every index, change in edits { positions.has(index) == not fits(change, text) }
+  are_ascending_below(positions, edits.size)
+    and every index, change in edits { positions.has(index) == not fits(change, text) }
+}
+
+pub spec fn are_ascending_below(positions: [Size], limit: Int) -> Bool {
+  every i, index in positions {
+    index < limit and every j in 0..i { positions[j] < index }
+  }
 }
 
 // ## What stays as it is
@@ -108,6 +113,30 @@ pub spec fn goes_before(edits: [Edit], one: Int, other: Int) -> Bool {
   a = edits.get(one) else return false
   b = edits.get(other) else return false
   a.end <= b.start and (a.start < b.end or one < other)
+}
+
+// ## Which spans to look at again
+
+pub spec fn lists_for_review(listed: [Size], after: [Span], before: [Span], edits: [Edit]) -> Bool {
+  are_ascending_below(listed, after.size)
+    and after.size <= before.size
+    and every index, span in after {
+      listed.has(index) == needs_review(span.pieces, before[index].pieces, edits)
+    }
+}
+
+pub spec fn needs_review(after: [Piece], before: [Piece], edits: [Edit]) -> Bool {
+  (has_text(before) and not has_text(after))
+    or any change in edits { has_only_part(before, change.start, change.end) }
+}
+
+pub spec fn has_text(pieces: [Piece]) -> Bool {
+  any piece in pieces { piece.start < piece.end }
+}
+
+pub spec fn has_only_part(pieces: [Piece], start: Int, end: Int) -> Bool {
+  (any at in start..end { rules.covers(pieces, at) })
+    and (any at in start..end { not rules.covers(pieces, at) })
 }
 
 // ## Replacing a phrase

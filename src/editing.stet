@@ -29,6 +29,10 @@ pub fn apply(document: Document, edits: [Edit]) -> Edited fails InvalidEdits {
   claim if succeeds { edit_rules.keeps_bytes(result.document, document, edits) }
   claim if succeeds { edit_rules.adds_new_text(result.document, document, edits) }
   claim if succeeds {
+    edit_rules.lists_for_review(result.to_review, result.document.spans, document.spans, edits)
+  }
+
+  claim if succeeds {
     result.document.text.size == document.text.size + edits.sum(edit_rules.growth)
   }
 
@@ -38,11 +42,13 @@ pub fn apply(document: Document, edits: [Edit]) -> Edited fails InvalidEdits {
   for index, span in document.spans {
     invariant spans.size == index and all_follow(spans, document.spans, moves)
     invariant every i, done in spans { edit_rules.has_same_labels(done, document.spans[i]) }
+    invariant edit_rules.lists_for_review(to_review, spans, document.spans, edits)
     invariant every done in spans { rules.fits(done.pieces, text) }
 
     runs = nesting.runs_of(span.pieces, index)
     pieces = follow(span.pieces, runs, moves)
     proof pieces_fit(pieces, span.pieces, document.text, text, moves)
+    proof runs_tell_what_is_cut(span.pieces, runs, document.text, edits, order, text, moves)
     if is_emptied(runs, pieces) or is_cut(runs, moves) { to_review.push(index) }
     spans.push(Span { ..span, pieces })
   }
@@ -142,5 +148,8 @@ fn is_emptied(runs: [Run], pieces: [Piece]) -> Bool {
 
 // Returns whether the span had some but not all of what one edit replaced.
 fn is_cut(runs: [Run], moves: [Move]) -> Bool {
+  proved require are_in_order(moves)
+  claim result == any move in moves { cuts_run(move, runs) }
+
   runs.any(run => is_inside_edit(moves, run.start) or is_inside_edit(moves, run.end))
 }

@@ -59,6 +59,9 @@ pub fn end_at(moves: [Move], offset: Size) -> Int {
 
 // Returns whether one edit replaced the bytes on both sides of an old offset.
 pub fn is_inside_edit(moves: [Move], offset: Int) -> Bool {
+  proved require are_in_order(moves)
+  claim result == any move in moves { move.start < offset < move.end }
+
   count = moves.partition_point(move => move.start < offset)
   moves[..count].last() is some(last) and offset < last.end
 }

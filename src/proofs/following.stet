@@ -158,3 +158,59 @@ proof fn obeys_rules(
     new_text_is_placed(before.text, edits, order, after.text, moves, position)
   }
 }
+
+spec fn cuts_run(move: Move, runs: [Run]) -> Bool {
+  any run in runs {
+    move.start < run.start < move.end or move.start < run.end < move.end
+  }
+}
+
+// A span has only a part of some text exactly when one of its runs starts or ends inside it.
+proof fn part_ends_inside(pieces: [Piece], runs: [Run], move: Move) {
+  require are_runs(runs, pieces)
+  claim edit_rules.has_only_part(pieces, move.start, move.end) == cuts_run(move, runs)
+
+  prove every run in runs {
+    if move.start < run.start < move.end {
+      rules.covers(pieces, run.start) and not rules.covers(pieces, run.start - 1)
+    }
+  }
+
+  prove every run in runs {
+    if move.start < run.end < move.end {
+      rules.covers(pieces, run.end - 1) and not rules.covers(pieces, run.end)
+    }
+  }
+}
+
+proof fn runs_tell_what_is_cut(
+  before: [Piece],
+  runs: [Run],
+  text: Str,
+  edits: [Edit],
+  order: [Size],
+  rewritten: Str,
+  moves: [Move],
+) {
+  require is_outcome(text, edits, order, rewritten, moves), are_runs(runs, before)
+  claim edit_rules.has_text(before) == (runs.size > 0)
+  claim (any change in edits { edit_rules.has_only_part(before, change.start, change.end) })
+    == any move in moves { cuts_run(move, runs) }
+
+  prove every piece in before {
+    if piece.start < piece.end { rules.covers(before, piece.start) }
+  }
+
+  prove every run in runs { rules.covers(before, run.start) }
+  prove every move in moves {
+    edit_rules.has_only_part(before, move.start, move.end) == cuts_run(move, runs)
+  } by {
+    part_ends_inside(before, runs, move)
+  }
+
+  prove every index, change in edits {
+    any move in moves { move.start == change.start and move.end == change.end }
+  } by {
+    prove order.has(index)
+  }
+}
