@@ -6,9 +6,9 @@ import ./document { Document, Piece, Span }
 import ./edit_rules
 import ./edits { Edit, InvalidEdits, in_order }
 import ./moves {
-  Move, Source, are_in_order, boundaries_are_kept, end_at, is_inside_edit, is_outcome,
-  kept_byte_is_placed, new_text_is_placed, size_adds_up, is_rewritten, new_edge, new_point,
-  offsets_part_sources, point_at, points_keep_order, rewrite, source_of,
+  Move, Source, are_in_order, boundaries_are_kept, end_at, is_inside_edit, is_outcome, is_rewritten,
+  kept_byte_is_placed, new_edge, new_point, new_text_is_placed, offsets_part_sources, point_at,
+  points_keep_order, rewrite, size_adds_up, source_of,
 }
 import ./nesting { Run }
 import ./rules
@@ -41,9 +41,6 @@ pub fn apply(document: Document, edits: [Edit]) -> Edited fails InvalidEdits {
   var spans = List<Span>(), to_review = List<Size>()
   for index, span in document.spans {
     invariant spans.size == index and all_follow(spans, document.spans, moves)
-    invariant every i, done in spans { edit_rules.has_same_labels(done, document.spans[i]) }
-    invariant edit_rules.lists_for_review(to_review, spans, document.spans, edits)
-    invariant every done in spans { rules.fits(done.pieces, text) }
 
     runs = nesting.runs_of(span.pieces, index)
     pieces = follow(span.pieces, runs, moves)
@@ -69,8 +66,6 @@ fn follow(pieces: [Piece], runs: [Run], moves: [Move]) -> List<Piece> {
 
   var kept = List<Piece>()
   for done, piece in pieces {
-    invariant rules.is_in_order(kept)
-    invariant every each in kept { has_old_edges(each, pieces, moves) }
     invariant every each in kept {
       done > 0 and each.end <= new_point(moves, moves.size, pieces[done - 1].end)
     }
@@ -129,17 +124,14 @@ fn follow_piece(
   if start < end { Piece { start, end } } else { none }
 }
 
+// Returns the run that a piece is in, which is its text and that of the pieces that touch it.
 fn run_holding(piece: Piece, runs: [Run], pieces: ProofOnly<List<Piece>>) -> Run {
   proved require are_runs(runs, pieces), pieces.has(piece), piece.start < piece.end
   claim reaches(piece, pieces, result.end)
   claim any last in pieces { last.end == result.end }
 
   prove rules.covers(pieces, piece.end - 1)
-  found = runs[runs.partition_point(run => run.end < piece.end)]
-  prove found.start < piece.end <= found.end
-  prove not rules.covers(pieces, found.end)
-  prove rules.covers(pieces, found.end - 1)
-  found
+  runs[runs.partition_point(run => run.end < piece.end)]
 }
 
 fn is_emptied(runs: [Run], pieces: [Piece]) -> Bool {

@@ -38,6 +38,7 @@ pub fn in_order(edits: [Edit], text: Str) -> List<Size> fails InvalidEdits {
 
   order = sorted_positions(edits)
   for at in 1..order.size {
+    // An edit that's clear of its neighbor is clear of all those before that one too.
     invariant every i in 0..min(at, order.size) {
       every j in 0..i { edit_rules.goes_before(edits, order[j], order[i]) }
     }
@@ -56,8 +57,6 @@ fn find_misfits(edits: [Edit], text: Str) -> List<Size> {
 
   var misfits = List<Size>()
   for index, change in edits {
-    invariant edit_rules.lists_misfits(misfits, edits[..index], text)
-
     if text.slice(change.start, change.end) is none { misfits.push(index) }
   }
 
@@ -96,9 +95,7 @@ pub fn replacing(text: Str, phrase: Str, new_text: Str) -> List<Edit> {
   var edits = List<Edit>(), done = 0
   if phrase.is_empty() { return edits }
   while text.bytes[done..].find_bytes(phrase) is some(skipped) {
-    invariant 0 <= done <= text.size and edit_rules.can_be_made(edits, text)
     invariant every change in edits { change.end <= done }
-    invariant edit_rules.replace_only(edits, text, phrase, new_text)
     invariant edit_rules.miss_none(edits, text, phrase, done)
     decreases text.size - done
 

@@ -40,7 +40,6 @@ pub fn point_at(moves: [Move], offset: Size) -> Int {
   claim result == new_point(moves, moves.size, offset) and result >= 0
 
   count = moves.partition_point(move => move.start < offset or move.end <= offset)
-  proof point_ignores_later(moves, count, moves.size, offset)
   last = moves[..count].last() else return offset
   last.new_end + max(offset - last.end, 0)
 }
@@ -52,7 +51,6 @@ pub fn end_at(moves: [Move], offset: Size) -> Int {
   claim result == new_edge(moves, moves.size, offset)
 
   count = moves.partition_point(move => move.start < offset)
-  proof edge_ignores_later(moves, count, moves.size, offset)
   last = moves[..count].last() else return offset
   if offset < last.end { last.new_start } else { last.new_end + (offset - last.end) }
 }

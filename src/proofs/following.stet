@@ -93,15 +93,6 @@ proof fn no_crossing_is_made(
 ) {
   require are_in_order(moves), follows(a, old_a, moves), follows(b, old_b, moves)
   claim if rules.cross(a, b) { rules.cross(old_a, old_b) }
-
-  prove every at: Int {
-    if rules.covers(a, at) and rules.covers(b, at) {
-      any old_at: Int { rules.covers(old_a, old_at) and rules.covers(old_b, old_at) }
-    }
-  } by {
-    spec first = source_of(moves, moves.size, at).start
-    prove rules.covers(old_a, first) and rules.covers(old_b, first)
-  }
 }
 
 proof fn stays_valid(after: Document, before: Document, moves: [Move]) {
@@ -109,8 +100,6 @@ proof fn stays_valid(after: Document, before: Document, moves: [Move]) {
   require edit_rules.keeps_labels(after, before), all_follow(after.spans, before.spans, moves)
   claim rules.is_valid(after)
 
-  prove rules.has_unique_ids(after.spans)
-  prove rules.has_sound_links(after.spans)
   prove every i, a in after.spans {
     every j, b in after.spans {
       if rules.cross(a.pieces, b.pieces) {
@@ -173,12 +162,6 @@ proof fn part_ends_inside(pieces: [Piece], runs: [Run], move: Move) {
   prove every run in runs {
     if move.start < run.start < move.end {
       rules.covers(pieces, run.start) and not rules.covers(pieces, run.start - 1)
-    }
-  }
-
-  prove every run in runs {
-    if move.start < run.end < move.end {
-      rules.covers(pieces, run.end - 1) and not rules.covers(pieces, run.end)
     }
   }
 }

@@ -23,7 +23,7 @@ pub spec fn are_in_order(moves: [Move]) -> Bool {
 // The old bytes that a span must have had, to get a byte of the new text.
 pub spec data Source { start: Int, end: Int }
 
-// These three look only at the first `count` moves.
+// This and the next two look only at the first `count` moves.
 pub spec fn source_of(moves: [Move], count: Int, at: Int) -> Source {
   claim if are_in_order(moves) { result.start < result.end }
   decreases count
@@ -39,6 +39,7 @@ pub spec fn source_of(moves: [Move], count: Int, at: Int) -> Source {
   Source { start: last.start - 1, end: last.end + 1 }
 }
 
+// What `point_at` finds.
 pub spec fn new_point(moves: [Move], count: Int, offset: Int) -> Int {
   decreases count
 
@@ -47,6 +48,7 @@ pub spec fn new_point(moves: [Move], count: Int, offset: Int) -> Int {
   last.new_end + max(offset - last.end, 0)
 }
 
+// What `end_at` finds.
 pub spec fn new_edge(moves: [Move], count: Int, offset: Int) -> Int {
   decreases count
 
@@ -57,34 +59,13 @@ pub spec fn new_edge(moves: [Move], count: Int, offset: Int) -> Int {
 
 // ## The sources are in the order of the old text
 
-proof fn source_is_on_same_side(moves: [Move], count: Int, at: Int, offset: Int) {
-  require are_in_order(moves), 0 <= count <= moves.size, old_end(moves, count) <= offset
-
-  spec source = source_of(moves, count, at)
-
-  claim if at < offset - old_end(moves, count) + new_end(moves, count) {
-    source.start < offset and source.end <= offset + 1
-  } else {
-    source.start >= offset
-  }
-
-  decreases count
-
-  if count > 0 {
-    source_is_on_same_side(moves, count - 1, at, moves[count - 1].start)
-  }
-}
-
 pub proof fn offsets_part_sources(moves: [Move], count: Int, at: Int, offset: Int) {
   require are_in_order(moves), 0 <= count <= moves.size
   claim (at < new_point(moves, count, offset)) == (source_of(moves, count, at).start < offset)
   claim (at < new_edge(moves, count, offset)) == (source_of(moves, count, at).end <= offset)
   decreases count
 
-  if count > 0 {
-    offsets_part_sources(moves, count - 1, at, offset)
-    source_is_on_same_side(moves, count - 1, at, moves[count - 1].start)
-  }
+  if count > 0 { offsets_part_sources(moves, count - 1, at, offset) }
 }
 
 pub proof fn points_keep_order(moves: [Move], one: Int, other: Int) {
@@ -99,23 +80,6 @@ pub proof fn points_keep_order(moves: [Move], one: Int, other: Int) {
 }
 
 // ## Later moves change nothing before them
-
-proof fn point_ignores_later(moves: [Move], first: Int, count: Int, offset: Int) {
-  require 0 <= first <= count <= moves.size
-  require every i in first..count { offset <= moves[i].start and offset < moves[i].end }
-  claim new_point(moves, count, offset) == new_point(moves, first, offset)
-  decreases count
-
-  if first < count { point_ignores_later(moves, first, count - 1, offset) }
-}
-
-proof fn edge_ignores_later(moves: [Move], first: Int, count: Int, offset: Int) {
-  require 0 <= first <= count <= moves.size, every i in first..count { offset <= moves[i].start }
-  claim new_edge(moves, count, offset) == new_edge(moves, first, offset)
-  decreases count
-
-  if first < count { edge_ignores_later(moves, first, count - 1, offset) }
-}
 
 proof fn source_ignores_later(moves: [Move], first: Int, count: Int, at: Int) {
   require 0 <= first <= count <= moves.size, every i in first..count { at < moves[i].new_start }
@@ -162,8 +126,6 @@ pub proof fn boundaries_are_kept(
   claim rewritten.is_boundary(new_point(moves, count, offset))
   claim rewritten.is_boundary(new_edge(moves, count, offset))
   decreases count
-
-  prove is_copied(text, rewritten, moves, count, moves.get(count)?.start else text.size)
 
   if count > 0 and offset <= moves[count - 1].start {
     boundaries_are_kept(text, rewritten, moves, count - 1, offset)

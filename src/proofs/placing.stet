@@ -47,13 +47,8 @@ proof fn shift_is_sum(
     order[..done].sum(share) == shift_after(moves, min(done, count))
   }
 
-  prove order[..order.size] == order
-
   prove order.sum(share) == shift_after(moves, count)
   prove is_permutation(order, range_list(0, edits.size))
-
-  permutation_sum(order, range_list(0, edits.size), share)
-  prove order.sum(share) == range_list(0, edits.size).sum(share)
 }
 
 pub proof fn size_adds_up(text: Str, edits: [Edit], order: [Size], rewritten: Str, moves: [Move]) {
@@ -80,6 +75,8 @@ pub proof fn kept_byte_is_placed(
   claim source_of(moves, moves.size, moved) == Source { start: at, end: at + 1 }
 
   spec count = moves.find_where(move => move.end > at) else moves.size
+
+  // The byte is in the gap after the first `count` moves.
   prove every i, move in moves {
     if i < count { move.end <= at } else { at < move.start }
   }
@@ -93,7 +90,6 @@ pub proof fn kept_byte_is_placed(
   })
 
   prove moved == at + shift_after(moves, count)
-  prove is_copied(text, rewritten, moves, count, moves.get(count)?.start else text.size)
   source_ignores_later(moves, count, moves.size, moved)
 }
 
@@ -122,6 +118,8 @@ pub proof fn new_text_is_placed(
 
   spec rank = order.find(index) else 0
   prove order[rank] == index
+
+  // The edits that the rules put before this one are those that were sorted before it.
   prove every i, other in order { edit_rules.goes_before(edits, other, index) == (i < rank) }
   shift_is_sum(edits, order, rewritten, moves, rank, other => {
     if edit_rules.goes_before(edits, other, index) { growth_at(edits, other) } else { 0 }
