@@ -83,7 +83,7 @@ Parsing what `write` returned gives an equal document, with its spans sorted by 
 that start together keep their order, so list the outer one first if you want its tag outside.
 
 There are no limits on size or depth. A transcript of 18 MB with 800,000 spans took about 0.6 s to
-parse and 0.5 s to write.
+parse and 0.5 s to write. Making 200,000 edits among as many spans took about 0.2 s.
 
 Markup that's parsed and written back can grow, since tags at one offset may change order and then
 need a mark or a short id, but only in proportion to its size. For a document that you built, what
@@ -162,9 +162,22 @@ These hold for every input. The claims are in [spanmark.stet](spanmark.stet) and
   `never_resumed` ones as paused spans. Which tags they point to is only tested.
 - **`check` and `write` accept exactly the valid documents,** so a layer that is nested is accepted.
   Each flaw that they report is real, so two spans that are said to cross do.
-- **Nothing crashes.** `parse`, `check` and `write` always end and never panic, though they can run
-  out of memory. On a parsed document, you can call `excerpts` and `start` and follow every link
-  without a panic. An `InvalidMarkup` has at least one problem, and its offsets can slice the markup.
+- **Editing never moves an annotation onto other text.** Each byte that's kept is shifted by just the
+  edits before it, and is in exactly the spans that it was in. Each edit's text is in its place, and
+  in exactly the spans that should get it. Nothing else is in the text, and nothing changes but the
+  text and the pieces. The rules are in [src/edit_rules.stet](src/edit_rules.stet). They speak of
+  the text that a span has, so its division into pieces, and where a point goes, are only tested.
+- **An edited document is valid,** so it passes `check` and can be written.
+- **`to_review` has exactly the spans that were emptied or cut,** ascending and once each.
+- **`apply_edits` refuses just what it should.** It succeeds exactly when the document is valid, and
+  the edits fit and don't overlap. A refusal is the first that applies, and has real flaws, exactly
+  the edits that don't fit, or two edits that do overlap.
+- **`edits_to_replace` misses nothing.** Each edit replaces an occurrence by the new text, they're in
+  order and don't overlap, and any other occurrence starts inside one of them.
+- **Nothing crashes.** `parse`, `check`, `write`, `apply_edits` and `edits_to_replace` always end and
+  never panic, though they can run out of memory. On a parsed document, you can call `excerpts` and
+  `start` and follow every link without a panic. An `InvalidMarkup` has at least one problem, and its
+  offsets can slice the markup.
 
 The proofs rely on the claims of Stet's standard library. Only `excerpts` and `start` check anything
 at run time that a caller can break, which is that a span you built fits the text and has pieces.
@@ -183,7 +196,12 @@ at run time that a caller can break, which is that a span you built fits the tex
 - **That the markup is tidy,** with no id or mark that the parser could do without, and inner spans
   closed first. Also how marks are numbered, that an id of up to 32 bytes is used in place of one, and
   that a byte order mark is only written where it's needed.
+- **What editing does to pieces and points:** which piece new text joins, which pieces are dropped,
+  and where a point, an empty piece or an emptied span goes. A slow model of the rules is compared on
+  every three edits of a text of three bytes, with every span of up to three pieces, and on larger
+  documents that are generated. A refusal's message, and which overlapping pair it names, have examples.
 - **`is_point`, and the value that `start` returns.**
 - **That time doesn't grow quadratically,** with 200,000 spans, layers or errors
   ([test/large.stet](test/large.stet)), or with one very large tag among many small ones
-  ([test/growth.stet](test/growth.stet)).
+  ([test/growth.stet](test/growth.stet)), or with 200,000 edits among as many spans or pieces
+  ([test/many_edits.stet](test/many_edits.stet)).
