@@ -1,7 +1,12 @@
 # Notes
 
 ## Open questions
-None. SPEC.md gives no syntax, so the one in README.md is our own.
+- What should happen when I remove a span that a remaining span links to? The ticket for removing
+  spans doesn't say. Leaving the link would break rule 4, and dropping it would change a span that
+  should stay as it is. So for now the removal is refused, and the refusal names both spans. That
+  goes for editing's list of spans to look at too, if one of them is such a target.
+
+SPEC.md gives no syntax, so the one in README.md is our own.
 
 ## Rules that must always hold
 1. What I write and parse again comes back with the same text, offsets, attributes, ids and links,
@@ -12,11 +17,13 @@ None. SPEC.md gives no syntax, so the one in README.md is our own.
 4. Every link reaches exactly one span.
 5. In a layer that I declared nested, two spans either share no text, or one holds all of the other.
 6. Every offset is inside the text and between characters, so I can slice the text with it.
-7. No markup, set of spans or list of edits, however damaged, crashes my program.
+7. No markup, set of spans, or list of edits or positions, however damaged, crashes my program.
 8. Markup that I parse and write back grows only in proportion to its size, however it was made.
 9. Editing never moves an annotation onto other text. Each character that's kept is in exactly the
    spans that it was in before.
-10. An edited document always passes the check, so I can write it.
+10. An edited document always passes the check, so I can write it. So does one that I removed spans
+    from.
+11. Removing spans never changes the text, or which text another span has.
 
 ## Other rules
 - Parsing stops at the first tag that's malformed, can't be paired, or has the label and an identifier
@@ -61,4 +68,6 @@ None. SPEC.md gives no syntax, so the one in README.md is our own.
   lower position first.
 - Editing can leave the spans out of the order of their starts, since it never reorders them.
 - Finding a phrase looks only at the text, so it works on a document that has flaws.
+- A negative position names no span, and doesn't count from the end.
+- Links don't stop a removal if they're on spans that are removed too, even if they form a cycle.
 - The package has no licence file, since the owner wants none for now.
