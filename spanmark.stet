@@ -13,6 +13,7 @@ import ./src/edits as changes
 import ./src/meaning { PlainDocument }
 import ./src/parsing
 import ./src/problems
+import ./src/removing
 import ./src/rules
 import ./src/sizes
 import ./src/writing
@@ -24,6 +25,7 @@ pub type Link = model.Link
 pub type Edit = changes.Edit
 pub type Edited = editing.Edited
 pub type InvalidEdits = changes.InvalidEdits
+pub type InvalidRemoval = removing.InvalidRemoval
 pub type Flaw = checking.Flaw
 pub type InvalidDocument = checking.InvalidDocument
 pub type InvalidMarkup = problems.InvalidMarkup
@@ -139,4 +141,12 @@ pub fn edits_to_replace(document: Document, phrase: Str, new_text: Str) -> List<
   claim terminates
 
   changes.replacing(document.text, phrase, new_text)
+}
+
+// Returns the document without the spans at these positions, which may be in any order and may
+// repeat. The text and the other spans stay as they are.
+pub fn remove_spans(document: Document, positions: [Int]) -> Document
+    fails InvalidDocument | InvalidRemoval {
+  check(document)
+  removing.remove(document, positions)
 }

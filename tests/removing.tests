@@ -1,0 +1,55 @@
+import spanmark { Document, InvalidDocument, InvalidRemoval, apply_edits, parse, remove_spans }
+import ./helpers { edits_of, span }
+
+fn without(markup: Str, positions: [Int]) -> Document { remove_spans(parse(markup), positions) }
+
+test "a span is removed with all its pieces, whatever order the positions are in" {
+  markup = `<l><q who="Bo">Stay,<-q> he said, <+q>a </l><l>while.</q></l>`
+  expect without(markup, [1]) == parse("<l>Stay, he said, a </l><l>while.</l>")
+  expect without(markup, [2, 0, 2]) == parse(`<q who="Bo">Stay,<-q> he said, <+q>a while.</q>`)
+  expect without(markup, []) == parse(markup)
+}
+
+test "the spans that editing lists can be removed, just as it lists them" {
+  edited = apply_edits(parse("<w>to</w><w>day</w> <w>is</w>"), edits_of([(0, 5, "later")]))
+  expect edited.document == parse("<w/>later<w/> <w>is</w>")
+  expect edited.to_review == [0, 1]
+  expect remove_spans(edited.document, edited.to_review) == parse("later <w>is</w>")
+}
+
+test "the spans inside a removed one stay, and so does a layer's declaration" {
+  markup = "<!nested v><v:a>x<v:b>y</v:b></v:a><pb/>"
+  expect without(markup, [0]) == parse("<!nested v>x<v:b>y</v:b><pb/>")
+  expect without(markup, [0, 1, 2]) == parse("<!nested v>xy")
+}
+
+test "a span's links go with it, and the other spans keep theirs" {
+  expect without("<q#a>Why?</q> <note about=#a>Loud.</note> <q answers=#a>So.</q>", [1])
+    == parse("<q#a>Why?</q> Loud. <q answers=#a>So.</q>")
+}
+
+test "the other spans keep their order, even if they're equal or aren't sorted" {
+  (early, late) = (span("a", [(0, 1)]), span("b", [(1, 2)]))
+  expect remove_spans(Document { text: "xy", spans: [late, late, early, late] }, [0]).spans
+    == [late, early, late]
+}
+
+test "positions that name no span are refused, ascending and once each" {
+  expect without("<a>x</a><b>y</b>", [7, 1, 2, 7]) fails InvalidRemoval.bad_positions([2, 7])
+  expect without("x", [0]) fails InvalidRemoval.bad_positions([0])
+
+  (least, most) = (Int.min_value(), Int.max_value())
+  expect without("<a/>", [most, -1, least]) fails InvalidRemoval.bad_positions(strays)
+    and strays == [least, -1, most]
+}
+
+test "a document's flaws are reported first, even with no positions" {
+  flawed = Document { text: "x", spans: [span("q", [(0, 5)])] }
+  positions = each<List<Int>>([0], [7], [])
+  expect remove_spans(flawed, positions) fails InvalidDocument { flaws: [:bad_pieces(0)] }
+}
+
+test "a refusal says which positions name no span" {
+  expect "{InvalidRemoval.bad_positions([-1, 7])}".lines()
+    == ["there is no span -1 to remove", "there is no span 7 to remove"]
+}
