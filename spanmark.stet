@@ -144,7 +144,8 @@ pub fn edits_to_replace(document: Document, phrase: Str, new_text: Str) -> List<
 }
 
 // Returns the document without the spans at these positions, which may be in any order and may
-// repeat. The text and the other spans stay as they are.
+// repeat. The text and the other spans stay as they are, so it refuses to remove a span that one
+// of those links to.
 pub fn remove_spans(document: Document, positions: [Int]) -> Document
     fails InvalidDocument | InvalidRemoval {
   check(document)

@@ -6,11 +6,17 @@ import ./document { Document, Span }
 pub type InvalidRemoval =
   // These positions name no span. They're ascending, and each is given once.
   | bad_positions(List<Int>)
+  // In each pair of positions, the first span would stay, and links to the second, which would be
+  // removed. They're ascending, and each is given once.
+  | still_linked(List<(Size, Size)>)
 
 InvalidRemoval is Shown {
   fn text(self) -> Text {
     match self {
       :bad_positions(positions) => positions.map(at => "there is no span {at} to remove").join("\n")
+      :still_linked(pairs) => pairs
+        .map(((source, target)) => "span {target} can't be removed while span {source} links to it")
+        .join("\n")
     }
   }
 }
@@ -21,6 +27,9 @@ pub fn remove(document: Document, positions: [Int]) -> Document fails InvalidRem
 
   var is_removed = List.filled(document.spans.size, false)
   for position in positions { is_removed[position] = true }
+
+  broken = links_to_removed(document, is_removed)
+  if not broken.is_empty() { fail :still_linked(broken) }
 
   var spans = List<Span>()
   for index, span in document.spans {
@@ -36,4 +45,21 @@ fn find_strays(positions: [Int], span_count: Size) -> List<Int> {
   strays.sort()
   strays.dedup()
   strays
+}
+
+// Returns the positions of each span that stays and each removed one that it links to.
+fn links_to_removed(document: Document, is_removed: [Bool]) -> List<(Size, Size)> {
+  position_of = document.index_by_id()
+  var pairs = List<(Size, Size)>()
+  for source, span in document.spans {
+    if is_removed[source] { continue }
+    for link in span.links {
+      target = position_of[link.target]
+      if is_removed[target] { pairs.push((source, target)) }
+    }
+  }
+
+  pairs.sort()
+  pairs.dedup()
+  pairs
 }

@@ -53,3 +53,35 @@ test "a refusal says which positions name no span" {
   expect "{InvalidRemoval.bad_positions([-1, 7])}".lines()
     == ["there is no span -1 to remove", "there is no span 7 to remove"]
 }
+
+test "a span isn't removed while one that stays links to it" {
+  markup = "<q#a>Why?</q> <note about=#a>Loud.</note> <q answers=#a>So.</q>"
+  expect without(markup, [0]) fails InvalidRemoval.still_linked([(1, 0), (2, 0)])
+  expect without(markup, [0, 1]) fails InvalidRemoval.still_linked([(2, 0)])
+  expect without(markup, [0, 1, 2]) == parse("Why? Loud. So.")
+}
+
+test "that goes for a span that editing emptied too" {
+  edited = apply_edits(parse("<q#a>Why?</q> <q answers=#a>So.</q>"), edits_of([(0, 5, "")]))
+  expect remove_spans(edited.document, edited.to_review) fails InvalidRemoval.still_linked([(1, 0)])
+}
+
+test "spans that only link to themselves or each other can be removed together" {
+  markup = "<a#a to=#a/><b#b to=#c/><c#c to=#b/>"
+  expect without(markup, [0]) == parse("<b#b to=#c/><c#c to=#b/>")
+  expect without(markup, [1, 2]) == parse("<a#a to=#a/>")
+  expect without(markup, [2]) fails InvalidRemoval.still_linked([(1, 2)])
+}
+
+test "linked pairs are given ascending and once each, and only if every position names a span" {
+  markup = "<a to=#c to=#b see=#c/><b#b/><c#c/>"
+  expect without(markup, [2, 1]) fails InvalidRemoval.still_linked([(0, 1), (0, 2)])
+  expect without(markup, [2, 3]) fails InvalidRemoval.bad_positions([3])
+}
+
+test "a refusal says which spans are still linked" {
+  expect "{InvalidRemoval.still_linked([(1, 0), (2, 5)])}".lines() == [
+    "span 0 can't be removed while span 1 links to it",
+    "span 5 can't be removed while span 2 links to it",
+  ]
+}
