@@ -13,6 +13,7 @@ import ./src/edits as changes
 import ./src/meaning { PlainDocument }
 import ./src/parsing
 import ./src/problems
+import ./src/removal_rules
 import ./src/removing
 import ./src/rules
 import ./src/sizes
@@ -148,6 +149,28 @@ pub fn edits_to_replace(document: Document, phrase: Str, new_text: Str) -> List<
 // of those links to.
 pub fn remove_spans(document: Document, positions: [Int]) -> Document
     fails InvalidDocument | InvalidRemoval {
+  claim succeeds
+    == (rules.is_valid(document) and removal_rules.can_be_removed(positions, document.spans))
+  claim if fails refusal {
+    match refusal {
+      InvalidDocument(flawed) => flawed.flaws.size > 0 and checking.are_real(flawed.flaws, document)
+      InvalidRemoval(bad) =>
+        rules.is_valid(document) and removal_rules.is_explained(bad, positions, document.spans)
+    }
+  }
+
+  claim if succeeds { removal_rules.removes_only(result, document, positions) }
+
+  // No annotation is lost unless it was named, and what's left can be written.
+  claim if succeeds {
+    removal_rules.keeps_others(result.spans, document.spans, positions)
+  }
+
+  claim if succeeds { rules.is_valid(result) }
+
+  claim never panics
+  claim terminates
+
   check(document)
   removing.remove(document, positions)
 }
