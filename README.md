@@ -68,6 +68,7 @@ In a nested layer, any two spans either share no text, or one has all of the oth
 | `check(document)` | Fails with `InvalidDocument` if a document has `flaws`: bad pieces, a repeated id, a broken link, or spans that cross in a nested layer. |
 | `apply_edits(document, edits)` | Returns an `Edited`, which has the new `document` and the positions of the spans `to_review`. It fails as `check` does, or with `InvalidEdits`. See [Editing](#editing). |
 | `edits_to_replace(document, phrase, new_text)` | Returns an `Edit` for each occurrence of the phrase in the bare text. It searches byte for byte, from left to right, without overlaps. An empty phrase gives no edits. |
+| `remove_spans(document, positions)` | Returns the `Document` without the spans at those positions. It fails as `check` does, or with `InvalidRemoval`. See [Removing spans](#removing-spans). |
 | `document.excerpts(span)` | Returns the text of each piece. It panics if the span doesn't fit the text. |
 | `document.index_by_id()` | Returns a map from each id to its span's position, for following links. |
 | `span.is_point()` | Says whether the span is one empty piece. |
@@ -136,6 +137,39 @@ A refusal prints as a message, and is the first of these that applies:
 | `InvalidEdits.bad_offsets(positions)` | These edits are backwards, outside the text or inside a character. |
 | `InvalidEdits.overlap(one, other)` | These two edits replace the same byte, or one inserts strictly inside what the other replaces. |
 
+## Removing spans
+
+```stet
+import local/spanmark { Edit }
+
+fn main() {
+  document = spanmark.parse("<w>to</w><w>day</w> <w>is</w>")
+  edited = spanmark.apply_edits(document, [Edit { start: 0, end: 5, text: "later" }])
+  Console.print(spanmark.write(edited.document))  // <w/>later<w/> <w>is</w>
+
+  tidy = spanmark.remove_spans(edited.document, edited.to_review)
+  Console.print(spanmark.write(tidy))  // later <w>is</w>
+}
+```
+
+Positions count from 0 in the given document. They may come in any order, and one that's repeated
+counts once. You can pass `to_review` as it is, but it also lists spans that were cut and still have
+text.
+
+A span is removed whole, with all its pieces, attributes and links. **Its text stays,** and so do any
+spans inside it, so delete a private note's words with `apply_edits`. The other spans stay as they
+are, in their order, and a layer that's declared nested stays declared.
+
+A refusal prints as a message, and is the first of these that applies:
+
+| Failure | When |
+|-|-|
+| `InvalidDocument { flaws }` | The document has flaws, which are given as `check` gives them. |
+| `InvalidRemoval.bad_positions(positions)` | These positions name no span. |
+| `InvalidRemoval.still_linked(pairs)` | In each pair of positions, the first span would stay, and links to the second, which would be removed. Remove both, keep both, or take the link off first. |
+
+The positions or the pairs are all given, ascending and once each.
+
 ## What's proved
 
 A document is *valid* if ([src/rules.stet](src/rules.stet)):
@@ -174,10 +208,17 @@ These hold for every input. The claims are in [spanmark.stet](spanmark.stet) and
   the edits that don't fit, or two edits that do overlap.
 - **`edits_to_replace` misses nothing.** Each edit replaces an occurrence by the new text, they're in
   order and don't overlap, and any other occurrence starts inside one of them.
-- **Nothing crashes.** `parse`, `check`, `write`, `apply_edits` and `edits_to_replace` always end and
-  never panic, though they can run out of memory. On a parsed document, you can call `excerpts` and
-  `start` and follow every link without a panic. An `InvalidMarkup` has at least one problem, and its
-  offsets can slice the markup.
+- **Removing spans never changes the text, or which text another span has.** Just the spans that you
+  named are gone. The others are unchanged and in their order, and the nested layers are the same.
+  What's left is valid, so every link still reaches a span. The rules are in
+  [src/removal_rules.stet](src/removal_rules.stet).
+- **`remove_spans` refuses just what it should.** It succeeds exactly when the document is valid, each
+  position names a span, and no span that stays links to a removed one. A refusal is the first that
+  applies, and has real flaws, or exactly the bad positions or linked pairs, ascending and once each.
+- **Nothing crashes.** `parse`, `check`, `write`, `apply_edits`, `edits_to_replace` and `remove_spans`
+  always end and never panic, though they can run out of memory. On a parsed document, you can call
+  `excerpts` and `start` and follow every link without a panic. An `InvalidMarkup` has at least one
+  problem, and its offsets can slice the markup.
 
 The proofs rely on the claims of Stet's standard library. Only `excerpts` and `start` check anything
 at run time that a caller can break, which is that a span you built fits the text and has pieces.
@@ -200,8 +241,10 @@ at run time that a caller can break, which is that a span you built fits the tex
   and where a point, an empty piece or an emptied span goes. A slow model of the rules is compared on
   every three edits of a text of three bytes, with every span of up to three pieces, and on larger
   documents that are generated. A refusal's message, and which overlapping pair it names, have examples.
+- **The message of an `InvalidRemoval`.**
 - **`is_point`, and the value that `start` returns.**
 - **That time doesn't grow quadratically,** with 200,000 spans, layers or errors
   ([test/large.stet](test/large.stet)), or with one very large tag among many small ones
   ([test/growth.stet](test/growth.stet)), or with 200,000 edits among as many spans or pieces
-  ([test/many_edits.stet](test/many_edits.stet)).
+  ([test/many_edits.stet](test/many_edits.stet)), or with as many positions to remove
+  ([test/many_removals.stet](test/many_removals.stet)).
