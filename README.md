@@ -153,8 +153,8 @@ fn main() {
 ```
 
 Positions count from 0 in the given document. They may come in any order, and one that's repeated
-counts once. You can pass `to_review` as it is, but it also lists spans that were cut and still have
-text.
+counts once. You can pass `to_review` as it is, but it also lists spans that had only a part of what
+an edit replaced or deleted, and those may still have text.
 
 A span is removed whole, with all its pieces, attributes and links. **Its text stays,** and so do any
 spans inside it, so delete a private note's words with `apply_edits`. The other spans stay as they
@@ -175,39 +175,42 @@ The positions or the pairs are all given, ascending and once each.
 A document is *valid* if ([src/rules.stet](src/rules.stet)):
 - every span has pieces, and they're in order, inside the text and between characters
 - no two spans have the same id, and every link reaches a span
-- no two spans cross in a layer that's in its `nested_layers`
+- in a layer that's in its `nested_layers`, no two spans *cross*, which is to share text while each
+  also has text that the other lacks
 
 These hold for every input. The claims are in [spanmark.stet](spanmark.stet) and
 [proved.stet](proved.stet).
 
 - **The round trip.** Any valid document can be written, and its markup parses to an equal document,
   with its spans sorted by their starts. That covers the text, offsets, names, layers, ids,
-  attributes, links and nested layers.
+  attributes, links and nested layers. The sorting can change a span's position, so don't use
+  positions from before, such as `to_review`, on the parsed document.
 - **Markup grows only in proportion.** Whatever markup is parsed, writing it back gives at most 30
   times its size. The bound is that high because a `<-q>` can gain an id that takes 66 bytes in quotes.
 - **`parse` returns what the markup says.** It accepts markup exactly when a slow, plain reader finds
   a valid document in it, and returns that document. The reader is
   [src/grammar.stet](src/grammar.stet) for the syntax, and [src/meaning.stet](src/meaning.stet) for
   pairing and offsets. Text that has no `<` is kept as it is, apart from a byte order mark.
-- **It never guesses.** A closing tag, a pause or a resumption is accepted exactly when there is one
-  span that it could belong to, and changes no other span.
+- **`parse` never guesses.** A closing tag, a pause or a resumption is accepted exactly when there is
+  one span that it could belong to, and changes no other span.
 - **Unfinished spans are reported.** Markup that leaves a span open or paused is refused. Unless a bad
   tag stopped the parser first, there are as many `never_closed` problems as open spans, and as many
   `never_resumed` ones as paused spans. Which tags they point to is only tested.
-- **`check` and `write` accept exactly the valid documents,** so a layer that is nested is accepted.
-  Each flaw that they report is real, so two spans that are said to cross do.
+- **`check` and `write` accept exactly the valid documents.** Each flaw that they report is real.
 - **Editing never moves an annotation onto other text.** Each byte that's kept is shifted by just the
   edits before it, and is in exactly the spans that it was in. Each edit's text is in its place, and
   in exactly the spans that should get it. Nothing else is in the text, and nothing changes but the
-  text and the pieces. The rules are in [src/edit_rules.stet](src/edit_rules.stet). They speak of
-  the text that a span has, so its division into pieces, and where a point goes, are only tested.
+  text and the pieces. The rules are in [src/edit_rules.stet](src/edit_rules.stet). Where a point
+  goes, and how a span's text is divided into pieces, are only tested.
 - **An edited document is valid,** so it passes `check` and can be written.
-- **`to_review` has exactly the spans that were emptied or cut,** ascending and once each.
+- **`to_review` has exactly the spans that had text and now have none, or had only a part of what one
+  edit replaced or deleted,** ascending and once each. Other spans whose text changed aren't listed.
 - **`apply_edits` refuses just what it should.** It succeeds exactly when the document is valid, and
   the edits fit and don't overlap. A refusal is the first that applies, and has real flaws, exactly
   the edits that don't fit, or two edits that do overlap.
-- **`edits_to_replace` misses nothing.** Each edit replaces an occurrence by the new text, they're in
-  order and don't overlap, and any other occurrence starts inside one of them.
+- **`edits_to_replace` misses no exact match in the bare text.** Each edit replaces a match by the new
+  text, they're in order and don't overlap, and any other match starts inside one of them. It doesn't
+  find a phrase in attributes or ids, in other capitals, or with its accents encoded another way.
 - **Removing spans never changes the text, or which text another span has.** Just the spans that you
   named are gone. The others are unchanged and in their order, and the nested layers are the same.
   What's left is valid, so every link still reaches a span. The rules are in
@@ -215,13 +218,14 @@ These hold for every input. The claims are in [spanmark.stet](spanmark.stet) and
 - **`remove_spans` refuses just what it should.** It succeeds exactly when the document is valid, each
   position names a span, and no span that stays links to a removed one. A refusal is the first that
   applies, and has real flaws, or exactly the bad positions or linked pairs, ascending and once each.
-- **Nothing crashes.** `parse`, `check`, `write`, `apply_edits`, `edits_to_replace` and `remove_spans`
-  always end and never panic, though they can run out of memory. On a parsed document, you can call
-  `excerpts` and `start` and follow every link without a panic. An `InvalidMarkup` has at least one
-  problem, and its offsets can slice the markup.
+- **`parse`, `check`, `write`, `apply_edits`, `edits_to_replace` and `remove_spans` never panic,** and
+  always end, though they can run out of memory.
+- **A parsed document is safe to use.** You can call `excerpts` and `start` on its spans, and follow
+  every link, without a panic. On any other span, `excerpts` panics if a piece doesn't fit the text,
+  and `start` if there are no pieces.
+- **An `InvalidMarkup` has at least one problem,** and you can slice the markup at its offsets.
 
-The proofs rely on the claims of Stet's standard library. Only `excerpts` and `start` check anything
-at run time that a caller can break, which is that a span you built fits the text and has pieces.
+The proofs rely on the claims of Stet's standard library.
 
 ## What's only tested
 
