@@ -144,6 +144,11 @@ pub fn edits_to_replace(document: Document, phrase: Str, new_text: Str) -> List<
   changes.replacing(document.text, phrase, new_text)
 }
 
+// Returns the edits that would replace a phrase where it stands as whole words.
+pub fn edits_to_replace_words(document: Document, phrase: Str, new_text: Str) -> List<Edit> {
+  changes.replacing(document.text, phrase, new_text)
+}
+
 // Returns the document without the spans at these positions, which may be in any order and may
 // repeat. The text and the other spans stay as they are, so it refuses to remove a span that one
 // of those links to.

@@ -1,0 +1,61 @@
+import spanmark { Edit, apply_edits, edits_to_replace, edits_to_replace_words, parse }
+import ./helpers { edits_of }
+
+fn found(markup: Str, phrase: Str) -> List<Edit> {
+  edits_to_replace_words(parse(markup), phrase, "P1")
+}
+
+fn at(ranges: [(Int, Int)]) -> List<Edit> {
+  ranges.map(((start, end)) => Edit { start, end, text: "P1" })
+}
+
+test "a name is replaced, and a longer word that starts with it isn't" {
+  document = parse("<u>Ann read the Annual.</u>")
+  edits = edits_to_replace_words(document, "Ann", "P1")
+  expect edits == edits_of([(0, 3, "P1")])
+  expect apply_edits(document, edits).document == parse("<u>P1 read the Annual.</u>")
+  expect edits_to_replace(document, "Ann", "P1") == at([(0, 3), (13, 16)])
+}
+
+test "an occurrence doesn't count beside a letter, a mark or a number" {
+  expect found("Ann’s JoAnn Ann2 Anné—Ann", "Ann") == at([(0, 3), (27, 30)])
+  expect found("Zoe\u{308}", "Zoe") == []
+
+  // There's one of each category in L, M and N.
+  beside = each("A", "é", "ǅ", "ʰ", "中", "\u{308}", "\u{903}", "\u{20dd}", "٣", "Ⅷ", "²")
+  expect found("{beside}Ann Ann{beside} {beside}(Ann)", "Ann").size == 1
+  expect found("{beside}(Ann) (Ann){beside}", "(Ann)") == []
+}
+
+test "any other character ends a word" {
+  beside = each("_", "-", "'", "$", "😀", "Ⓐ", "\u{0}", "\u{ad}", "\u{200d}", "\u{e000}")
+  expect found("a{beside}Ann{beside}a", "Ann") == at([(1 + beside.size, 4 + beside.size)])
+}
+
+test "a tag neither ends a word nor hides one" {
+  expect found("<w>Ann</w><w>ual</w> A<pb/>nn", "Ann") == at([(7, 10)])
+}
+
+test "any run of white space matches any other, and that at the phrase's ends is ignored" {
+  markup = "<l>Mary</l>\n<l>Ann, Mary\u{a0} Ann, MaryAnn</l>"
+  phrase = each("Mary Ann", " Mary\tAnn\n", "\u{3000}Mary\u{85}\r\n\u{2028}Ann\u{a0} ")
+  expect found(markup, phrase) == at([(0, 8), (10, 20)])
+  expect found("a \n Ann \n b", " Ann ") == at([(4, 7)])
+  expect found("Mary\u{200b}Ann Mary\u{1f}Ann", "Mary Ann") == []
+}
+
+test "a phrase that's empty or only white space gives no edits" {
+  expect found(each("", " ", "a . \u{a0} b"), each("", " ", "\u{a0}\n")) == []
+}
+
+test "an occurrence that doesn't count hides no later one" {
+  expect found("ba a a a", "a a") == at([(3, 6)])
+  expect found("ba a a a a", "a a") == at([(3, 6), (7, 10)])
+}
+
+test "occurrences may touch" { expect found("---", "-") == at([(0, 1), (1, 2), (2, 3)]) }
+
+test "other capitals, other spellings, attributes, ids and unspaced words aren't found" {
+  expect found("<u#Zoë who=\"Zoë\">ZOË Zoe\u{308}</u>", "Zoë") == []
+  expect found("我见到王明了", "王明") == []
+}
