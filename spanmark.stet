@@ -17,6 +17,7 @@ import ./src/removal_rules
 import ./src/removing
 import ./src/rules
 import ./src/sizes
+import ./src/word_rules
 import ./src/writing
 
 pub type Document = model.Document
@@ -146,6 +147,19 @@ pub fn edits_to_replace(document: Document, phrase: Str, new_text: Str) -> List<
 
 // Returns the edits that would replace a phrase where it stands as whole words.
 pub fn edits_to_replace_words(document: Document, phrase: Str, new_text: Str) -> List<Edit> {
+  claim edit_rules.can_be_made(result, document.text)
+  claim word_rules.replace_only(result, document.text, phrase, new_text)
+  claim word_rules.miss_none(result, document.text, phrase)
+
+  // Whatever the phrase is, a word is replaced whole or not at all.
+  claim every change in result {
+    not word_rules.is_inside_word(document.text, change.start)
+      and not word_rules.is_inside_word(document.text, change.end)
+  }
+
+  claim never panics
+  claim terminates
+
   changes.replacing(document.text, phrase, new_text)
 }
 
