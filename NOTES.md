@@ -5,6 +5,9 @@
   spans doesn't say. Leaving the link would break rule 4, and dropping it would change a span that
   should stay as it is. So for now the removal is refused, and the refusal names both spans. That
   goes for editing's list of spans to look at too, if one of them is such a target.
+- Should an unseen character inside a word end it? The ticket for whole words has only letters, marks
+  and numbers continue a word. So for now `Ann` is replaced in an `Annual` that has a soft hyphen
+  (U+00AD) or a joiner (U+200C, U+200D) after `Ann`, though a reader sees one word there.
 
 SPEC.md gives no syntax, so the one in README.md is our own.
 
@@ -24,6 +27,8 @@ SPEC.md gives no syntax, so the one in README.md is our own.
 10. An edited document always passes the check, so I can write it. So does one that I removed spans
     from.
 11. Removing spans never changes the text, or which text another span has.
+12. A search for whole words never replaces a part of a longer word, and misses no occurrence that
+    counts, unless it overlaps an earlier one that's replaced.
 
 ## Other rules
 - Parsing stops at the first tag that's malformed, can't be paired, or has the label and an identifier

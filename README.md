@@ -67,7 +67,8 @@ In a nested layer, any two spans either share no text, or one has all of the oth
 | `write(document)` | Returns markup. It adds a mark, or repeats an id, only where a tag would be ambiguous. An id of more than 32 bytes is never repeated, and its span gets a mark instead. It fails as `check` does. |
 | `check(document)` | Fails with `InvalidDocument` if a document has `flaws`: bad pieces, a repeated id, a broken link, or spans that cross in a nested layer. |
 | `apply_edits(document, edits)` | Returns an `Edited`, which has the new `document` and the positions of the spans `to_review`. It fails as `check` does, or with `InvalidEdits`. See [Editing](#editing). |
-| `edits_to_replace(document, phrase, new_text)` | Returns an `Edit` for each occurrence of the phrase in the bare text. It searches byte for byte, from left to right, without overlaps. An empty phrase gives no edits. |
+| `edits_to_replace_words(document, phrase, new_text)` | Returns an `Edit` for each place where the phrase stands as whole words. See [Replacing names](#replacing-names). |
+| `edits_to_replace(document, phrase, new_text)` | Returns an `Edit` for each occurrence of the phrase in the bare text, even inside a longer word. It searches byte for byte, from left to right, without overlaps. An empty phrase gives no edits. |
 | `remove_spans(document, positions)` | Returns the `Document` without the spans at those positions. It fails as `check` does, or with `InvalidRemoval`. See [Removing spans](#removing-spans). |
 | `document.excerpts(span)` | Returns the text of each piece. It panics if the span doesn't fit the text. |
 | `document.index_by_id()` | Returns a map from each id to its span's position, for following links. |
@@ -98,7 +99,7 @@ import local/spanmark { Edit }
 fn main() {
   document = spanmark.parse(`<u who="Anna">An<pb/>na met <n>Anna</n> <w>to</w>day</u>`)
 
-  var edits = spanmark.edits_to_replace(document, "Anna", "P1")
+  var edits = spanmark.edits_to_replace_words(document, "Anna", "P1")
   edits.push(Edit { start: 14, end: 19, text: "later" })
 
   edited = spanmark.apply_edits(document, edits)
@@ -136,6 +137,35 @@ A refusal prints as a message, and is the first of these that applies:
 | `InvalidDocument { flaws }` | The document has flaws, which are given as `check` gives them. |
 | `InvalidEdits.bad_offsets(positions)` | These edits are backwards, outside the text or inside a character. |
 | `InvalidEdits.overlap(one, other)` | These two edits replace the same byte, or one inserts strictly inside what the other replaces. |
+
+## Replacing names
+
+```stet
+import local/spanmark
+
+fn main() {
+  document = spanmark.parse("<u>Ann read the Annual.</u>")
+  edits = spanmark.edits_to_replace_words(document, "Ann", "P1")
+  Console.print(spanmark.write(spanmark.apply_edits(document, edits).document))
+  // <u>P1 read the Annual.</u>
+}
+```
+
+Don't use `edits_to_replace` for a name, since it would also turn `Annual` into `P1ual`. The search
+for whole words differs from it in just these ways:
+- An occurrence doesn't count if the character just before or just after it is a letter, a mark or a
+  number (Unicode's categories L, M and N). One that doesn't count hides no later one. Any other
+  character ends a word, even an unseen one such as a soft hyphen, so `Ann` is found in `Ann’s` and
+  `Ann-Marie`. A tag doesn't end one.
+- White space (Unicode's White_Space) at the phrase's ends is ignored, and a phrase with nothing else
+  gives no edits. Each run of it inside the phrase matches any run of it in the text, and the edit
+  replaces that too. So `Mary Ann` is found across a line break or a no-break space.
+
+**Read the result before you share it.** The search doesn't find a name:
+- in other capitals, such as `ANN`
+- in other spellings, such as `Anne`, or a `Zoë` whose accent is a character of its own
+- in attributes or ids, such as `<u#Ann who="Ann">`
+- among other words in a script without spaces, such as `王明` in `我见到王明了`
 
 ## Removing spans
 
@@ -251,4 +281,5 @@ The proofs rely on the claims of Stet's standard library.
   ([test/large.stet](test/large.stet)), or with one very large tag among many small ones
   ([test/growth.stet](test/growth.stet)), or with 200,000 edits among as many spans or pieces
   ([test/many_edits.stet](test/many_edits.stet)), or with as many positions to remove
-  ([test/many_removals.stet](test/many_removals.stet)).
+  ([test/many_removals.stet](test/many_removals.stet)), or with a long phrase that keeps occurring
+  inside words ([test/many_words.stet](test/many_words.stet)).

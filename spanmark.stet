@@ -18,6 +18,7 @@ import ./src/removing
 import ./src/rules
 import ./src/sizes
 import ./src/word_rules
+import ./src/words
 import ./src/writing
 
 pub type Document = model.Document
@@ -145,7 +146,9 @@ pub fn edits_to_replace(document: Document, phrase: Str, new_text: Str) -> List<
   changes.replacing(document.text, phrase, new_text)
 }
 
-// Returns the edits that would replace a phrase where it stands as whole words.
+// Like `edits_to_replace`, but for whole words, such as a name. An occurrence doesn't count if it's
+// beside a letter, a mark or a number. White space at the phrase's ends is ignored, and each run of
+// it inside the phrase matches any run of it in the text.
 pub fn edits_to_replace_words(document: Document, phrase: Str, new_text: Str) -> List<Edit> {
   claim edit_rules.can_be_made(result, document.text)
   claim word_rules.replace_only(result, document.text, phrase, new_text)
@@ -160,7 +163,7 @@ pub fn edits_to_replace_words(document: Document, phrase: Str, new_text: Str) ->
   claim never panics
   claim terminates
 
-  changes.replacing(document.text, phrase, new_text)
+  words.replacing(document.text, phrase, new_text)
 }
 
 // Returns the document without the spans at these positions, which may be in any order and may

@@ -1,5 +1,5 @@
-// What a search for whole words has to find. Only claims use these, so they're written to be obvious
-// and not fast, and they call none of the code that they judge.
+// What a search for whole words has to find. Only claims use these, so they're written to be
+// obvious and not fast, and they call none of the code that they judge.
 
 import unicode
 import ./edits { Edit }
