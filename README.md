@@ -241,6 +241,11 @@ These hold for every input. The claims are in [spanmark.stet](spanmark.stet) and
 - **`edits_to_replace` misses no exact match in the bare text.** Each edit replaces a match by the new
   text, they're in order and don't overlap, and any other match starts inside one of them. It doesn't
   find a phrase in attributes or ids, in other capitals, or with its accents encoded another way.
+- **`edits_to_replace_words` never replaces a part of a longer word,** which is to say that no edit
+  starts or ends between two letters, marks or numbers. Each edit replaces an occurrence that counts
+  by the new text, they're in order and don't overlap, and any other that counts starts inside an
+  earlier one of them. The rules are in [src/word_rules.stet](src/word_rules.stet). Which characters
+  are letters, marks, numbers and white space comes from Stet's tables, and is only tested.
 - **Removing spans never changes the text, or which text another span has.** Just the spans that you
   named are gone. The others are unchanged and in their order, and the nested layers are the same.
   What's left is valid, so every link still reaches a span. The rules are in
@@ -248,7 +253,7 @@ These hold for every input. The claims are in [spanmark.stet](spanmark.stet) and
 - **`remove_spans` refuses just what it should.** It succeeds exactly when the document is valid, each
   position names a span, and no span that stays links to a removed one. A refusal is the first that
   applies, and has real flaws, or exactly the bad positions or linked pairs, ascending and once each.
-- **`parse`, `check`, `write`, `apply_edits`, `edits_to_replace` and `remove_spans` never panic,** and
+- **`parse`, `check`, `write`, `apply_edits`, both searches and `remove_spans` never panic,** and
   always end, though they can run out of memory.
 - **A parsed document is safe to use.** You can call `excerpts` and `start` on its spans, and follow
   every link, without a panic. On any other span, `excerpts` panics if a piece doesn't fit the text,

@@ -1,19 +1,39 @@
 // Finds a phrase where it stands as whole words, however those are spaced.
 
+part proofs/squeezing
+
 import unicode
+import ./edit_rules
 import ./edits { Edit }
-import ./matching { mark_starts }
+import ./matching { ends_with, mark_starts }
+import ./word_rules { squeezed }
 
 // Returns an edit for each occurrence that counts, from left to right and without overlaps.
 pub fn replacing(text: Str, phrase: Str, new_text: Str) -> List<Edit> {
+  claim edit_rules.can_be_made(result, text)
+  claim word_rules.replace_only(result, text, phrase, new_text)
+  claim word_rules.miss_none(result, text, phrase)
+
   var edits = List<Edit>(), done = 0
   wanted = wanted_by(phrase)
   if wanted.is_empty() { return edits }
 
   (chars, offsets) = squeeze(text)
   for index, is_start in mark_starts(chars, wanted) {
+    invariant edit_rules.can_be_made(edits, text)
+    invariant word_rules.replace_only(edits, text, phrase, new_text)
+    invariant every change in edits { change.start < offsets[index] and change.end <= done }
+    invariant done == (edits.last()?.end else 0)
+    invariant every first in 0..index {
+      if ends_with(chars, first + wanted.size, wanted, wanted.size)
+          and word_rules.counts(text, phrase, offsets[first], offsets[first + wanted.size]) {
+        word_rules.is_dealt_with(edits, offsets[first], offsets[first + wanted.size])
+      }
+    }
+
     if not is_start { continue }
 
+    proof match_is_occurrence(text, chars, offsets, wanted, index)
     (start, end) = (offsets[index], offsets[index + wanted.size])
     if start >= done and stands_alone(text, start, end) {
       edits.push(Edit { start, end, text: new_text })
@@ -21,12 +41,24 @@ pub fn replacing(text: Str, phrase: Str, new_text: Str) -> List<Edit> {
     }
   }
 
+  prove every start in 0..text.size {
+    every end in 0..=text.size {
+      if word_rules.counts(text, phrase, start, end) { word_rules.is_dealt_with(edits, start, end) }
+    }
+  } by {
+    occurrence_is_match(text, chars, offsets, wanted, start, end)
+  }
+
   edits
 }
 
 // Returns the phrase's squeezed characters, without a space at either end.
 fn wanted_by(phrase: Str) -> List<Char> {
+  claim result == word_rules.trimmed(squeezed(phrase, 0, phrase.size))
+  claim has_no_outer_space(result)
+
   var chars = squeeze(phrase).0
+  proof spaces_are_single(phrase, phrase.size)
   if chars.first() == ' ' { chars.remove(0) }
   if chars.last() == ' ' { _ = chars.pop() }
   chars
@@ -34,8 +66,16 @@ fn wanted_by(phrase: Str) -> List<Char> {
 
 // Returns the characters, with one space for each run of white space, and the offsets around them.
 fn squeeze(text: Str) -> (List<Char>, List<Size>) {
+  claim is_squeezed(text, result.0, result.1)
+
   var chars = List<Char>(), offsets = List<Size>()
   for at in 0..text.size {
+    invariant chars == squeezed(text, 0, at) and offsets.size == chars.size
+    invariant every index, offset in offsets { offset < at and adds_char(text, offset, index) }
+    invariant every index, offset in offsets {
+      every earlier in 0..index { offsets[earlier] < offset }
+    }
+
     (char, _) = text.bytes.decode_char(at) else continue
     if char.is_space() and chars.last() == ' ' { continue }
     chars.push(if char.is_space() { ' ' } else { char })
@@ -47,12 +87,23 @@ fn squeeze(text: Str) -> (List<Char>, List<Size>) {
 }
 
 fn stands_alone(text: Str, start: Size, end: Size) -> Bool {
+  proved require text.is_boundary(start), text.is_boundary(end)
+  claim result
+    == not (word_rules.has_word_before(text, start) or word_rules.has_word_after(text, end))
+
+  // The rules decode a character by another call, which gives the same one.
+  prove every at in 0..text.size {
+    if text.bytes.decode_char(at) is some((char, _)) { Int(char) == utf8_point(text, at) }
+  }
+
   var before = text[..start], after = text[end..]
   not is_of_word(before.next_back()) and not is_of_word(after.next_char())
 }
 
 // Returns whether there's a character, and it's a letter, a mark or a number.
 fn is_of_word(char: Char?) -> Bool {
+  claim result == (char is some(found) and word_rules.is_of_word(found))
+
   match unicode.category(char else return false) {
     :uppercase_letter | :lowercase_letter | :titlecase_letter => true
     :modifier_letter | :other_letter => true

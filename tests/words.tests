@@ -44,6 +44,12 @@ test "any run of white space matches any other, and that at the phrase's ends is
   expect found("Mary\u{200b}Ann Mary\u{1f}Ann", "Mary Ann") == []
 }
 
+test "each of Unicode's 25 white space characters parts words" {
+  spaces = "\t\n\u{b}\u{c}\r \u{85}\u{a0}\u{1680}\u{2028}\u{2029}\u{202f}\u{205f}\u{3000}"
+    + "\u{2000}\u{2001}\u{2002}\u{2003}\u{2004}\u{2005}\u{2006}\u{2007}\u{2008}\u{2009}\u{200a}"
+  expect found("Mary{spaces}Ann", "{spaces}Mary Ann") == at([(0, 7 + spaces.size)])
+}
+
 test "a phrase that's empty or only white space gives no edits" {
   expect found(each("", " ", "a . \u{a0} b"), each("", " ", "\u{a0}\n")) == []
 }
