@@ -63,6 +63,26 @@ test "a span is listed once, however many edits cut it, and a point never is" {
   expect edited("a<q><-q>b<+q></q>c", [(0, 3, "")]) == gives("<q><-q><+q></q>")
 }
 
+const aside = `<u>Go. Hush<note say="She lies"/>. Now.</u>`
+
+test "a point in a passage that's cut is listed, whether one edit cut it or two" {
+  cut = gives(`<u>Go. <note say="She lies"/>Now.</u>`, [1])
+  expect edited(aside, [(4, 10, "")]) == cut
+  expect edited(aside, [(4, 8, ""), (8, 10, "")]) == cut
+  expect edited(aside, [(8, 10, ""), (8, 8, "!"), (4, 8, "")])
+    == gives(`<u>Go. !<note say="She lies"/>Now.</u>`, [1])
+}
+
+test "so is a span with an empty piece there, even if it keeps all its text" {
+  expect edited("<q>a<-q>b<+q><-q>c<+q>d</q>", [(1, 3, "")])
+    == gives("<q>a<-q><+q><-q><+q>d</q>", [0])
+}
+
+test "a point at the edge of a cut isn't listed, even at the text's start or end" {
+  expect edited(aside, [each((4, 8, ""), (8, 10, ""), (8, 8, "!"))]).to_review == []
+  expect edited("<pb/>ab<pb/>", [(0, 2, "")]) == gives("<pb/><pb/>")
+}
+
 test "spans keep their order, even if their starts change places" {
   expect edited("<q>a<-q><w>b</w><+q>c</q>", [(0, 1, "")]).document.spans
     == [span("q", [(1, 2)]), span("w", [(0, 1)])]
