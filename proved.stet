@@ -1,6 +1,6 @@
 // The rules that take more than one call to state. They call the same functions that a user does.
 
-import ./spanmark { Document, Span, parse, write }
+import ./spanmark { Document, Edit, Span, apply_edits, parse, write }
 import ./src/grammar
 import ./src/meaning { PlainDocument }
 import ./src/rules
@@ -52,6 +52,16 @@ pub fn uses_every_span(markup: Str) {
     _ = document.excerpts(span)
     for link in span.links { _ = document.spans[positions[link.target]] }
   }
+}
+
+// Whatever its shape, a span that's wholly inside a cut passage is never left behind unlisted.
+pub proof fn nothing_hides_in_a_cut(document: Document, edits: [Edit], cut: Edit, index: Size) {
+  require edits.has(cut), index < document.spans.size
+  require every piece in document.spans[index].pieces {
+    cut.start < piece.start and piece.end < cut.end
+  }
+
+  claim if apply_edits(document, edits) returns edited { edited.to_review.has(index) }
 }
 
 // Text that has no `<` is kept as it is, apart from one byte order mark at its start.

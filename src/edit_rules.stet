@@ -127,11 +127,21 @@ pub spec fn lists_for_review(listed: [Size], after: [Span], before: [Span], edit
 
 pub spec fn needs_review(after: [Piece], before: [Piece], edits: [Edit]) -> Bool {
   (has_text(before) and not has_text(after))
+    or has_stranded_piece(before, edits)
     or any change in edits { has_only_part(before, change.start, change.end) }
 }
 
 pub spec fn has_text(pieces: [Piece]) -> Bool {
   any piece in pieces { piece.start < piece.end }
+}
+
+// Whether a piece is empty, and the bytes on both sides of it are replaced or deleted.
+pub spec fn has_stranded_piece(pieces: [Piece], edits: [Edit]) -> Bool {
+  any piece in pieces {
+    piece.start == piece.end
+      and not is_kept(edits, piece.start - 1)
+      and not is_kept(edits, piece.end)
+  }
 }
 
 pub spec fn has_only_part(pieces: [Piece], start: Int, end: Int) -> Bool {

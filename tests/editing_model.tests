@@ -64,7 +64,14 @@ fn model(document: Document, edits: [Edit]) -> Edited {
         < change.end - change.start
     })
 
-    if had_part or (has_text(span) and not has_text(after)) { to_review.push(index) }
+    is_stranded = span.pieces.any(piece => {
+      piece.start == piece.end
+        and [piece.start - 1, piece.start].all(
+          at => edits.any(change => change.start <= at < change.end)
+        )
+    })
+
+    if had_part or is_stranded or (has_text(span) and not has_text(after)) { to_review.push(index) }
     spans.push(after)
   }
 
