@@ -105,7 +105,7 @@ fn main() {
   edited = spanmark.apply_edits(document, edits)
   Console.print(spanmark.write(edited.document))
   // <u who="Anna">P1<pb/> met <n>P1</n> <w/>later</u>
-  Console.print("{edited.to_review}")  // [3], since w had only a part of "today"
+  Console.print("{edited.to_review}")  // [1, 3]: pb was inside "Anna", and w had a part of "today"
 }
 ```
 
@@ -127,8 +127,15 @@ A piece that had text and is left with none is dropped. A span that would have n
 point, where a point at its old start would go, so links to it still work. Pieces that come to touch
 aren't merged.
 
-`to_review` lists the spans that an annotator should look at again, ascending and once each. They
-had text and now have none, or had some but not all of what one edit replaced or deleted.
+`to_review` lists the spans that an annotator should look at again, ascending and once each. It has
+each span that:
+- had text and now has none
+- had some but not all of what one edit replaced or deleted
+- has an empty piece, as a point does, and the characters on both sides of that piece were replaced
+  or deleted, by one edit or by two
+
+**A point at the edge of a cut isn't listed,** and nor is one at the very start or end of the text. So
+if you cut `Hush` from `Go. Hush<note say="She lies"/>. Now.`, look for the note yourself.
 
 A refusal prints as a message, and is the first of these that applies:
 
@@ -184,7 +191,7 @@ fn main() {
 
 Positions count from 0 in the given document. They may come in any order, and one that's repeated
 counts once. You can pass `to_review` as it is, but it also lists spans that had only a part of what
-an edit replaced or deleted, and those may still have text.
+an edit replaced or deleted, which may still have text, and points that were inside a cut.
 
 A span is removed whole, with all its pieces, attributes and links. **Its text stays,** and so do any
 spans inside it, so delete a private note's words with `apply_edits`. The other spans stay as they
@@ -233,8 +240,9 @@ These hold for every input. The claims are in [spanmark.stet](spanmark.stet) and
   text and the pieces. The rules are in [src/edit_rules.stet](src/edit_rules.stet). Where a point
   goes, and how a span's text is divided into pieces, are only tested.
 - **An edited document is valid,** so it passes `check` and can be written.
-- **`to_review` has exactly the spans that had text and now have none, or had only a part of what one
-  edit replaced or deleted,** ascending and once each. Other spans whose text changed aren't listed.
+- **`to_review` has exactly the three kinds of span that [Editing](#editing) lists,** ascending and
+  once each. So a span that's strictly inside what one edit replaced or deleted is always listed,
+  even if it's a point. Other spans whose text changed aren't listed.
 - **`apply_edits` refuses just what it should.** It succeeds exactly when the document is valid, and
   the edits fit and don't overlap. A refusal is the first that applies, and has real flaws, exactly
   the edits that don't fit, or two edits that do overlap.

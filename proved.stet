@@ -1,6 +1,7 @@
 // The rules that take more than one call to state. They call the same functions that a user does.
 
 import ./spanmark { Document, Edit, Span, apply_edits, parse, write }
+import ./src/edit_rules
 import ./src/grammar
 import ./src/meaning { PlainDocument }
 import ./src/rules
@@ -62,6 +63,15 @@ pub proof fn nothing_hides_in_a_cut(document: Document, edits: [Edit], cut: Edit
   }
 
   claim if apply_edits(document, edits) returns edited { edited.to_review.has(index) }
+
+  spec pieces = document.spans[index].pieces
+  if pieces.first() is some(first) {
+    if first.start == first.end { prove edit_rules.has_stranded_piece(pieces, edits) }
+    if first.start < first.end {
+      prove rules.covers(pieces, first.start) and not rules.covers(pieces, cut.start)
+      prove edit_rules.has_only_part(pieces, cut.start, cut.end)
+    }
+  }
 }
 
 // Text that has no `<` is kept as it is, apart from one byte order mark at its start.

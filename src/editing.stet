@@ -6,9 +6,9 @@ import ./document { Document, Piece, Span }
 import ./edit_rules
 import ./edits { Edit, InvalidEdits, in_order }
 import ./moves {
-  Move, Source, are_in_order, boundaries_are_kept, end_at, is_inside_edit, is_outcome, is_rewritten,
-  kept_byte_is_placed, new_edge, new_point, new_text_is_placed, offsets_part_sources, point_at,
-  points_keep_order, rewrite, size_adds_up, source_of,
+  Move, Source, are_in_order, boundaries_are_kept, end_at, is_inside_edit, is_outcome, is_replaced,
+  is_rewritten, kept_byte_is_placed, new_edge, new_point, new_text_is_placed, offsets_part_sources,
+  point_at, points_keep_order, rewrite, size_adds_up, source_of,
 }
 import ./nesting { Run }
 import ./rules
@@ -16,7 +16,8 @@ import ./rules
 pub data Edited {
   document: Document,
   // The positions of the spans that an annotator should look at again, in ascending order. Each had
-  // text and now has none, or had some but not all of what one edit replaced or deleted.
+  // text and now has none, had some but not all of what one edit replaced or deleted, or has an
+  // empty piece that lost the characters on both its sides.
   to_review: List<Size>,
 }
 
@@ -46,7 +47,10 @@ pub fn apply(document: Document, edits: [Edit]) -> Edited fails InvalidEdits {
     pieces = follow(span.pieces, runs, moves)
     proof pieces_fit(pieces, span.pieces, document.text, text, moves)
     proof runs_tell_what_is_cut(span.pieces, runs, document.text, edits, order, text, moves)
-    if is_emptied(runs, pieces) or is_cut(runs, moves) { to_review.push(index) }
+    if is_emptied(runs, pieces) or is_cut(runs, moves) or is_stranded(span.pieces, moves) {
+      to_review.push(index)
+    }
+
     spans.push(Span { ..span, pieces })
   }
 
@@ -144,4 +148,16 @@ fn is_cut(runs: [Run], moves: [Move]) -> Bool {
   claim result == any move in moves { cuts_run(move, runs) }
 
   runs.any(run => is_inside_edit(moves, run.start) or is_inside_edit(moves, run.end))
+}
+
+// Returns whether a piece is empty, and the characters on both its sides were replaced or deleted.
+fn is_stranded(pieces: [Piece], moves: [Move]) -> Bool {
+  proved require are_in_order(moves), rules.is_in_order(pieces)
+  claim result == any piece in pieces { strands(moves, piece) }
+
+  pieces.any(piece => {
+    piece.start == piece.end
+      and is_replaced(moves, piece.start - 1)
+      and is_replaced(moves, piece.end)
+  })
 }

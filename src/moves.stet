@@ -64,6 +64,15 @@ pub fn is_inside_edit(moves: [Move], offset: Int) -> Bool {
   moves[..count].last() is some(last) and offset < last.end
 }
 
+// Returns whether an edit replaced or deleted the old byte at an offset.
+pub fn is_replaced(moves: [Move], at: Int) -> Bool {
+  proved require are_in_order(moves)
+  claim result == any move in moves { move.start <= at < move.end }
+
+  count = moves.partition_point(move => move.start <= at)
+  moves[..count].last() is some(last) and at < last.end
+}
+
 pub spec fn are_moves_of(moves: [Move], edits: [Edit], order: [Size], rewritten: Str) -> Bool {
   moves.size <= order.size and every i, move in moves {
     edits.get(order[i]) is some(change)

@@ -25,7 +25,7 @@ test "text that's inserted at a span's edge stays outside it, and goes before a 
 test "a point goes after a replacement, unless it's at its start" {
   expect edited("<a>ab</a><pb/><b>cd</b>", [(2, 4, "X")]) == gives("<a>ab</a><pb/><b>X</b>")
   expect edited("<a/>x<b/>y<c/>z", [(0, 0, "("), (0, 2, "X"), (2, 2, ")"), (2, 3, "Z")])
-    == gives("(<a/>X<b/>)<c/>Z")
+    == gives("(<a/>X<b/>)<c/>Z", [1, 2])
 }
 
 test "a span that had part of what's replaced loses that part" {
@@ -57,10 +57,10 @@ test "an insertion is judged by the characters that were beside it" {
   expect edited("<q>a<-q>b<+q>c</q>", [(1, 2, ""), (2, 2, "X")]) == gives("<q>a<-q>X<+q>c</q>")
 }
 
-test "a span is listed once, however many edits cut it, and a point never is" {
+test "a span is listed once, however many edits cut it, and however many pieces it has in a cut" {
   expect edited("a<w>bc<pb/>d</w>e", [(0, 2, "X"), (2, 3, "Y"), (3, 5, "")])
-    == gives("X<w>Y</w><pb/>", [0])
-  expect edited("a<q><-q>b<+q></q>c", [(0, 3, "")]) == gives("<q><-q><+q></q>")
+    == gives("X<w>Y</w><pb/>", [0, 1])
+  expect edited("a<q><-q>b<+q></q>c", [(0, 3, "")]) == gives("<q><-q><+q></q>", [0])
 }
 
 const aside = `<u>Go. Hush<note say="She lies"/>. Now.</u>`

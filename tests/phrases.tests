@@ -6,7 +6,7 @@ test "a name is replaced where a tag splits it, and not in an attribute" {
   edits = edits_to_replace(document, "Anna", "P1")
   expect edits == edits_of([(0, 4, "P1"), (9, 13, "P1")])
   expect apply_edits(document, edits)
-    == Edited { document: parse(`<u who="Anna">P1<pb/> met <n>P1</n></u>`), to_review: [] }
+    == Edited { document: parse(`<u who="Anna">P1<pb/> met <n>P1</n></u>`), to_review: [1] }
 }
 
 test "occurrences are taken from the left, and don't overlap" {

@@ -154,6 +154,12 @@ spec fn cuts_run(move: Move, runs: [Run]) -> Bool {
   }
 }
 
+spec fn strands(moves: [Move], piece: Piece) -> Bool {
+  piece.start == piece.end
+    and (any move in moves { move.start < piece.start <= move.end })
+    and (any move in moves { move.start <= piece.end < move.end })
+}
+
 // A span has only a part of some text exactly when one of its runs starts or ends inside it.
 proof fn part_ends_inside(pieces: [Piece], runs: [Run], move: Move) {
   require are_runs(runs, pieces)
@@ -179,6 +185,8 @@ proof fn runs_tell_what_is_cut(
   claim edit_rules.has_text(before) == (runs.size > 0)
   claim (any change in edits { edit_rules.has_only_part(before, change.start, change.end) })
     == any move in moves { cuts_run(move, runs) }
+  claim edit_rules.has_stranded_piece(before, edits)
+    == any piece in before { strands(moves, piece) }
 
   prove every piece in before {
     if piece.start < piece.end { rules.covers(before, piece.start) }
