@@ -17,6 +17,12 @@ test "the spans that editing lists can be removed, just as it lists them" {
   expect remove_spans(edited.document, edited.to_review) == parse("later <w>is</w>")
 }
 
+test "clearing up after a cut, as README.md shows, keeps a span that still has text" {
+  edited = apply_edits(parse("<s>I met <n>Ann</n>.</s> <s>Go.</s>"), edits_of([(6, 11, "")]))
+  expect edited.to_review == [0, 1]
+  expect remove_spans(edited.document, edited.to_review) == parse("<s>I met </s><s>Go.</s>")
+}
+
 test "the spans inside a removed one stay, and so does a layer's declaration" {
   markup = "<!nested v><v:a>x<v:b>y</v:b></v:a><pb/>"
   expect without(markup, [0]) == parse("<!nested v>x<v:b>y</v:b><pb/>")
