@@ -1,6 +1,6 @@
 // The rules that take more than one call to state. They call the same functions that a user does.
 
-import ./spanmark { Document, Edit, Span, apply_edits, parse, write }
+import ./spanmark { Document, Edit, Span, apply_edits, parse, remove_spans, write }
 import ./src/edit_rules
 import ./src/grammar
 import ./src/meaning { PlainDocument }
@@ -70,6 +70,18 @@ pub proof fn nothing_hides_in_a_cut(document: Document, edits: [Edit], cut: Edit
     if first.start < first.end {
       prove rules.covers(pieces, first.start) and not rules.covers(pieces, cut.start)
       prove edit_rules.has_only_part(pieces, cut.start, cut.end)
+    }
+  }
+}
+
+// Removing the emptied spans never takes a span off any text.
+pub proof fn clearing_up_spares_text(document: Document, edits: [Edit]) {
+  claim if apply_edits(document, edits) returns edited
+      and remove_spans(edited.document, edited.emptied) returns tidy {
+    tidy.text == edited.document.text and every span in edited.document.spans {
+      if edit_rules.has_text(span.pieces) {
+        any kept in tidy.spans { identical(kept, span) }
+      }
     }
   }
 }

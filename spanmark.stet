@@ -119,6 +119,10 @@ pub fn apply_edits(document: Document, edits: [Edit]) -> Edited
   }
 
   claim if succeeds {
+    edit_rules.lists_emptied(result.emptied, result.document.spans, document.spans)
+  }
+
+  claim if succeeds {
     result.document.text.size == document.text.size + edits.sum(edit_rules.growth)
   }
 

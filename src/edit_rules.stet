@@ -126,9 +126,21 @@ pub spec fn lists_for_review(listed: [Size], after: [Span], before: [Span], edit
 }
 
 pub spec fn needs_review(after: [Piece], before: [Piece], edits: [Edit]) -> Bool {
-  (has_text(before) and not has_text(after))
+  lost_all_text(after, before)
     or has_stranded_piece(before, edits)
     or any change in edits { has_only_part(before, change.start, change.end) }
+}
+
+pub spec fn lists_emptied(listed: [Size], after: [Span], before: [Span]) -> Bool {
+  are_ascending_below(listed, after.size)
+    and after.size <= before.size
+    and every index, span in after {
+      listed.has(index) == lost_all_text(span.pieces, before[index].pieces)
+    }
+}
+
+pub spec fn lost_all_text(after: [Piece], before: [Piece]) -> Bool {
+  has_text(before) and not has_text(after)
 }
 
 pub spec fn has_text(pieces: [Piece]) -> Bool {

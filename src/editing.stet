@@ -19,6 +19,8 @@ pub data Edited {
   // text and now has none, had some but not all of what one edit replaced or deleted, or has an
   // empty piece that lost the characters on both its sides.
   to_review: List<Size>,
+  // The positions of just the spans that had text and now have none, in ascending order.
+  emptied: List<Size> = [],
 }
 
 pub fn apply(document: Document, edits: [Edit]) -> Edited fails InvalidEdits {
@@ -31,6 +33,10 @@ pub fn apply(document: Document, edits: [Edit]) -> Edited fails InvalidEdits {
   claim if succeeds { edit_rules.adds_new_text(result.document, document, edits) }
   claim if succeeds {
     edit_rules.lists_for_review(result.to_review, result.document.spans, document.spans, edits)
+  }
+
+  claim if succeeds {
+    edit_rules.lists_emptied(result.emptied, result.document.spans, document.spans)
   }
 
   claim if succeeds {
@@ -57,7 +63,7 @@ pub fn apply(document: Document, edits: [Edit]) -> Edited fails InvalidEdits {
   edited = Document { ..document, text, spans }
   proof stays_valid(edited, document, moves)
   proof obeys_rules(edited, document, edits, order, moves)
-  Edited { document: edited, to_review }
+  Edited { document: edited, to_review, emptied: to_review }
 }
 
 // Returns what becomes of a span's pieces.

@@ -5,8 +5,8 @@ fn edited(markup: Str, changes: [(Int, Int, Str)]) -> Edited {
   apply_edits(parse(markup), edits_of(changes))
 }
 
-fn gives(markup: Str, to_review: List<Size> = []) -> Edited {
-  Edited { document: parse(markup), to_review }
+fn gives(markup: Str, to_review: List<Size> = [], emptied: List<Size> = []) -> Edited {
+  Edited { document: parse(markup), to_review, emptied }
 }
 
 test "spans follow their words, whatever order the edits are in" {
@@ -30,18 +30,18 @@ test "a point goes after a replacement, unless it's at its start" {
 
 test "a span that had part of what's replaced loses that part" {
   expect edited("<a>one t<b><c>w</c></a>o three</b>", [(4, 7, "2")])
-    == gives("<a>one </a>2<b><c/> three</b>", [0, 1, 2])
-  expect edited("<q>a<-q>b<+q>c</q>", [(0, 3, "X")]) == gives("<q/>X", [0])
+    == gives("<a>one </a>2<b><c/> three</b>", [0, 1, 2], emptied: [2])
+  expect edited("<q>a<-q>b<+q>c</q>", [(0, 3, "X")]) == gives("<q/>X", [0], emptied: [0])
 }
 
 test "an emptied piece is dropped, and an emptied span is a point that links still reach" {
   expect edited("<q#a>Why?</q> <q answers=#a>So.</q>", [(0, 5, "")])
-    == gives("<q#a/><q answers=#a>So.</q>", [0])
+    == gives("<q#a/><q answers=#a>So.</q>", [0], emptied: [0])
   expect edited("<q>a<-q>b<+q>c</q>", [(0, 1, "")]) == gives("b<q>c</q>")
 }
 
 test "a piece that was already empty is kept, and pieces that come to touch aren't merged" {
-  expect edited("<q>a<-q>b<+q></q>", [(0, 1, "")]) == gives("b<q/>", [0])
+  expect edited("<q>a<-q>b<+q></q>", [(0, 1, "")]) == gives("b<q/>", [0], emptied: [0])
   expect edited("<q>a<-q>b<+q>c</q>", [(1, 2, "")]) == gives("<q>a<-q><+q>c</q>")
 }
 

@@ -55,7 +55,7 @@ fn model_pieces(span: Span, bytes: [NewByte], points: [Int]) -> List<Piece> {
 
 fn model(document: Document, edits: [Edit]) -> Edited {
   (bytes, points) = lay_out(document.text, edits)
-  var spans = List<Span>(), to_review = List<Size>()
+  var spans = List<Span>(), to_review = List<Size>(), emptied = List<Size>()
   for index, span in document.spans {
     after = Span { ..span, pieces: model_pieces(span, bytes, points) }
     had_part = edits.any(change => {
@@ -71,12 +71,14 @@ fn model(document: Document, edits: [Edit]) -> Edited {
         )
     })
 
-    if had_part or is_stranded or (has_text(span) and not has_text(after)) { to_review.push(index) }
+    is_emptied = has_text(span) and not has_text(after)
+    if is_emptied { emptied.push(index) }
+    if had_part or is_stranded or is_emptied { to_review.push(index) }
     spans.push(after)
   }
 
   text = bytes.map(byte => byte.value).into_text() else panic("a character was cut")
-  Edited { document: Document { ..document, text, spans }, to_review }
+  Edited { document: Document { ..document, text, spans }, to_review, emptied }
 }
 
 fn clash(a: Edit, b: Edit) -> Bool {

@@ -20,7 +20,8 @@ test "the spans that editing lists can be removed, just as it lists them" {
 test "clearing up after a cut, as README.md shows, keeps a span that still has text" {
   edited = apply_edits(parse("<s>I met <n>Ann</n>.</s> <s>Go.</s>"), edits_of([(6, 11, "")]))
   expect edited.to_review == [0, 1]
-  expect remove_spans(edited.document, edited.to_review) == parse("<s>I met </s><s>Go.</s>")
+  expect edited.emptied == [1]
+  expect remove_spans(edited.document, edited.emptied) == parse("<s>I met </s><s>Go.</s>")
 }
 
 test "the spans inside a removed one stay, and so does a layer's declaration" {
@@ -69,7 +70,8 @@ test "a span isn't removed while one that stays links to it" {
 
 test "that goes for a span that editing emptied too" {
   edited = apply_edits(parse("<q#a>Why?</q> <q answers=#a>So.</q>"), edits_of([(0, 5, "")]))
-  expect remove_spans(edited.document, edited.to_review) fails InvalidRemoval.still_linked([(1, 0)])
+  expect edited.to_review == [0] and edited.emptied == [0]
+  expect remove_spans(edited.document, edited.emptied) fails InvalidRemoval.still_linked([(1, 0)])
 }
 
 test "spans that only link to themselves or each other can be removed together" {
