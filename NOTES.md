@@ -29,6 +29,7 @@ SPEC.md gives no syntax, so the one in README.md is our own.
 11. Removing spans never changes the text, or which text another span has.
 12. A search for whole words never replaces a part of a longer word, and misses no occurrence that
     counts, unless it overlaps an earlier one that's replaced.
+13. Removing the spans that editing lists as emptied never takes a span off any text.
 
 ## Other rules
 - Parsing stops at the first tag that's malformed, can't be paired, or has the label and an identifier

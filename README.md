@@ -66,7 +66,7 @@ In a nested layer, any two spans either share no text, or one has all of the oth
 | `parse(markup)` | Returns a `Document`, or fails with `InvalidMarkup`. Each of its `problems` has a `kind`, a `message`, a `place` with a line and a column, and the places of `related` tags. |
 | `write(document)` | Returns markup. It adds a mark, or repeats an id, only where a tag would be ambiguous. An id of more than 32 bytes is never repeated, and its span gets a mark instead. It fails as `check` does. |
 | `check(document)` | Fails with `InvalidDocument` if a document has `flaws`: bad pieces, a repeated id, a broken link, or spans that cross in a nested layer. |
-| `apply_edits(document, edits)` | Returns an `Edited`, which has the new `document` and the positions of the spans `to_review`. It fails as `check` does, or with `InvalidEdits`. See [Editing](#editing). |
+| `apply_edits(document, edits)` | Returns an `Edited`, which has the new `document`, the positions of the spans `to_review`, and those of the spans that were `emptied`. It fails as `check` does, or with `InvalidEdits`. See [Editing](#editing). |
 | `edits_to_replace_words(document, phrase, new_text)` | Returns an `Edit` for each place where the phrase stands as whole words. See [Replacing names](#replacing-names). |
 | `edits_to_replace(document, phrase, new_text)` | Returns an `Edit` for each occurrence of the phrase in the bare text, even inside a longer word. It searches byte for byte, from left to right, without overlaps. An empty phrase gives no edits. |
 | `remove_spans(document, positions)` | Returns the `Document` without the spans at those positions. It fails as `check` does, or with `InvalidRemoval`. See [Removing spans](#removing-spans). |
@@ -137,6 +137,9 @@ each span that:
 **A point at the edge of a cut isn't listed,** and nor is one at the very start or end of the text. So
 if you cut `Hush` from `Go. Hush<note say="She lies"/>. Now.`, look for the note yourself.
 
+`emptied` lists just the first kind, which had text and now have none, ascending and once each. They're
+in `to_review` too.
+
 A refusal prints as a message, and is the first of these that applies:
 
 | Failure | When |
@@ -180,18 +183,22 @@ for whole words differs from it in just these ways:
 import local/spanmark { Edit }
 
 fn main() {
-  document = spanmark.parse("<w>to</w><w>day</w> <w>is</w>")
-  edited = spanmark.apply_edits(document, [Edit { start: 0, end: 5, text: "later" }])
-  Console.print(spanmark.write(edited.document))  // <w/>later<w/> <w>is</w>
+  document = spanmark.parse("<s>I met <n>Ann</n>.</s> <s>Go.</s>")
+  edited = spanmark.apply_edits(document, [Edit { start: 6, end: 11 }])
+  Console.print("{edited.to_review} {edited.emptied}")  // [0, 1] [1]
 
-  tidy = spanmark.remove_spans(edited.document, edited.to_review)
-  Console.print(spanmark.write(tidy))  // later <w>is</w>
+  tidy = spanmark.remove_spans(edited.document, edited.emptied)
+  Console.print(spanmark.write(tidy))  // <s>I met </s><s>Go.</s>
 }
 ```
 
 Positions count from 0 in the given document. They may come in any order, and one that's repeated
-counts once. You can pass `to_review` as it is, but it also lists spans that had only a part of what
-an edit replaced or deleted, which may still have text, and points that were inside a cut.
+counts once.
+
+Removing `emptied` never takes a span off any text. **Don't remove `to_review` unread,** since it also
+lists spans that may still be right, such as the first sentence above. But do read it, before you
+remove anything: a note that was a point inside a cut is only in `to_review`, so removing `emptied`
+leaves it in the document.
 
 A span is removed whole, with all its pieces, attributes and links. **Its text stays,** and so do any
 spans inside it, so delete a private note's words with `apply_edits`. The other spans stay as they
@@ -243,6 +250,8 @@ These hold for every input. The claims are in [spanmark.stet](spanmark.stet) and
 - **`to_review` has exactly the three kinds of span that [Editing](#editing) lists,** ascending and
   once each. So a span that's strictly inside what one edit replaced or deleted is always listed,
   even if it's a point. Other spans whose text changed aren't listed.
+- **`emptied` has exactly the spans that had text and now have none,** ascending and once each. So
+  removing them never takes a span off any text.
 - **`apply_edits` refuses just what it should.** It succeeds exactly when the document is valid, and
   the edits fit and don't overlap. A refusal is the first that applies, and has real flaws, exactly
   the edits that don't fit, or two edits that do overlap.

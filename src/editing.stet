@@ -19,7 +19,8 @@ pub data Edited {
   // text and now has none, had some but not all of what one edit replaced or deleted, or has an
   // empty piece that lost the characters on both its sides.
   to_review: List<Size>,
-  // The positions of just the spans that had text and now have none, in ascending order.
+  // The positions of just the spans that had text and now have none, in ascending order. They're in
+  // `to_review` too. Removing them never takes a span off any text.
   emptied: List<Size> = [],
 }
 
@@ -45,7 +46,7 @@ pub fn apply(document: Document, edits: [Edit]) -> Edited fails InvalidEdits {
 
   order = in_order(edits, document.text)
   (text, moves) = rewrite(document.text, edits, order)
-  var spans = List<Span>(), to_review = List<Size>()
+  var spans = List<Span>(), to_review = List<Size>(), emptied = List<Size>()
   for index, span in document.spans {
     invariant spans.size == index and all_follow(spans, document.spans, moves)
 
@@ -53,17 +54,16 @@ pub fn apply(document: Document, edits: [Edit]) -> Edited fails InvalidEdits {
     pieces = follow(span.pieces, runs, moves)
     proof pieces_fit(pieces, span.pieces, document.text, text, moves)
     proof runs_tell_what_is_cut(span.pieces, runs, document.text, edits, order, text, moves)
-    if is_emptied(runs, pieces) or is_cut(runs, moves) or is_stranded(span.pieces, moves) {
-      to_review.push(index)
-    }
-
+    lost_text = is_emptied(runs, pieces)
+    if lost_text { emptied.push(index) }
+    if lost_text or is_cut(runs, moves) or is_stranded(span.pieces, moves) { to_review.push(index) }
     spans.push(Span { ..span, pieces })
   }
 
   edited = Document { ..document, text, spans }
   proof stays_valid(edited, document, moves)
   proof obeys_rules(edited, document, edits, order, moves)
-  Edited { document: edited, to_review, emptied: to_review }
+  Edited { document: edited, to_review, emptied }
 }
 
 // Returns what becomes of a span's pieces.

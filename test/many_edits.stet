@@ -43,6 +43,19 @@ fn main() {
   insertions = List.filled(count, Edit { start: 1, end: 1, text: "x" })
   expect_edited("one offset", words, insertions, (4 * count - 3, 4 * count - 1), 0)
 
+  // Each word is emptied, and each page break is left inside the cut.
+  names = spanmark.parse("<w>Ann</w> An<pb/>nual ".repeat(count))
+  cut = tasks.isolated(limits, () => spanmark.apply_edits(names, [
+    Edit { start: 0, end: 11 * count },
+  ]))
+  if cut.to_review != List.filled_by(2 * count, n => Size(n))
+      or cut.emptied != List.filled_by(count, n => Size(2 * n)) {
+    fail Mismatch { shape: "words and points" }
+  }
+
+  points = spanmark.parse("a<pb/>".repeat(count))
+  expect_edited("points", points, replacing(points, "a", ""), (0, 0), count - 1)
+
   whole = Span { name: "q", pieces: [Piece { start: 0, end: 3 * count }] }
   deep = Document { ..words, spans: List.filled(count, whole), nested_layers: Set.of([""]) }
   expect_edited("deep", deep, replacing(deep, "ab", "x"), (0, 2 * count), 0)

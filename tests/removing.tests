@@ -10,11 +10,11 @@ test "a span is removed with all its pieces, whatever order the positions are in
   expect without(markup, []) == parse(markup)
 }
 
-test "the spans that editing lists can be removed, just as it lists them" {
+test "the spans that editing empties can be removed, just as it lists them" {
   edited = apply_edits(parse("<w>to</w><w>day</w> <w>is</w>"), edits_of([(0, 5, "later")]))
   expect edited.document == parse("<w/>later<w/> <w>is</w>")
-  expect edited.to_review == [0, 1]
-  expect remove_spans(edited.document, edited.to_review) == parse("later <w>is</w>")
+  expect edited.to_review == [0, 1] and edited.emptied == [0, 1]
+  expect remove_spans(edited.document, edited.emptied) == parse("later <w>is</w>")
 }
 
 test "clearing up after a cut, as README.md shows, keeps a span that still has text" {
