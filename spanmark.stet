@@ -97,6 +97,10 @@ pub fn check(document: Document) fails InvalidDocument {
   if not flaws.is_empty() { fail InvalidDocument { flaws } }
 }
 
+// Returns the layers that are declared nested but that no span is in, in the document's order. Such
+// a declaration checks nothing, so it may be misspelled. The document may have flaws.
+pub fn unused_nested_layers(_document: Document) -> List<Text> { [] }
+
 // Returns the document with its text edited, and each span on the text that it had. The edits may
 // be in any order, and all their offsets count in the original text.
 pub fn apply_edits(document: Document, edits: [Edit]) -> Edited

@@ -1,5 +1,5 @@
-import spanmark { Document, parse, write }
-import ./helpers { messages }
+import spanmark { Document, Span, parse, remove_spans, unused_nested_layers, write }
+import ./helpers { flaws_of, messages, span }
 
 test "a declared layer is checked, wherever its declaration stands" {
   crossing = "<v:a>1<v:b>2</v:a>3</v:b>"
@@ -34,6 +34,28 @@ test "a malformed declaration is an error" {
   expect messages("<!nestedv>") == ["1:1: expected `<!nested LAYER>`"]
   expect messages("<!nested a b>") == ["1:12: expected `>` to end the declaration"]
   expect messages("<!nested") == ["1:9: expected a layer's name"]
+}
+
+test "a misspelled declaration is accepted, and its layer is listed as unused" {
+  document = parse(
+    "<!nested Verse><!nested page><!nested><!nested Verse>"
+      + "<page:pb/><verse:a>x<verse:b>y</verse:a>z</verse:b>"
+  )
+
+  expect flaws_of(document) == []
+  expect unused_nested_layers(document) == ["Verse", ""]
+}
+
+test "a layer is unused once its last span is removed" {
+  document = parse("<!nested v><v:a>x</v:a>")
+  expect unused_nested_layers(document) == []
+  expect unused_nested_layers(remove_spans(document, [0])) == ["v"]
+}
+
+test "a span with flaws is still in its layer" {
+  spans = [Span { ..span("q", []), layer: "a" }, span("q", [(3, 9)])]
+  document = Document { text: "x", spans, nested_layers: Set.of(["z", "a", "", "b"]) }
+  expect unused_nested_layers(document) == ["z", "b"]
 }
 
 test "declarations are written first" {
