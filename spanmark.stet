@@ -99,7 +99,18 @@ pub fn check(document: Document) fails InvalidDocument {
 
 // Returns the layers that are declared nested but that no span is in, in the document's order. Such
 // a declaration checks nothing, so it may be misspelled. The document may have flaws.
-pub fn unused_nested_layers(_document: Document) -> List<Text> { [] }
+pub fn unused_nested_layers(document: Document) -> List<Text> {
+  // Each declaration either has a span to check or is reported, and nothing else is reported.
+  claim every layer in document.nested_layers {
+    result.has(layer) != any span in document.spans { span.layer == layer }
+  }
+
+  claim every layer in result { document.nested_layers.has(layer) }
+  claim never panics
+  claim terminates
+
+  []
+}
 
 // Returns the document with its text edited, and each span on the text that it had. The edits may
 // be in any order, and all their offsets count in the original text.

@@ -67,3 +67,19 @@ test "any declarations come back the same" (text: Text, nested_layers: Set<Text>
   document = Document { text: "{each("", "\n", "\r\n")}{text}", nested_layers }
   expect parse(write(document)) == document
 }
+
+type Layer = verse | verses | page | line
+
+test "any unused layers are listed once each, in the order that they were first declared" (
+  declared: List<Layer>,
+  used: List<Layer>,
+) {
+  var markup = used.first_items(3).map(layer => "<{layer.name}:pb/>").join("")
+  var expected = List<Text>()
+  for layer in declared {
+    markup.add("<!nested {layer.name}>")
+    if not used.first_items(3).has(layer) { expected.push_unique(layer.name) }
+  }
+
+  expect unused_nested_layers(parse(markup)) == expected
+}
