@@ -73,6 +73,7 @@ SPEC.md gives no syntax, so the one in README.md is our own.
 - Of several pairs of edits that overlap, the one that's reported is the first in the text, with the
   lower position first.
 - Editing can leave the spans out of the order of their starts, since it never reorders them.
+- A layer that's declared twice has the place of its first declaration among the unused layers.
 - Finding a phrase looks only at the text, so it works on a document that has flaws.
 - A negative position names no span, and doesn't count from the end.
 - Links don't stop a removal if they're on spans that are removed too, even if they form a cycle.

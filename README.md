@@ -59,6 +59,20 @@ more in front if its markup would start with one.
 
 In a nested layer, any two spans either share no text, or one has all of the other's.
 
+**A misspelled declaration checks nothing.** `parse` and `check` accept a declared layer that no span
+is in, since removing spans can leave one. So warn of them:
+
+```stet
+import local/spanmark
+
+fn main() {
+  document = spanmark.parse("<!nested Verse><verse:a>x<verse:b>y</verse:a>z</verse:b>")
+  for layer in spanmark.unused_nested_layers(document) {
+    Log.line("no span is in the nested layer {layer}, so check its spelling")  // Verse
+  }
+}
+```
+
 ## The calls
 
 | Call | What it does |
@@ -66,6 +80,7 @@ In a nested layer, any two spans either share no text, or one has all of the oth
 | `parse(markup)` | Returns a `Document`, or fails with `InvalidMarkup`. Each of its `problems` has a `kind`, a `message`, a `place` with a line and a column, and the places of `related` tags. |
 | `write(document)` | Returns markup. It adds a mark, or repeats an id, only where a tag would be ambiguous. An id of more than 32 bytes is never repeated, and its span gets a mark instead. It fails as `check` does. |
 | `check(document)` | Fails with `InvalidDocument` if a document has `flaws`: bad pieces, a repeated id, a broken link, or spans that cross in a nested layer. |
+| `unused_nested_layers(document)` | Returns the `nested_layers` that no span is in, once each and in the document's order. A point is in its layer like any span. It works on a document that has flaws. |
 | `apply_edits(document, edits)` | Returns an `Edited`, which has the new `document`, the positions of the spans `to_review`, and those of the spans that were `emptied`. It fails as `check` does, or with `InvalidEdits`. See [Editing](#editing). |
 | `edits_to_replace_words(document, phrase, new_text)` | Returns an `Edit` for each place where the phrase stands as whole words. See [Replacing names](#replacing-names). |
 | `edits_to_replace(document, phrase, new_text)` | Returns an `Edit` for each occurrence of the phrase in the bare text, even inside a longer word. It searches byte for byte, from left to right, without overlaps. An empty phrase gives no edits. |
@@ -241,6 +256,8 @@ These hold for every input. The claims are in [spanmark.stet](spanmark.stet) and
   tag stopped the parser first, there are as many `never_closed` problems as open spans, and as many
   `never_resumed` ones as paused spans. Which tags they point to is only tested.
 - **`check` and `write` accept exactly the valid documents.** Each flaw that they report is real.
+- **`unused_nested_layers` has exactly the declared layers that no span is in,** even if the document
+  has flaws. That they come once each and in order is only tested.
 - **Editing never moves an annotation onto other text.** Each byte that's kept is shifted by just the
   edits before it, and is in exactly the spans that it was in. Each edit's text is in its place, and
   in exactly the spans that should get it. Nothing else is in the text, and nothing changes but the
@@ -270,8 +287,8 @@ These hold for every input. The claims are in [spanmark.stet](spanmark.stet) and
 - **`remove_spans` refuses just what it should.** It succeeds exactly when the document is valid, each
   position names a span, and no span that stays links to a removed one. A refusal is the first that
   applies, and has real flaws, or exactly the bad positions or linked pairs, ascending and once each.
-- **`parse`, `check`, `write`, `apply_edits`, both searches and `remove_spans` never panic,** and
-  always end, though they can run out of memory.
+- **`parse`, `check`, `write`, `unused_nested_layers`, `apply_edits`, both searches and `remove_spans`
+  never panic,** and always end, though they can run out of memory.
 - **A parsed document is safe to use.** You can call `excerpts` and `start` on its spans, and follow
   every link, without a panic. On any other span, `excerpts` panics if a piece doesn't fit the text,
   and `start` if there are no pieces.

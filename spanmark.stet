@@ -109,7 +109,7 @@ pub fn unused_nested_layers(document: Document) -> List<Text> {
   claim never panics
   claim terminates
 
-  []
+  checking.unused_nested_layers(document)
 }
 
 // Returns the document with its text edited, and each span on the text that it had. The edits may

@@ -96,6 +96,11 @@ fn crossings(document: Document) -> List<Flaw> {
   flaws
 }
 
+pub fn unused_nested_layers(document: Document) -> List<Text> {
+  used = Set.of(document.spans.map(span => span.layer))
+  document.nested_layers.keys().filter(layer => not used.has(layer))
+}
+
 // Returns the positions of the spans in each nested layer that has any.
 fn members_by_layer(document: Document) -> Map<Text, List<Size>> {
   claim every layer, members in result {

@@ -40,6 +40,15 @@ fn refuse(shape: Str, markup: Str, places: Int) {
   })
 }
 
+// Only every other layer that's declared has a span.
+fn find_unused_layers() {
+  document = spanmark.parse(repeated(n => "<!nested {n}><{2 * n}:pb/>"))
+  unused = tasks.isolated(limits, () => spanmark.unused_nested_layers(document))
+  if unused != List.filled_by(count / 2, n => "{2 * n + 1}") {
+    fail Mismatch { shape: "unused layers" }
+  }
+}
+
 fn main() {
   turn = `<t:line><q who="Ann">Stay,<-q> she said, <+q>a</t:line><pb/><t:line>while.</q></t:line> `
   round_trip("transcript", "<!nested t>\n{turn.repeat(count)}", 4 * count)
@@ -56,6 +65,7 @@ fn main() {
   turns = "<-q~1><-q>b<+q~1><+q>a".repeat(count)
   round_trip("taking turns with a long id", "<q#{long_id}><q~1>a{turns}</q~1></q>", 2)
   round_trip("many layers", repeated(n => "<!nested {n}><{n}:q>a</{n}:q>"), count)
+  find_unused_layers()
   round_trip("chain of links", repeated(n => "<p#{n} next=#{(n + 1) % count}/>"), count)
   round_trip("many attributes", "<p{repeated(n => " a{n}=\"\"")}/>", 1)
   refuse("never resumed", "<q>é<-q>".repeat(count), 2 * count)
