@@ -155,6 +155,10 @@ if you cut `Hush` from `Go. Hush<note say="She lies"/>. Now.`, look for the note
 `emptied` lists just the first kind, which had text and now have none, ascending and once each. They're
 in `to_review` too.
 
+**Positions don't survive saving, and ids do.** Both lists count in `edited.document` alone. Editing
+can leave the spans out of the order of their starts, and writing and parsing sorts them again. To
+come back to a span later, give it an `id` before you save, and keep that.
+
 A refusal prints as a message, and is the first of these that applies:
 
 | Failure | When |
@@ -215,6 +219,11 @@ lists spans that may still be right, such as the first sentence above. But do re
 remove anything: a note that was a point inside a cut is only in `to_review`, so removing `emptied`
 leaves it in the document.
 
+**Positions don't survive saving, and ids do.** Deleting bytes 0 to 2 of `<q>a<-q> <n>b</n><+q>c</q>`
+lists span 0, which is `q`. Once that's written and parsed again, span 0 is `n`, and removing it loses
+`n` with no warning. So keep ids, and look them up with `index_by_id` in the document that you remove
+from. That goes for after a removal too, since the later spans move up.
+
 A span is removed whole, with all its pieces, attributes and links. **Its text stays,** and so do any
 spans inside it, so delete a private note's words with `apply_edits`. The other spans stay as they
 are, in their order, and a layer that's declared nested stays declared.
@@ -243,7 +252,7 @@ These hold for every input. The claims are in [spanmark.stet](spanmark.stet) and
 - **The round trip.** Any valid document can be written, and its markup parses to an equal document,
   with its spans sorted by their starts. That covers the text, offsets, names, layers, ids,
   attributes, links and nested layers. The sorting can change a span's position, so don't use
-  positions from before, such as `to_review`, on the parsed document.
+  positions from before, such as `to_review` or `emptied`, on the parsed document.
 - **Markup grows only in proportion.** Whatever markup is parsed, writing it back gives at most 30
   times its size. The bound is that high because a `<-q>` can gain an id that takes 66 bytes in quotes.
 - **`parse` returns what the markup says.** It accepts markup exactly when a slow, plain reader finds

@@ -1,4 +1,6 @@
-import spanmark { Document, InvalidDocument, InvalidRemoval, apply_edits, parse, remove_spans }
+import spanmark {
+  Document, InvalidDocument, InvalidRemoval, apply_edits, parse, remove_spans, write,
+}
 import ./helpers { edits_of, span }
 
 fn without(markup: Str, positions: [Int]) -> Document { remove_spans(parse(markup), positions) }
@@ -22,6 +24,18 @@ test "clearing up after a cut, as README.md shows, keeps a span that still has t
   expect edited.to_review == [0, 1]
   expect edited.emptied == [1]
   expect remove_spans(edited.document, edited.emptied) == parse("<s>I met </s><s>Go.</s>")
+}
+
+test "a position can name another span after saving, and an id names the same one" {
+  id = each("", "#a")
+  edited = apply_edits(parse("<q{id}>a<-q> <n>b</n><+q>c</q>"), edits_of([(0, 2, "")]))
+  expect edited.to_review == [0] and edited.document.spans[0].name == "q"
+
+  saved = parse(write(edited.document))
+  expect remove_spans(saved, [0]) == parse("b<q{id}>c</q>")
+  if id != "" {
+    expect remove_spans(saved, [saved.index_by_id()["a"]]) == parse("<n>b</n>c")
+  }
 }
 
 test "the spans inside a removed one stay, and so does a layer's declaration" {
