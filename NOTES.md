@@ -1,10 +1,6 @@
 # Notes
 
 ## Open questions
-- What should happen when I remove a span that a remaining span links to? The ticket for removing
-  spans doesn't say. Leaving the link would break rule 4, and dropping it would change a span that
-  should stay as it is. So for now the removal is refused, and the refusal names both spans. That
-  goes for editing's list of spans to look at too, if one of them is such a target.
 - Should an unseen character inside a word end it? The ticket for whole words has only letters, marks
   and numbers continue a word. So for now `Ann` is replaced in an `Annual` that has a soft hyphen
   (U+00AD) or a joiner (U+200C, U+200D) after `Ann`, though a reader sees one word there.
@@ -30,6 +26,7 @@ SPEC.md gives no syntax, so the one in README.md is our own.
 12. A search for whole words never replaces a part of a longer word, and misses no occurrence that
     counts, unless it overlaps an earlier one that's replaced.
 13. Removing the spans that editing lists as emptied never takes a span off any text.
+14. A span can't be removed while one that stays links to it, even if editing emptied it.
 
 ## Other rules
 - Parsing stops at the first tag that's malformed, can't be paired, or has the label and an identifier
