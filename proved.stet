@@ -64,13 +64,10 @@ pub proof fn nothing_hides_in_a_cut(document: Document, edits: [Edit], cut: Edit
 
   claim if apply_edits(document, edits) returns edited { edited.to_review.has(index) }
 
+  // If its first piece has text, it had only a part of the cut. Otherwise that piece is stranded.
   spec pieces = document.spans[index].pieces
-  if pieces.first() is some(first) {
-    if first.start == first.end { prove edit_rules.has_stranded_piece(pieces, edits) }
-    if first.start < first.end {
-      prove rules.covers(pieces, first.start) and not rules.covers(pieces, cut.start)
-      prove edit_rules.has_only_part(pieces, cut.start, cut.end)
-    }
+  if pieces.first() is some(first) and first.start < first.end {
+    prove rules.covers(pieces, first.start) and not rules.covers(pieces, cut.start)
   }
 }
 

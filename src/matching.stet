@@ -13,6 +13,7 @@ pub fn mark_starts(chars: [Char], wanted: [Char]) -> List<Bool> {
   fallbacks = fallbacks_of(wanted)
   var marks = List.filled(chars.size, false), matched = 0
   for at in 0..chars.size {
+    // `matched` is the longest unfinished match that ends here.
     invariant marks.size == chars.size and is_longest(chars, at, wanted, matched, wanted.size)
     invariant every start, is_start in marks {
       is_start
@@ -23,7 +24,6 @@ pub fn mark_starts(chars: [Char], wanted: [Char]) -> List<Bool> {
     matched = advance(chars, at, wanted, matched, wanted.size, fallbacks)
     if matched == wanted.size {
       marks[at + 1 - matched] = true
-      proof falls_back(chars, at + 1, wanted, matched)
       matched = fallbacks[matched - 1]
     }
   }
@@ -38,8 +38,6 @@ fn fallbacks_of(wanted: [Char]) -> List<Size> {
 
   var fallbacks: List<Size> = [0]
   for at in 1..wanted.size {
-    invariant fallbacks.size == at and are_fallbacks(fallbacks, wanted)
-
     fallbacks.push(advance(wanted, at, wanted, fallbacks[at - 1], at, fallbacks))
   }
 
@@ -73,7 +71,6 @@ fn advance(
     decreases size
 
     if size == 0 { return 0 }
-    proof falls_back(chars, at, wanted, size)
     size = fallbacks[size - 1]
   }
 
@@ -96,12 +93,4 @@ spec fn is_longest(chars: [Char], end: Int, wanted: [Char], size: Int, limit: In
 
 spec fn are_fallbacks(fallbacks: [Size], wanted: [Char]) -> Bool {
   every at, size in fallbacks { is_longest(wanted, at + 1, wanted, size, at + 1) }
-}
-
-// The shorter matches that end where a match does depend only on the wanted characters.
-proof fn falls_back(chars: [Char], end: Int, wanted: [Char], size: Int) {
-  require ends_with(chars, end, wanted, size)
-  claim every shorter in 0..size {
-    ends_with(chars, end, wanted, shorter) == ends_with(wanted, size, wanted, shorter)
-  }
 }

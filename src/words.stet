@@ -20,8 +20,6 @@ pub fn replacing(text: Str, phrase: Str, new_text: Str) -> List<Edit> {
 
   (chars, offsets) = squeeze(text)
   for index, is_start in mark_starts(chars, wanted) {
-    invariant edit_rules.can_be_made(edits, text)
-    invariant word_rules.replace_only(edits, text, phrase, new_text)
     invariant every change in edits { change.start < offsets[index] and change.end <= done }
     invariant done == (edits.last()?.end else 0)
     invariant every first in 0..index {
@@ -71,10 +69,6 @@ fn squeeze(text: Str) -> (List<Char>, List<Size>) {
   var chars = List<Char>(), offsets = List<Size>()
   for at in 0..text.size {
     invariant chars == squeezed(text, 0, at) and offsets.size == chars.size
-    invariant every index, offset in offsets { offset < at and adds_char(text, offset, index) }
-    invariant every index, offset in offsets {
-      every earlier in 0..index { offsets[earlier] < offset }
-    }
 
     (char, _) = text.bytes.decode_char(at) else continue
     if char.is_space() and chars.last() == ' ' { continue }

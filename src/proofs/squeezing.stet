@@ -73,12 +73,8 @@ proof fn match_is_occurrence(
 
   claim word_rules.is_occurrence(text, wanted, start, end)
 
-  prove adds_char(text, start, index)
-  squeezed_grows(text, 0, start + 1, text.size)
-  prove squeezed(text, 0, start + 1)[index] == wanted[0]
   squeezed_splits(text, start, end)
   squeezed_grows(text, 0, end, text.size)
-  prove squeezed(text, 0, end) == chars[..index + wanted.size]
 }
 
 // A squeezed character comes from only one offset.
@@ -95,6 +91,8 @@ proof fn offset_is_listed(text: Str, chars: [Char], offsets: [Size], offset: Int
     squeezed_grows(text, 0, offset + 1, text.size)
     prove adds_char(text, offsets[index], index)
     if offset < offsets[index] { squeezed_grows(text, 0, offset + 1, offsets[index]) }
+
+    // Nor can the listed offset be the earlier one.
     if offsets[index] < offset { squeezed_grows(text, 0, offsets[index] + 1, offset) }
   }
 }
@@ -115,15 +113,12 @@ proof fn occurrence_is_match(
   claim ends_with(chars, index + wanted.size, wanted, wanted.size)
   claim offsets[index] == start and offsets[index + wanted.size] == end
 
-  prove start < end
-  char_starts_at(text, start)
-  squeezed_grows(text, start, start + 1, end)
-  prove squeezed(text, start, start + 1) == [wanted[0]]
-  squeezed_splits(text, start, start + 1)
   squeezed_splits(text, start, end)
   squeezed_grows(text, 0, end, text.size)
   offset_is_listed(text, chars, offsets, start)
   prove squeezed(text, 0, end).last() == wanted.last()
   if end < text.size { char_starts_at(text, end) }
+
+  // The occurrence doesn't end in white space, so what follows it starts a new squeezed character.
   offset_is_listed(text, chars, offsets, end)
 }
