@@ -100,7 +100,8 @@ Parsing what `write` returned gives an equal document, with its spans sorted by 
 that start together keep their order, so list the outer one first if you want its tag outside.
 
 There are no limits on size or depth. A transcript of 18 MB with 800,000 spans took about 0.6 s to
-parse and 0.5 s to write. Making 200,000 edits among as many spans took about 0.2 s.
+parse and 0.5 s to write. Making 200,000 edits among as many spans took about 0.2 s. Searching
+100 MB for whole words took about 1.5 s, and 13 bytes of memory for each character.
 
 Markup that's parsed and written back can grow, since tags at one offset may change order and then
 need a mark or a short id, but only in proportion to its size. For a document that you built, what
@@ -323,6 +324,10 @@ The proofs rely on the claims of Stet's standard library.
   and where a point, an empty piece or an emptied span goes. A slow model of the rules is compared on
   every three edits of a text of three bytes, with every span of up to three pieces, and on larger
   documents that are generated. A refusal's message, and which overlapping pair it names, have examples.
+- **Which characters a search for whole words takes for letters, marks, numbers and white space.** The
+  tests have one from each category in L, M and N, and all of White_Space. A slow model of the search
+  is compared on every phrase of up to three characters in every text of up to five, from a choice of
+  four characters, and on larger ones that are generated.
 - **The message of an `InvalidRemoval`.**
 - **`is_point`, and the value that `start` returns.**
 - **That time doesn't grow quadratically,** with 200,000 spans, layers or errors
