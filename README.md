@@ -26,6 +26,8 @@ fn main() {
 
 ## The markup
 
+The syntax is this package's own.
+
 | Write | For |
 |-|-|
 | `<q>…</q>` | A span. It may overlap any other. |
@@ -185,8 +187,9 @@ Don't use `edits_to_replace` for a name, since it would also turn `Annual` into 
 for whole words differs from it in just these ways:
 - An occurrence doesn't count if the character just before or just after it is a letter, a mark or a
   number (Unicode's categories L, M and N). One that doesn't count hides no later one. Any other
-  character ends a word, even an unseen one such as a soft hyphen, so `Ann` is found in `Ann’s` and
-  `Ann-Marie`. A tag doesn't end one.
+  character ends a word, so `Ann` is found in `Ann’s` and `Ann-Marie`. Even a soft hyphen (U+00AD) or
+  a joiner (U+200C, U+200D) ends one, so `Ann` is replaced in an `Annual` that has one after `Ann`. A
+  tag doesn't end a word.
 - White space (Unicode's White_Space) at the phrase's ends is ignored, and a phrase with nothing else
   gives no edits. Each run of it inside the phrase matches any run of it in the text, and the edit
   replaces that too. So `Mary Ann` is found across a line break or a no-break space.
@@ -336,3 +339,5 @@ The proofs rely on the claims of Stet's standard library.
   ([test/many_edits.stet](test/many_edits.stet)), or with as many positions to remove
   ([test/many_removals.stet](test/many_removals.stet)), or with a long phrase that keeps occurring
   inside words ([test/many_words.stet](test/many_words.stet)).
+
+The package has no licence file, since its owner wants none for now.
