@@ -25,6 +25,12 @@ test "they're kept in the text and inside quotes" {
     == Document { text: "“x”\u{a0}y", spans: [Span { ..span("詩", [(0, 10)]), attributes }] }
 }
 
+test "mismatched quotes can swallow text into an attribute" {
+  attributes = Map<Text, Text>.of_pairs([("who", `Ann”>Hi</q> he said. <q who=“Bo`)])
+  expect parse(`<q who="Ann”>Hi</q> he said. <q who=“Bo">Yo</q>`)
+    == Document { text: "Yo", spans: [Span { ..span("q", [(0, 2)]), attributes }] }
+}
+
 test "a name that has one is written in quotes" {
   document = Document { text: "x", spans: [Span { ..span("q", [(0, 1)]), id: "O’Brien" }] }
   expect write(document) == `<q#"O’Brien">x</q>`

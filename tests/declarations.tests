@@ -46,6 +46,11 @@ test "a misspelled declaration is accepted, and its layer is listed as unused" {
   expect unused_nested_layers(document) == ["Verse", ""]
 }
 
+test "an unseen character that needs no quotes makes a declaration name another layer" {
+  document = parse("<!nested verse\u{200e}><verse:a>x<verse:b>y</verse:a>z</verse:b>")
+  expect unused_nested_layers(document) == ["verse\u{200e}"]
+}
+
 test "a layer is unused once its last span is removed" {
   document = parse("<!nested v><v:a>x</v:a>")
   expect unused_nested_layers(document) == []

@@ -34,6 +34,16 @@ test "a span that had part of what's replaced loses that part" {
   expect edited("<q>a<-q>b<+q>c</q>", [(0, 3, "X")]) == gives("<q/>X", [0], emptied: [0])
 }
 
+test "a word keeps its span if it's replaced, but not if it's deleted and inserted again" {
+  expect edited("<w>cat</w>", [(0, 3, "dog")]) == gives("<w>dog</w>")
+  expect edited("<w>cat</w>", [(3, 3, "s")]) == gives("<w>cat</w>s")
+  expect edited("<w>cat</w>", [(0, 3, ""), (0, 0, "dog")]) == gives("dog<w/>", [0], emptied: [0])
+}
+
+test "replacing text by the same text still takes it from a span that had only a part" {
+  expect edited("<w>to</w>day", [(0, 5, "today")]) == gives("<w/>today", [0], emptied: [0])
+}
+
 test "an emptied piece is dropped, and an emptied span is a point that links still reach" {
   expect edited("<q#a>Why?</q> <q answers=#a>So.</q>", [(0, 5, "")])
     == gives("<q#a/><q answers=#a>So.</q>", [0], emptied: [0])

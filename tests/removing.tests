@@ -1,5 +1,6 @@
 import spanmark {
-  Document, InvalidDocument, InvalidRemoval, apply_edits, parse, remove_spans, write,
+  Document, InvalidDocument, InvalidRemoval, apply_edits, edits_to_replace_words, parse,
+  remove_spans, write,
 }
 import ./helpers { edits_of, span }
 
@@ -24,6 +25,19 @@ test "clearing up after a cut, as README.md shows, keeps a span that still has t
   expect edited.to_review == [0, 1]
   expect edited.emptied == [1]
   expect remove_spans(edited.document, edited.emptied) == parse("<s>I met </s><s>Go.</s>")
+}
+
+test "a name is replaced and a passage is cut in one call, and what's listed is removed" {
+  document = parse(
+    "<!nested t>\n<t:u#a who=\"A\">Mary\nAnn left.</t:u> "
+      + "<t:u to=#a>Hush<note/>. <n>Ann</n> knows.</t:u>"
+  )
+
+  edits = edits_to_replace_words(document, "Mary Ann", "P1") + edits_of([(15, 25, "")])
+  edited = apply_edits(document, edits)
+  expect edited.to_review == [2, 3] and edited.emptied == [3]
+  expect write(remove_spans(edited.document, [2, 3]))
+    == "<!nested t>\n<t:u#a who=\"A\">P1 left.</t:u> <t:u to=#a>knows.</t:u>"
 }
 
 test "a position can name another span after saving, and an id names the same one" {

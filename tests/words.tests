@@ -1,5 +1,7 @@
-import spanmark { Edit, apply_edits, edits_to_replace, edits_to_replace_words, parse }
-import ./helpers { edits_of }
+import spanmark {
+  Document, Edit, InvalidEdits, apply_edits, edits_to_replace, edits_to_replace_words, parse,
+}
+import ./helpers { edits_of, flaws_of, span }
 
 fn found(markup: Str, phrase: Str) -> List<Edit> {
   edits_to_replace_words(parse(markup), phrase, "P1")
@@ -30,6 +32,10 @@ test "an occurrence doesn't count beside a letter, a mark or a number" {
 test "any other character ends a word" {
   beside = each("_", "-", "'", "$", "😀", "Ⓐ", "\u{0}", "\u{ad}", "\u{200d}", "\u{e000}")
   expect found("a{beside}Ann{beside}a", "Ann") == at([(1 + beside.size, 4 + beside.size)])
+}
+
+test "a name is replaced in a longer word that has a soft hyphen or a joiner after it" {
+  expect found("Ann{each("\u{ad}", "\u{200c}", "\u{200d}")}ual", "Ann") == at([(0, 3)])
 }
 
 test "a tag neither ends a word nor hides one" {
@@ -64,4 +70,23 @@ test "occurrences may touch" { expect found("---", "-") == at([(0, 1), (1, 2), (
 test "other capitals, other spellings, attributes, ids and unspaced words aren't found" {
   expect found("<u#Zoë who=\"Zoë\">ZOË Zoe\u{308}</u>", "Zoë") == []
   expect found("我见到王明了", "王明") == []
+}
+
+test "edits from two searches can overlap, but not if the second searches the first's result" {
+  document = parse("Mary Ann met Ann.")
+  longer = edits_to_replace_words(document, "Mary Ann", "P1")
+  shorter = edits_to_replace_words(document, "Ann", "P2")
+  expect longer + shorter == edits_of([(0, 8, "P1"), (5, 8, "P2"), (13, 16, "P2")])
+  expect apply_edits(document, longer + shorter) fails InvalidEdits.overlap(0, 1)
+
+  half_done = apply_edits(document, longer).document
+  expect apply_edits(half_done, edits_to_replace_words(half_done, "Ann", "P2")).document
+    == parse("P1 met P2.")
+}
+
+test "both searches work on a document that has flaws" {
+  flawed = Document { text: "Ann Annual", spans: [span("q", [(0, 99)])] }
+  expect flaws_of(flawed) == [:bad_pieces(0)]
+  expect edits_to_replace(flawed, "Ann", "P1") == at([(0, 3), (4, 7)])
+  expect edits_to_replace_words(flawed, "Ann", "P1") == at([(0, 3)])
 }

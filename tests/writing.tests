@@ -23,6 +23,12 @@ test "tidy markup is written back as it was" {
   expect write(parse(markup)) == markup
 }
 
+test "saving can move a point's tag out of a span, or into one" {
+  expect write(parse("<u#a>Bye.<laugh in=#a/></u>")) == "<u#a>Bye.</u><laugh in=#a/>"
+  expect write(parse("<q>Go,<-q> he said<cough/><+q> now.</q>"))
+    == "<q>Go,<-q> he said<+q><cough/> now.</q>"
+}
+
 test "a mark is added only where a tag would be ambiguous" {
   expect written([span("q", [(0, 2)]), span("q", [(2, 4)])]) == "<q>ab</q><q>cd</q>"
   expect written([span("q", [(0, 3)]), span("q", [(1, 4)])]) == "<q~1>a<q>bc</q~1>d</q>"
