@@ -244,7 +244,7 @@ The positions or the pairs are all given, ascending and once each.
 
 ## What's proved
 
-A document is *valid* if ([src/rules.stet](src/rules.stet)):
+A document is *valid* if ([src/spec/rules.stet](src/spec/rules.stet)):
 - every span has pieces, and they're in order, inside the text and between characters
 - no two spans have the same id, and every link reaches a span
 - in a layer that's in its `nested_layers`, no two spans *cross*, which is to share text while each
@@ -261,7 +261,7 @@ These hold for every input. The claims are in [spanmark.stet](spanmark.stet) and
   times its size. The bound is that high because a `<-q>` can gain an id that takes 66 bytes in quotes.
 - **`parse` returns what the markup says.** It accepts markup exactly when a slow, plain reader finds
   a valid document in it, and returns that document. The reader is
-  [src/grammar.stet](src/grammar.stet) for the syntax, and [src/meaning.stet](src/meaning.stet) for
+  [src/spec/grammar.stet](src/spec/grammar.stet) for the syntax, and [src/spec/meaning.stet](src/spec/meaning.stet) for
   pairing and offsets. Text that has no `<` is kept as it is, apart from a byte order mark.
 - **`parse` never guesses.** A closing tag, a pause or a resumption is accepted exactly when there is
   one span that it could belong to, and changes no other span.
@@ -274,7 +274,7 @@ These hold for every input. The claims are in [spanmark.stet](spanmark.stet) and
 - **Editing never moves an annotation onto other text.** Each byte that's kept is shifted by just the
   edits before it, and is in exactly the spans that it was in. Each edit's text is in its place, and
   in exactly the spans that should get it. Nothing else is in the text, and nothing changes but the
-  text and the pieces. The rules are in [src/edit_rules.stet](src/edit_rules.stet). Where a point
+  text and the pieces. The rules are in [src/spec/edit_rules.stet](src/spec/edit_rules.stet). Where a point
   goes, and how a span's text is divided into pieces, are only tested.
 - **An edited document is valid,** so it passes `check` and can be written.
 - **`to_review` has exactly the three kinds of span that [Editing](#editing) lists,** ascending and
@@ -291,12 +291,12 @@ These hold for every input. The claims are in [spanmark.stet](spanmark.stet) and
 - **`edits_to_replace_words` never replaces a part of a longer word,** which is to say that no edit
   starts or ends between two letters, marks or numbers. Each edit replaces an occurrence that counts
   by the new text, they're in order and don't overlap, and any other that counts starts inside an
-  earlier one of them. The rules are in [src/word_rules.stet](src/word_rules.stet). Which characters
+  earlier one of them. The rules are in [src/spec/word_rules.stet](src/spec/word_rules.stet). Which characters
   are letters, marks, numbers and white space comes from Stet's tables, and is only tested.
 - **Removing spans never changes the text, or which text another span has.** Just the spans that you
   named are gone. The others are unchanged and in their order, and the nested layers are the same.
   What's left is valid, so every link still reaches a span. The rules are in
-  [src/removal_rules.stet](src/removal_rules.stet).
+  [src/spec/removal_rules.stet](src/spec/removal_rules.stet).
 - **`remove_spans` refuses just what it should.** It succeeds exactly when the document is valid, each
   position names a span, and no span that stays links to a removed one. A refusal is the first that
   applies, and has real flaws, or exactly the bad positions or linked pairs, ascending and once each.

@@ -1,11 +1,11 @@
 // The rules that take more than one call to state. They call the same functions that a user does.
 
 import ./spanmark { Document, Edit, Span, apply_edits, parse, remove_spans, write }
-import ./src/edit_rules
-import ./src/grammar
-import ./src/meaning { PlainDocument }
-import ./src/rules
-import ./src/sizes
+import ./src/spec/edit_rules
+import ./src/spec/grammar
+import ./src/spec/meaning { PlainDocument }
+import ./src/spec/rules
+import ./src/spec/sizes
 
 // Any valid document can be written, and the markup parses to an equal document, with its spans
 // sorted by their starts.

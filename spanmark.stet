@@ -7,19 +7,19 @@ must only panic explicitly
 
 import ./src/checking
 import ./src/document as model
-import ./src/edit_rules
 import ./src/editing
 import ./src/edits as changes
-import ./src/meaning { PlainDocument }
 import ./src/parsing
 import ./src/problems
-import ./src/removal_rules
 import ./src/removing
-import ./src/rules
-import ./src/sizes
-import ./src/word_rules
 import ./src/words
 import ./src/writing
+import ./src/spec/edit_rules
+import ./src/spec/meaning { PlainDocument }
+import ./src/spec/removal_rules
+import ./src/spec/rules
+import ./src/spec/sizes
+import ./src/spec/word_rules
 
 pub type Document = model.Document
 pub type Span = model.Span

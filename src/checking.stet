@@ -3,7 +3,7 @@
 import ./document { Document, Piece, Span, is_index_by_id }
 import ./nesting
 import ./problems
-import ./rules
+import ./spec/rules
 
 // One thing that's wrong with a document. Each number is a position in its list of spans.
 pub type Flaw =

@@ -3,7 +3,6 @@
 part proofs/following
 
 import ./document { Document, Piece, Span }
-import ./edit_rules
 import ./edits { Edit, InvalidEdits, in_order }
 import ./moves {
   Move, Source, are_in_order, boundaries_are_kept, end_at, is_inside_edit, is_outcome, is_replaced,
@@ -11,7 +10,8 @@ import ./moves {
   point_at, points_keep_order, rewrite, size_adds_up, source_of,
 }
 import ./nesting { Run }
-import ./rules
+import ./spec/edit_rules
+import ./spec/rules
 
 pub data Edited {
   document: Document,

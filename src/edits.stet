@@ -1,6 +1,6 @@
 // Changes to a text, and the order that they're made in.
 
-import ./edit_rules
+import ./spec/edit_rules
 
 // Replaces the bytes from `start` up to `end` with `text`. With equal offsets it inserts, and with
 // no text it deletes.

@@ -2,8 +2,8 @@
 
 part proofs/offsets, proofs/placing
 
-import ./edit_rules
 import ./edits { Edit, is_order_of }
+import ./spec/edit_rules
 
 // An edit that's been made. It replaced the bytes from `start` up to `end` of the old text, and its
 // own are from `new_start` up to `new_end` of the new one.

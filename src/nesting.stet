@@ -4,7 +4,7 @@
 part proofs/nesting, proofs/crossing
 
 import ./document { Piece, Span }
-import ./rules
+import ./spec/rules
 
 type Weight = Int where it >= 0
 

@@ -1,11 +1,11 @@
 // Decides which span each tag belongs to, and builds the spans.
 
 import ./document { Piece, Span }
-import ./grammar { PlainTag }
-import ./meaning { PlainDraft, PlainSpan }
 import ./problems { Finding }
-import ./rules
 import ./tags { Identifier, Label, Tag, TagKind }
+import ./spec/grammar { PlainTag }
+import ./spec/meaning { PlainDraft, PlainSpan }
+import ./spec/rules
 
 pub type State = open | paused | closed
 

@@ -3,11 +3,11 @@
 import scan
 import ./checking { Flaw }
 import ./document { Document }
-import ./meaning { PlainDocument, PlainReading }
 import ./pairing { Pairing }
 import ./problems { Finding, InvalidMarkup }
-import ./rules
 import ./tags
+import ./spec/meaning { PlainDocument, PlainReading }
+import ./spec/rules
 
 // The markup once all its tags have been read. Some spans may be unfinished.
 data Reading { text: Text = "", nested_layers: Set<Text> = Set(), pairing: Pairing }

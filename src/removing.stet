@@ -1,8 +1,8 @@
 // Takes spans out of a document that has no flaws.
 
 import ./document { Document, Span }
-import ./removal_rules
-import ./rules
+import ./spec/removal_rules
+import ./spec/rules
 
 // The failure for spans that can't be removed.
 pub type InvalidRemoval =

@@ -4,9 +4,9 @@ part proofs/tags
 
 import scan { Scanner }
 import ./document { Link, Span }
-import ./grammar { PlainLabel, PlainTag }
 import ./problems { Finding }
-import ./spelling
+import ./spec/grammar { PlainLabel, PlainTag }
+import ./spec/spelling
 
 pub type TagKind = open | pause | resume | close | point
 

@@ -3,10 +3,10 @@
 part proofs/squeezing
 
 import unicode
-import ./edit_rules
 import ./edits { Edit }
 import ./matching { ends_with, mark_starts }
-import ./word_rules { squeezed }
+import ./spec/edit_rules
+import ./spec/word_rules { squeezed }
 
 // Returns an edit for each occurrence that counts, from left to right and without overlaps.
 pub fn replacing(text: Str, phrase: Str, new_text: Str) -> List<Edit> {

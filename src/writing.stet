@@ -3,13 +3,13 @@
 part proofs/order, proofs/marks, proofs/rebuilding, proofs/round_trip, proofs/growth
 
 import ./document { Document, Piece, Span }
-import ./grammar { Pair, PlainLabel, PlainTag }
-import ./meaning { PlainDocument, PlainDraft, PlainPiece, PlainReading, PlainSpan }
 import ./pairing { State }
-import ./rules
-import ./sizes
-import ./spelling
 import ./tags { Identifier, Label, Tag, TagKind }
+import ./spec/grammar { Pair, PlainLabel, PlainTag }
+import ./spec/meaning { PlainDocument, PlainDraft, PlainPiece, PlainReading, PlainSpan }
+import ./spec/rules
+import ./spec/sizes
+import ./spec/spelling
 
 // A longer id is written just once. Tags at one offset may be written in another order than they
 // were read, so any number of them could need an id that the markup only had once.

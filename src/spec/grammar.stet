@@ -1,8 +1,8 @@
 // The syntax of the markup, as a slow and plain reader of bytes. Only claims use it, and it calls
 // none of the code that it judges. Each function returns what it read and the input that's left.
 
-import ./document { Link }
-import ./tags { Label, Tag, TagKind }
+import ../document { Link }
+import ../tags { Label, Tag, TagKind }
 
 // The plain types are the code's, with bytes for each text and a list for each map.
 pub spec data PlainLabel { layer: List<u8>, name: List<u8> }

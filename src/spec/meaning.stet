@@ -1,12 +1,12 @@
 // The document that some markup stands for, worked out slowly and plainly. Only claims use this,
 // and it calls none of the code that it judges.
 
-import ./document { Document, Piece, Span }
+import ../document { Document, Piece, Span }
+import ../pairing { State }
+import ../problems { InvalidMarkup }
+import ../tags { TagKind }
 import ./grammar { Pair, PlainLabel, PlainTag }
-import ./pairing { State }
-import ./problems { InvalidMarkup }
 import ./rules
-import ./tags { TagKind }
 
 pub spec data PlainPiece { start: Int, end: Int }
 

@@ -1,8 +1,8 @@
 // The bytes that are written for each part of the markup, and the proofs that the grammar reads
 // them back. Only claims use these.
 
+import ../tags { TagKind }
 import ./grammar { Pair, PlainLabel, PlainTag }
-import ./tags { TagKind }
 
 pub spec fn escaped(text: [u8], stop: u8) -> List<u8> {
   first = text.first() else return []

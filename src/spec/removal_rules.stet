@@ -1,8 +1,8 @@
 // What removing spans has to do. Only claims use these, so they're written to be obvious and not
 // fast. They take the positions as they were listed, and call none of the code that they judge.
 
-import ./document { Document, Span }
-import ./removing { InvalidRemoval }
+import ../document { Document, Span }
+import ../removing { InvalidRemoval }
 
 // ## Which removals are refused
 

@@ -1,7 +1,7 @@
 // What makes a document valid. Only claims use these, so they're written to be obvious and not
 // fast, and they call none of the code that they judge.
 
-import ./document { Document, Piece, Span }
+import ../document { Document, Piece, Span }
 
 pub spec fn is_valid(document: Document) -> Bool {
   has_sound_pieces(document)
