@@ -12,7 +12,7 @@ import ./src/edits as changes
 import ./src/parsing
 import ./src/problems
 import ./src/removing
-import ./src/words
+import ./src/word_search
 import ./src/writing
 import ./src/spec/edit_rules
 import ./src/spec/meaning { PlainDocument }
@@ -182,7 +182,7 @@ pub fn edits_to_replace_words(document: Document, phrase: Str, new_text: Str) ->
   claim never panics
   claim terminates
 
-  words.replacing(document.text, phrase, new_text)
+  word_search.replacing(document.text, phrase, new_text)
 }
 
 // Returns the document without the spans at these positions, which may be in any order and may

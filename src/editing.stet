@@ -1,6 +1,6 @@
 // Edits the text of a document that has no flaws, and lets its spans follow.
 
-part proofs/following
+part proofs/editing_following
 
 import ./document { Document, Piece, Span }
 import ./edits { Edit, InvalidEdits, in_order }

@@ -1,6 +1,6 @@
 // Makes edits in a text, and finds where its offsets have gone. Each is found by a binary search.
 
-part proofs/offsets, proofs/placing
+part proofs/moves_offsets, proofs/moves_placing
 
 import ./edits { Edit, is_order_of }
 import ./spec/edit_rules

@@ -1,7 +1,7 @@
 // Finds two spans that cross, which means that they share some text and each also has text that the
 // other lacks. It sorts the pieces and sweeps them once, however deeply they nest.
 
-part proofs/nesting, proofs/crossing
+part proofs/nesting_sweep, proofs/nesting_crossing
 
 import ./document { Piece, Span }
 import ./spec/rules

@@ -1,6 +1,6 @@
 // The syntax of the markup: reads and writes one tag, one declaration or one run of text.
 
-part proofs/tags
+part proofs/tags_escaping
 
 import scan { Scanner }
 import ./document { Link, Span }

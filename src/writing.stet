@@ -1,6 +1,10 @@
 // Turns a document that has no flaws into markup.
 
-part proofs/order, proofs/marks, proofs/rebuilding, proofs/round_trip, proofs/growth
+part proofs/writing_order
+part proofs/writing_marks
+part proofs/writing_rebuilding
+part proofs/writing_round_trip
+part proofs/writing_growth
 
 import ./document { Document, Piece, Span }
 import ./pairing { State }

@@ -1,6 +1,6 @@
 // Finds a phrase where it stands as whole words, however those are spaced.
 
-part proofs/squeezing
+part proofs/word_search_squeezing
 
 import unicode
 import ./edits { Edit }

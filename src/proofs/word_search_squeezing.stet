@@ -1,6 +1,6 @@
 // Why the matches among the squeezed characters are just the occurrences in the text.
 
-part of words
+part of word_search
 
 spec fn is_squeezed(text: Str, chars: [Char], offsets: [Size]) -> Bool {
   chars == squeezed(text, 0, text.size)
