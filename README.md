@@ -291,7 +291,7 @@ These hold for every input. The claims are in [spanmark.stet](spanmark.stet) and
 - **`edits_to_replace_words` never replaces a part of a longer word,** which is to say that no edit
   starts or ends between two letters, marks or numbers. Each edit replaces an occurrence that counts
   by the new text, they're in order and don't overlap, and any other that counts starts inside an
-  earlier one of them. The rules are in [src/spec/word_rules.stet](src/spec/word_rules.stet). Which characters
+  earlier one of them. The rules are in [src/spec/word_search_rules.stet](src/spec/word_search_rules.stet). Which characters
   are letters, marks, numbers and white space comes from Stet's tables, and is only tested.
 - **Removing spans never changes the text, or which text another span has.** Just the spans that you
   named are gone. The others are unchanged and in their order, and the nested layers are the same.

@@ -9,17 +9,19 @@ import ./src/checking
 import ./src/document as model
 import ./src/editing
 import ./src/edits as changes
+import ./src/exact_search
 import ./src/parsing
 import ./src/problems
 import ./src/removing
 import ./src/word_search
 import ./src/writing
 import ./src/spec/edit_rules
+import ./src/spec/exact_search_rules
 import ./src/spec/meaning { PlainDocument }
 import ./src/spec/removal_rules
 import ./src/spec/rules
 import ./src/spec/sizes
-import ./src/spec/word_rules
+import ./src/spec/word_search_rules
 
 pub type Document = model.Document
 pub type Span = model.Span
@@ -152,17 +154,17 @@ pub fn apply_edits(document: Document, edits: [Edit]) -> Edited
 // byte for byte, from left to right, without overlaps. An empty phrase gives no edits.
 pub fn edits_to_replace(document: Document, phrase: Str, new_text: Str) -> List<Edit> {
   claim edit_rules.can_be_made(result, document.text)
-  claim edit_rules.replace_only(result, document.text, phrase, new_text)
+  claim exact_search_rules.replace_only(result, document.text, phrase, new_text)
   claim if phrase.is_empty() {
     result.is_empty()
   } else {
-    edit_rules.miss_none(result, document.text, phrase, document.text.size)
+    exact_search_rules.miss_none(result, document.text, phrase, document.text.size)
   }
 
   claim never panics
   claim terminates
 
-  changes.replacing(document.text, phrase, new_text)
+  exact_search.edits_to_replace(document.text, phrase, new_text)
 }
 
 // Like `edits_to_replace`, but for whole words, such as a name. An occurrence doesn't count if it's
@@ -170,19 +172,19 @@ pub fn edits_to_replace(document: Document, phrase: Str, new_text: Str) -> List<
 // it inside the phrase matches any run of it in the text.
 pub fn edits_to_replace_words(document: Document, phrase: Str, new_text: Str) -> List<Edit> {
   claim edit_rules.can_be_made(result, document.text)
-  claim word_rules.replace_only(result, document.text, phrase, new_text)
-  claim word_rules.miss_none(result, document.text, phrase)
+  claim word_search_rules.replace_only(result, document.text, phrase, new_text)
+  claim word_search_rules.miss_none(result, document.text, phrase)
 
   // Whatever the phrase is, a word is replaced whole or not at all.
   claim every change in result {
-    not word_rules.is_inside_word(document.text, change.start)
-      and not word_rules.is_inside_word(document.text, change.end)
+    not word_search_rules.is_inside_word(document.text, change.start)
+      and not word_search_rules.is_inside_word(document.text, change.end)
   }
 
   claim never panics
   claim terminates
 
-  word_search.replacing(document.text, phrase, new_text)
+  word_search.edits_to_replace_words(document.text, phrase, new_text)
 }
 
 // Returns the document without the spans at these positions, which may be in any order and may

@@ -82,32 +82,6 @@ fn sorted_positions(edits: [Edit]) -> List<Size> {
   order
 }
 
-// Returns an edit for each occurrence of the phrase, from left to right and without overlaps.
-pub fn replacing(text: Str, phrase: Str, new_text: Str) -> List<Edit> {
-  claim edit_rules.can_be_made(result, text)
-  claim edit_rules.replace_only(result, text, phrase, new_text)
-  claim if phrase.is_empty() {
-    result.is_empty()
-  } else {
-    edit_rules.miss_none(result, text, phrase, text.size)
-  }
-
-  var edits = List<Edit>(), done = 0
-  if phrase.is_empty() { return edits }
-  while text.bytes[done..].find_bytes(phrase) is some(skipped) {
-    invariant every change in edits { change.end <= done }
-    invariant edit_rules.miss_none(edits, text, phrase, done)
-    decreases text.size - done
-
-    start = done + skipped
-    done = start + phrase.size
-    proof utf8_match(text, phrase, start)
-    edits.push(Edit { start, end: done, text: new_text })
-  }
-
-  edits
-}
-
 pub spec fn is_order_of(order: [Size], edits: [Edit]) -> Bool {
   has_each_position(order, edits.size) and every i in 0..order.size {
     every j in 0..i { edit_rules.goes_before(edits, order[j], order[i]) }

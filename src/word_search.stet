@@ -6,13 +6,13 @@ import unicode
 import ./edits { Edit }
 import ./matching { ends_with, mark_starts }
 import ./spec/edit_rules
-import ./spec/word_rules { squeezed }
+import ./spec/word_search_rules { squeezed }
 
 // Returns an edit for each occurrence that counts, from left to right and without overlaps.
-pub fn replacing(text: Str, phrase: Str, new_text: Str) -> List<Edit> {
+pub fn edits_to_replace_words(text: Str, phrase: Str, new_text: Str) -> List<Edit> {
   claim edit_rules.can_be_made(result, text)
-  claim word_rules.replace_only(result, text, phrase, new_text)
-  claim word_rules.miss_none(result, text, phrase)
+  claim word_search_rules.replace_only(result, text, phrase, new_text)
+  claim word_search_rules.miss_none(result, text, phrase)
 
   var edits = List<Edit>(), done = 0
   wanted = wanted_by(phrase)
@@ -24,8 +24,8 @@ pub fn replacing(text: Str, phrase: Str, new_text: Str) -> List<Edit> {
     invariant done == (edits.last()?.end else 0)
     invariant every first in 0..index {
       if ends_with(chars, first + wanted.size, wanted, wanted.size)
-          and word_rules.counts(text, phrase, offsets[first], offsets[first + wanted.size]) {
-        word_rules.is_dealt_with(edits, offsets[first], offsets[first + wanted.size])
+          and word_search_rules.counts(text, phrase, offsets[first], offsets[first + wanted.size]) {
+        word_search_rules.is_dealt_with(edits, offsets[first], offsets[first + wanted.size])
       }
     }
 
@@ -41,7 +41,9 @@ pub fn replacing(text: Str, phrase: Str, new_text: Str) -> List<Edit> {
 
   prove every start in 0..text.size {
     every end in 0..=text.size {
-      if word_rules.counts(text, phrase, start, end) { word_rules.is_dealt_with(edits, start, end) }
+      if word_search_rules.counts(text, phrase, start, end) {
+        word_search_rules.is_dealt_with(edits, start, end)
+      }
     }
   } by {
     occurrence_is_match(text, chars, offsets, wanted, start, end)
@@ -52,7 +54,7 @@ pub fn replacing(text: Str, phrase: Str, new_text: Str) -> List<Edit> {
 
 // Returns the phrase's squeezed characters, without a space at either end.
 fn wanted_by(phrase: Str) -> List<Char> {
-  claim result == word_rules.trimmed(squeezed(phrase, 0, phrase.size))
+  claim result == word_search_rules.trimmed(squeezed(phrase, 0, phrase.size))
   claim has_no_outer_space(result)
 
   var chars = squeeze(phrase).0
@@ -83,7 +85,8 @@ fn squeeze(text: Str) -> (List<Char>, List<Size>) {
 fn stands_alone(text: Str, start: Size, end: Size) -> Bool {
   proved require text.is_boundary(start), text.is_boundary(end)
   claim result
-    == not (word_rules.has_word_before(text, start) or word_rules.has_word_after(text, end))
+    == not (word_search_rules.has_word_before(text, start)
+      or word_search_rules.has_word_after(text, end))
 
   // The rules decode a character by another call, which gives the same one.
   prove every at in 0..text.size {
@@ -96,7 +99,7 @@ fn stands_alone(text: Str, start: Size, end: Size) -> Bool {
 
 // Returns whether there's a character, and it's a letter, a mark or a number.
 fn is_of_word(char: Char?) -> Bool {
-  claim result == (char is some(found) and word_rules.is_of_word(found))
+  claim result == (char is some(found) and word_search_rules.is_of_word(found))
 
   match unicode.category(char else return false) {
     :uppercase_letter | :lowercase_letter | :titlecase_letter => true

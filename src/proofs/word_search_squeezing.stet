@@ -71,7 +71,7 @@ proof fn match_is_occurrence(
   spec start = offsets[index]
   spec end = offsets[index + wanted.size]
 
-  claim word_rules.is_occurrence(text, wanted, start, end)
+  claim word_search_rules.is_occurrence(text, wanted, start, end)
 
   squeezed_splits(text, start, end)
   squeezed_grows(text, 0, end, text.size)
@@ -106,7 +106,7 @@ proof fn occurrence_is_match(
   end: Int,
 ) {
   require is_squeezed(text, chars, offsets), has_no_outer_space(wanted)
-  require word_rules.is_occurrence(text, wanted, start, end)
+  require word_search_rules.is_occurrence(text, wanted, start, end)
 
   spec index = squeezed(text, 0, start).size
 

@@ -160,22 +160,3 @@ pub spec fn has_only_part(pieces: [Piece], start: Int, end: Int) -> Bool {
   (any at in start..end { rules.covers(pieces, at) })
     and (any at in start..end { not rules.covers(pieces, at) })
 }
-
-// ## Replacing a phrase
-
-// Whether the edits replace occurrences of the phrase, from left to right and without overlaps.
-pub spec fn replace_only(edits: [Edit], text: Str, phrase: Str, new_text: Str) -> Bool {
-  every i, change in edits {
-    appears_at(text, phrase, change.start)
-      and change.end == change.start + phrase.size
-      and change.text == new_text
-      and every j in 0..i { edits[j].end <= change.start }
-  }
-}
-
-// Whether each occurrence that starts before `end` is replaced, or starts inside one that is.
-pub spec fn miss_none(edits: [Edit], text: Str, phrase: Str, end: Int) -> Bool {
-  every at in 0..end {
-    if appears_at(text, phrase, at) { not is_kept(edits, at) }
-  }
-}
