@@ -6,9 +6,9 @@ pub module
 must only panic explicitly
 
 import ./src/checking
-import ./src/document as model
+import ./src/document
+import ./src/edit_order
 import ./src/editing
-import ./src/edits as changes
 import ./src/exact_search
 import ./src/parsing
 import ./src/problems
@@ -23,13 +23,13 @@ import ./src/spec/rules
 import ./src/spec/sizes
 import ./src/spec/word_search_rules
 
-pub type Document = model.Document
-pub type Span = model.Span
-pub type Piece = model.Piece
-pub type Link = model.Link
-pub type Edit = changes.Edit
+pub type Document = document.Document
+pub type Span = document.Span
+pub type Piece = document.Piece
+pub type Link = document.Link
+pub type Edit = document.Edit
 pub type Edited = editing.Edited
-pub type InvalidEdits = changes.InvalidEdits
+pub type InvalidEdits = edit_order.InvalidEdits
 pub type InvalidRemoval = removing.InvalidRemoval
 pub type Flaw = checking.Flaw
 pub type InvalidDocument = checking.InvalidDocument

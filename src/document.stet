@@ -1,4 +1,4 @@
-// Plain text and its annotations, with no markup in either.
+// Plain text and its annotations, with no markup in either, and an edit to that text.
 
 // The text from `start` up to `end`, counted in bytes of UTF-8.
 pub data Piece { start: Int, end: Int }
@@ -25,6 +25,10 @@ pub data Document {
   // In each of these layers, two spans either share no text, or one has all of the other's.
   nested_layers: Set<Text> = Set(),
 }
+
+// Replaces the bytes from `start` up to `end` with `text`. With equal offsets it inserts, and with
+// no text it deletes.
+pub data Edit { start: Int, end: Int, text: Text = "" }
 
 // Returns whether the span marks a place between characters, such as a page break.
 pub fn Span.is_point(self) -> Bool { @pieces is [piece] and piece.start == piece.end }

@@ -2,8 +2,8 @@
 
 part proofs/editing_following
 
-import ./document { Document, Piece, Span }
-import ./edits { Edit, InvalidEdits, in_order }
+import ./document { Document, Edit, Piece, Span }
+import ./edit_order { InvalidEdits, in_order }
 import ./moves {
   Move, Source, are_in_order, boundaries_are_kept, end_at, is_inside_edit, is_outcome, is_replaced,
   is_rewritten, kept_byte_is_placed, new_edge, new_point, new_text_is_placed, offsets_part_sources,

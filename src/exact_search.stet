@@ -1,6 +1,6 @@
 // Finds a phrase byte for byte, even inside a longer word.
 
-import ./edits { Edit }
+import ./document { Edit }
 import ./spec/edit_rules
 import ./spec/exact_search_rules
 

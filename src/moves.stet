@@ -2,7 +2,8 @@
 
 part proofs/moves_offsets, proofs/moves_placing
 
-import ./edits { Edit, is_order_of }
+import ./document { Edit }
+import ./edit_order { is_order_of }
 import ./spec/edit_rules
 
 // An edit that's been made. It replaced the bytes from `start` up to `end` of the old text, and its

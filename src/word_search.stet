@@ -3,7 +3,7 @@
 part proofs/word_search_squeezing
 
 import unicode
-import ./edits { Edit }
+import ./document { Edit }
 import ./matching { ends_with, mark_starts }
 import ./spec/edit_rules
 import ./spec/word_search_rules { squeezed }

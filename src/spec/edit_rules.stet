@@ -1,8 +1,8 @@
 // What edits have to do. Only claims use these, so they're written to be obvious and not fast. They
 // take the edits as they were listed, and call none of the code that they judge.
 
-import ../document { Document, Piece, Span }
-import ../edits { Edit, InvalidEdits }
+import ../document { Document, Edit, Piece, Span }
+import ../edit_order { InvalidEdits }
 import ./rules
 
 // ## Which edits are refused

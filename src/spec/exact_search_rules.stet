@@ -1,7 +1,7 @@
 // What the exact search has to find. Only claims use these, so they're written to be obvious and
 // not fast, and they call none of the code that they judge.
 
-import ../edits { Edit }
+import ../document { Edit }
 import ./edit_rules
 
 // Whether the edits replace occurrences of the phrase, from left to right and without overlaps.

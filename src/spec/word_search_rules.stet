@@ -2,7 +2,7 @@
 // obvious and not fast, and they call none of the code that they judge.
 
 import unicode
-import ../edits { Edit }
+import ../document { Edit }
 
 // ## Which occurrences count
 

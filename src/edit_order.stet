@@ -1,10 +1,7 @@
-// Changes to a text, and the order that they're made in.
+// Puts a list of edits in the order that they're made in, or says why they can't be made.
 
+import ./document { Edit }
 import ./spec/edit_rules
-
-// Replaces the bytes from `start` up to `end` with `text`. With equal offsets it inserts, and with
-// no text it deletes.
-pub data Edit { start: Int, end: Int, text: Text = "" }
 
 // The failure for edits that can't be made. Each number is a position in the list of edits.
 pub type InvalidEdits =
