@@ -9,7 +9,7 @@ import ./moves {
   is_rewritten, kept_byte_is_placed, new_edge, new_point, new_text_is_placed, offsets_part_sources,
   point_at, points_keep_order, rewrite, size_adds_up, source_of,
 }
-import ./nesting { Run }
+import ./runs { Run, are_runs, runs_of }
 import ./spec/edit_rules
 import ./spec/rules
 
@@ -50,7 +50,7 @@ pub fn apply(document: Document, edits: [Edit]) -> Edited fails InvalidEdits {
   for index, span in document.spans {
     invariant spans.size == index and all_follow(spans, document.spans, moves)
 
-    runs = nesting.runs_of(span.pieces, index)
+    runs = runs_of(span.pieces)
     pieces = follow(span.pieces, runs, moves)
     proof pieces_fit(pieces, span.pieces, document.text, text, moves)
     proof runs_tell_what_is_cut(span.pieces, runs, document.text, edits, order, text, moves)

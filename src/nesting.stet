@@ -4,12 +4,13 @@
 part proofs/nesting_sweep, proofs/nesting_crossing
 
 import ./document { Piece, Span }
+import ./runs { runs_of }
 import ./spec/rules
 
 type Weight = Int where it >= 0
 
-// A longest stretch of text that one span covers. `weight` is how many bytes the whole span covers.
-pub data Run { start: Int, end: Int, span: Size, weight: Weight }
+// A run, with the position of its span. `weight` is how many bytes the whole span covers.
+data RankedRun { start: Int, end: Int, span: Size, weight: Weight }
 
 // Returns the positions of two spans that cross, out of those whose positions are in `members`.
 pub fn find_crossing(spans: [Span], members: [Size]) -> (Size, Size)? {
@@ -28,7 +29,7 @@ pub fn find_crossing(spans: [Span], members: [Size]) -> (Size, Size)? {
   sweep(runs)
 }
 
-fn sorted_runs(spans: [Span], members: [Size]) -> List<Run> {
+fn sorted_runs(spans: [Span], members: [Size]) -> List<RankedRun> {
   proved require every index in members {
     index < spans.size and rules.is_in_order(spans[index].pieces)
   }
@@ -38,12 +39,12 @@ fn sorted_runs(spans: [Span], members: [Size]) -> List<Run> {
   claim are_runs_of(result, spans, members)
   claim are_whole_runs(result, spans)
 
-  var runs = List<Run>()
+  var runs = List<RankedRun>()
   for done, index in members {
     invariant are_runs_of(runs, spans, members[..done])
     invariant are_whole_runs(runs, spans) and are_distinct(runs)
 
-    runs.append(runs_of(spans[index].pieces, index))
+    add_runs(edit runs, spans[index].pieces, index)
   }
 
   // These sorts are stable, so runs that start together are in the order of `outranks`.
@@ -57,33 +58,13 @@ fn sorted_runs(spans: [Span], members: [Size]) -> List<Run> {
   runs
 }
 
-// Joins the pieces that touch and drops the empty ones, as neither changes what text is covered.
-pub fn runs_of(pieces: [Piece], span: Size) -> List<Run> {
+fn add_runs(edit runs: List<RankedRun>, pieces: [Piece], span: Size) {
   proved require rules.is_in_order(pieces)
-  claim every run in result { run.span == span }
-  claim every at: Int { run_covers(result, span, at) == rules.covers(pieces, at) }
-  claim every run in result { run.start < run.end and run.weight == total_size(pieces) }
-  claim are_apart(result)
 
   weight = weight_of(pieces)
-  var runs = List<Run>()
-  for done, piece in pieces {
-    invariant every run in runs {
-      run.span == span and run.start < run.end and run.weight == weight
-    }
-
-    invariant every run in runs { done > 0 and run.end <= pieces[done - 1].end }
-    invariant are_apart(runs)
-
-    if piece.start == piece.end { continue }
-    if edit runs.last() is some(last) and last.end == piece.start {
-      last.end = piece.end
-    } else {
-      runs.push(Run { start: piece.start, end: piece.end, span, weight })
-    }
+  for run in runs_of(pieces) {
+    runs.push(RankedRun { start: run.start, end: run.end, span, weight })
   }
-
-  runs
 }
 
 fn weight_of(pieces: [Piece]) -> Weight {
@@ -103,7 +84,7 @@ fn weight_of(pieces: [Piece]) -> Weight {
 
 // The spans are nested exactly when each run is inside the run that it starts in, and all the runs
 // of one span start in the same other span, or in none.
-fn sweep(runs: [Run]) -> (Size, Size)? {
+fn sweep(runs: [RankedRun]) -> (Size, Size)? {
   proved require is_sorted_by_start(runs), is_ranked(runs)
   claim if result is none { are_nested(runs) }
   claim if result is some((one, other)) { runs_cross(runs, one, other) }
@@ -133,7 +114,7 @@ fn sweep(runs: [Run]) -> (Size, Size)? {
 }
 
 // Returns, for each run, the last run before it that hasn't ended where it starts.
-fn outer_runs(runs: [Run]) -> List<Size?> {
+fn outer_runs(runs: [RankedRun]) -> List<Size?> {
   proved require is_sorted_by_start(runs)
   claim result.size == runs.size and are_outers(runs, result)
 
@@ -158,7 +139,7 @@ fn outer_runs(runs: [Run]) -> List<Size?> {
 
 // Takes the outer runs of two runs of one span. If they belong to different spans, the lesser of
 // those holds only a part of it, and is returned.
-fn partial_holder(runs: [Run], one: Size?, other: Size?) -> Size? {
+fn partial_holder(runs: [RankedRun], one: Size?, other: Size?) -> Size? {
   proved require if one is some(a) { a < runs.size }, if other is some(b) { b < runs.size }
   claim (result is none) == have_same_span(runs, one, other)
 
@@ -170,10 +151,10 @@ fn partial_holder(runs: [Run], one: Size?, other: Size?) -> Size? {
   }
 }
 
-fn Run.can_hold(self, inner: Run) -> Bool { inner.end <= @end and @outranks(inner) }
+fn RankedRun.can_hold(self, inner: RankedRun) -> Bool { inner.end <= @end and @outranks(inner) }
 
 // A span can only hold a lighter one. Of two that cover the same text, the earlier is the outer.
-fn Run.outranks(self, other: Run) -> Bool {
+fn RankedRun.outranks(self, other: RankedRun) -> Bool {
   @weight > other.weight or (@weight == other.weight and @span < other.span)
 }
 

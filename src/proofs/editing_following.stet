@@ -32,16 +32,6 @@ spec fn reaches(piece: Piece, pieces: [Piece], end: Int) -> Bool {
     and not rules.covers(pieces, end)
 }
 
-// Whether the runs are the longest stretches of text that the pieces cover.
-spec fn are_runs(runs: [Run], pieces: [Piece]) -> Bool {
-  (every i, run in runs {
-    run.start < run.end and every j in 0..i { runs[j].end < run.start }
-  })
-    and every at: Int {
-      rules.covers(pieces, at) == any run in runs { run.start <= at < run.end }
-    }
-}
-
 // Whether a new piece starts and ends where the edges of old pieces have gone.
 spec fn has_old_edges(moved: Piece, pieces: [Piece], moves: [Move]) -> Bool {
   is_old_edge(moved.start, pieces, moves) and is_old_edge(moved.end, pieces, moves)

@@ -55,13 +55,7 @@ proof fn holder_is_heavier(outer: [Piece], inner: [Piece]) {
 
 // ## What's true of the sorted runs
 
-spec fn are_apart(runs: [Run]) -> Bool {
-  every i in 0..runs.size {
-    every j in 0..i { runs[j].end < runs[i].start }
-  }
-}
-
-spec fn are_distinct(runs: [Run]) -> Bool {
+spec fn are_distinct(runs: [RankedRun]) -> Bool {
   every i in 0..runs.size {
     every j in 0..i {
       runs[j].span != runs[i].span or runs[j].start != runs[i].start
@@ -70,7 +64,7 @@ spec fn are_distinct(runs: [Run]) -> Bool {
 }
 
 // Whether each run has its span's weight, and can't be made longer.
-spec fn are_whole_runs(runs: [Run], spans: [Span]) -> Bool {
+spec fn are_whole_runs(runs: [RankedRun], spans: [Span]) -> Bool {
   every run in runs {
     run.span < spans.size
       and 0 <= run.start < run.end
@@ -80,7 +74,7 @@ spec fn are_whole_runs(runs: [Run], spans: [Span]) -> Bool {
   }
 }
 
-spec fn has_ranked_ties(runs: [Run]) -> Bool {
+spec fn has_ranked_ties(runs: [RankedRun]) -> Bool {
   every i in 0..runs.size {
     every j in 0..i {
       if runs[j].start == runs[i].start { runs[j].outranks(runs[i]) }
@@ -89,7 +83,7 @@ spec fn has_ranked_ties(runs: [Run]) -> Bool {
 }
 
 // All that the sweep needs to know about the runs, apart from their order.
-spec fn is_ranked(runs: [Run]) -> Bool {
+spec fn is_ranked(runs: [RankedRun]) -> Bool {
   has_ranked_ties(runs)
     and (every run in runs {
       0 <= run.start < run.end
@@ -106,7 +100,7 @@ spec fn is_ranked(runs: [Run]) -> Bool {
     }
 }
 
-proof fn weights_rank_spans(runs: [Run], spans: [Span], members: [Size]) {
+proof fn weights_rank_spans(runs: [RankedRun], spans: [Span], members: [Size]) {
   require every index in members {
     index < spans.size and rules.is_in_order(spans[index].pieces)
   }
@@ -125,14 +119,14 @@ proof fn weights_rank_spans(runs: [Run], spans: [Span], members: [Size]) {
 
 // ## The two ways in which the sweep finds a crossing
 
-spec fn runs_cross(runs: [Run], one: Int, other: Int) -> Bool {
+spec fn runs_cross(runs: [RankedRun], one: Int, other: Int) -> Bool {
   (any at: Int { run_covers(runs, one, at) and run_covers(runs, other, at) })
     and not holds(runs, one, other)
     and not holds(runs, other, one)
 }
 
 // A run that starts in another, but can't be held by it, has a byte beside it that shows why.
-proof fn unheld_run_crosses(runs: [Run], at: Size, outer: Size) {
+proof fn unheld_run_crosses(runs: [RankedRun], at: Size, outer: Size) {
   require is_sorted_by_start(runs), is_ranked(runs), outer < at < runs.size
   require runs[outer].end > runs[at].start, not runs[outer].can_hold(runs[at])
   claim runs_cross(runs, runs[at].span, runs[outer].span)
@@ -149,13 +143,13 @@ proof fn unheld_run_crosses(runs: [Run], at: Size, outer: Size) {
   }
 }
 
-spec fn are_outranked(runs: [Run], outers: [Size?], count: Int) -> Bool {
+spec fn are_outranked(runs: [RankedRun], outers: [Size?], count: Int) -> Bool {
   count <= runs.size and outers.size == runs.size and every i in 0..count {
     if outers[i] is some(outer) { outer < runs.size and runs[outer].outranks(runs[i]) }
   }
 }
 
-proof fn earlier_outranks(runs: [Run], outers: [Size?], count: Int, at: Size, earlier: Size) {
+proof fn earlier_outranks(runs: [RankedRun], outers: [Size?], count: Int, at: Size, earlier: Size) {
   require is_sorted_by_start(runs), are_outers(runs, outers), are_outranked(runs, outers, count)
   require earlier < at < count, runs[earlier].end > runs[at].start
   claim runs[earlier].outranks(runs[at])
@@ -168,7 +162,13 @@ proof fn earlier_outranks(runs: [Run], outers: [Size?], count: Int, at: Size, ea
 
 // Takes two runs of one span. If the lesser of their outer spans held the other run too, it would
 // be that run's outer span, or outrank it.
-proof fn lesser_outer_crosses(runs: [Run], outers: [Size?], count: Int, one: Size, other: Size) {
+proof fn lesser_outer_crosses(
+  runs: [RankedRun],
+  outers: [Size?],
+  count: Int,
+  one: Size,
+  other: Size,
+) {
   require is_sorted_by_start(runs), is_ranked(runs)
   require are_outers(runs, outers), are_outranked(runs, outers, count)
   require one < count, other < count, runs[one].span == runs[other].span
