@@ -6,8 +6,8 @@ import ./document { Document, Edit, Piece, Span }
 import ./edit_order { InvalidEdits, in_order }
 import ./moves {
   Move, Source, are_in_order, boundaries_are_kept, end_at, is_inside_edit, is_outcome, is_replaced,
-  is_rewritten, kept_byte_is_placed, new_edge, new_point, new_text_is_placed, offsets_part_sources,
-  point_at, points_keep_order, rewrite, size_adds_up, source_of,
+  is_rewritten, kept_byte_is_placed, new_text_is_placed, offsets_part_sources, plain_end_at,
+  plain_point_at, point_at, points_keep_order, rewrite, size_adds_up, source_of,
 }
 import ./runs { Run, are_runs, runs_of }
 import ./spec/edit_rules
@@ -53,10 +53,13 @@ pub fn apply(document: Document, edits: [Edit]) -> Edited fails InvalidEdits {
     runs = runs_of(span.pieces)
     pieces = follow(span.pieces, runs, moves)
     proof pieces_fit(pieces, span.pieces, document.text, text, moves)
-    proof runs_tell_what_is_cut(span.pieces, runs, document.text, edits, order, text, moves)
+    proof runs_tell_what_to_review(span.pieces, runs, document.text, edits, order, text, moves)
     lost_text = is_emptied(runs, pieces)
     if lost_text { emptied.push(index) }
-    if lost_text or is_cut(runs, moves) or is_stranded(span.pieces, moves) { to_review.push(index) }
+    if lost_text or has_only_part(runs, moves) or is_stranded(span.pieces, moves) {
+      to_review.push(index)
+    }
+
     spans.push(Span { ..span, pieces })
   }
 
@@ -69,7 +72,7 @@ pub fn apply(document: Document, edits: [Edit]) -> Edited fails InvalidEdits {
 // Returns what becomes of a span's pieces.
 fn follow(pieces: [Piece], runs: [Run], moves: [Move]) -> List<Piece> {
   proved require are_in_order(moves), pieces.size > 0, rules.is_in_order(pieces)
-  proved require are_runs(runs, pieces), every piece in pieces { piece.end <= 1 << 56 }
+  proved require are_runs(runs, pieces), ends_are_sizes(pieces)
   claim result.size > 0 and rules.is_in_order(result)
   claim follows(result, pieces, moves)
   claim every piece in result { has_old_edges(piece, pieces, moves) }
@@ -77,7 +80,7 @@ fn follow(pieces: [Piece], runs: [Run], moves: [Move]) -> List<Piece> {
   var kept = List<Piece>()
   for done, piece in pieces {
     invariant every each in kept {
-      done > 0 and each.end <= new_point(moves, moves.size, pieces[done - 1].end)
+      done > 0 and each.end <= plain_point_at(moves, moves.size, pieces[done - 1].end)
     }
 
     invariant every at: Int {
@@ -104,10 +107,10 @@ fn follow_piece(
   pieces: ProofOnly<List<Piece>>,
 ) -> Piece? {
   proved require are_in_order(moves), rules.is_in_order(pieces), pieces.has(piece)
-  proved require are_runs(runs, pieces), every each in pieces { each.end <= 1 << 56 }
+  proved require are_runs(runs, pieces), ends_are_sizes(pieces)
   claim if result is some(moved) {
-    moved.start == new_point(moves, moves.size, piece.start)
-      and 0 <= moved.start <= moved.end <= new_point(moves, moves.size, piece.end)
+    moved.start == plain_point_at(moves, moves.size, piece.start)
+      and 0 <= moved.start <= moved.end <= plain_point_at(moves, moves.size, piece.end)
       and has_old_edges(moved, pieces, moves)
   }
 
@@ -121,11 +124,10 @@ fn follow_piece(
   // New text at the piece's end joins it, but only if the pieces that touch it had the rest of what
   // that text replaces, or the character after it.
   run = run_holding(piece, runs, pieces)
+  spec piece_end = plain_point_at(moves, moves.size, piece.end)
+  spec run_end = plain_end_at(moves, moves.size, run.end)
   prove every at: Int {
-    joins(piece, pieces, moves, at)
-      == (start
-        <= at
-        < min(new_point(moves, moves.size, piece.end), new_edge(moves, moves.size, run.end)))
+    joins(piece, pieces, moves, at) == (start <= at < min(piece_end, run_end))
   } by {
     joins_between_offsets(piece, pieces, run.end, moves, at)
   }
@@ -149,9 +151,9 @@ fn is_emptied(runs: [Run], pieces: [Piece]) -> Bool {
 }
 
 // Returns whether the span had some but not all of what one edit replaced.
-fn is_cut(runs: [Run], moves: [Move]) -> Bool {
+fn has_only_part(runs: [Run], moves: [Move]) -> Bool {
   proved require are_in_order(moves)
-  claim result == any move in moves { cuts_run(move, runs) }
+  claim result == any move in moves { has_edge_inside(runs, move) }
 
   runs.any(run => is_inside_edit(moves, run.start) or is_inside_edit(moves, run.end))
 }

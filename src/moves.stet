@@ -19,7 +19,7 @@ pub fn rewrite(text: Str, edits: [Edit], order: [Size]) -> (Text, List<Move>) {
   var rewritten = "", moves = List<Move>(), done = 0
   for at, index in order {
     invariant moves.size == at and are_moves_of(moves, edits, order, rewritten)
-    invariant done == old_end(moves, at) and rewritten.size == new_end(moves, at)
+    invariant done == bytes_read(moves, at) and rewritten.size == bytes_written(moves, at)
     invariant is_rewritten_so_far(text, rewritten, moves)
 
     change = edits[index]
@@ -38,7 +38,7 @@ pub fn rewrite(text: Str, edits: [Edit], order: [Size]) -> (Text, List<Move>) {
 // after the new text of a replacement that starts before it.
 pub fn point_at(moves: [Move], offset: Size) -> Int {
   proved require are_in_order(moves)
-  claim result == new_point(moves, moves.size, offset) and result >= 0
+  claim result == plain_point_at(moves, moves.size, offset) and result >= 0
 
   count = moves.partition_point(move => move.start < offset or move.end <= offset)
   last = moves[..count].last() else return offset
@@ -49,7 +49,7 @@ pub fn point_at(moves: [Move], offset: Size) -> Int {
 // inserted there, and before the new text of a replacement that it had only a part of.
 pub fn end_at(moves: [Move], offset: Size) -> Int {
   proved require are_in_order(moves)
-  claim result == new_edge(moves, moves.size, offset)
+  claim result == plain_end_at(moves, moves.size, offset)
 
   count = moves.partition_point(move => move.start < offset)
   last = moves[..count].last() else return offset

@@ -32,6 +32,12 @@ spec fn reaches(piece: Piece, pieces: [Piece], end: Int) -> Bool {
     and not rules.covers(pieces, end)
 }
 
+// `point_at` and `end_at` take an offset as a Size, so that adding to it can't overflow. A piece's
+// offsets are Ints, but they're that small if it fits a text.
+spec fn ends_are_sizes(pieces: [Piece]) -> Bool {
+  every piece in pieces { piece.end <= Size.largest() }
+}
+
 // Whether a new piece starts and ends where the edges of old pieces have gone.
 spec fn has_old_edges(moved: Piece, pieces: [Piece], moves: [Move]) -> Bool {
   is_old_edge(moved.start, pieces, moves) and is_old_edge(moved.end, pieces, moves)
@@ -39,9 +45,9 @@ spec fn has_old_edges(moved: Piece, pieces: [Piece], moves: [Move]) -> Bool {
 
 spec fn is_old_edge(offset: Int, pieces: [Piece], moves: [Move]) -> Bool {
   any piece in pieces {
-    offset == new_point(moves, moves.size, piece.start)
-      or offset == new_point(moves, moves.size, piece.end)
-      or offset == new_edge(moves, moves.size, piece.end)
+    offset == plain_point_at(moves, moves.size, piece.start)
+      or offset == plain_point_at(moves, moves.size, piece.end)
+      or offset == plain_end_at(moves, moves.size, piece.end)
   }
 }
 
@@ -52,9 +58,9 @@ proof fn pieces_fit(after: [Piece], before: [Piece], text: Str, rewritten: Str, 
   claim rules.fits(after, rewritten)
 
   prove every piece in before {
-    rewritten.is_boundary(new_point(moves, moves.size, piece.start))
-      and rewritten.is_boundary(new_point(moves, moves.size, piece.end))
-      and rewritten.is_boundary(new_edge(moves, moves.size, piece.end))
+    rewritten.is_boundary(plain_point_at(moves, moves.size, piece.start))
+      and rewritten.is_boundary(plain_point_at(moves, moves.size, piece.end))
+      and rewritten.is_boundary(plain_end_at(moves, moves.size, piece.end))
   } by {
     boundaries_are_kept(text, rewritten, moves, moves.size, piece.start)
     boundaries_are_kept(text, rewritten, moves, moves.size, piece.end)
@@ -64,9 +70,9 @@ proof fn pieces_fit(after: [Piece], before: [Piece], text: Str, rewritten: Str, 
 proof fn joins_between_offsets(piece: Piece, pieces: [Piece], end: Int, moves: [Move], at: Int) {
   require are_in_order(moves), reaches(piece, pieces, end)
   claim joins(piece, pieces, moves, at)
-    == (new_point(moves, moves.size, piece.start) <= at
-      and at < new_point(moves, moves.size, piece.end)
-      and at < new_edge(moves, moves.size, end))
+    == (plain_point_at(moves, moves.size, piece.start) <= at
+      and at < plain_point_at(moves, moves.size, piece.end)
+      and at < plain_end_at(moves, moves.size, end))
 
   offsets_part_sources(moves, moves.size, at, piece.start)
   offsets_part_sources(moves, moves.size, at, piece.end)
@@ -138,7 +144,8 @@ proof fn obeys_rules(
   }
 }
 
-spec fn cuts_run(move: Move, runs: [Run]) -> Bool {
+// Whether a run starts or ends strictly inside what the edit replaced.
+spec fn has_edge_inside(runs: [Run], move: Move) -> Bool {
   any run in runs {
     move.start < run.start < move.end or move.start < run.end < move.end
   }
@@ -153,7 +160,7 @@ spec fn strands(moves: [Move], piece: Piece) -> Bool {
 // A span has only a part of some text exactly when one of its runs starts or ends inside it.
 proof fn part_ends_inside(pieces: [Piece], runs: [Run], move: Move) {
   require are_runs(runs, pieces)
-  claim edit_rules.has_only_part(pieces, move.start, move.end) == cuts_run(move, runs)
+  claim edit_rules.has_only_part(pieces, move.start, move.end) == has_edge_inside(runs, move)
 
   prove every run in runs {
     if move.start < run.start < move.end {
@@ -162,7 +169,9 @@ proof fn part_ends_inside(pieces: [Piece], runs: [Run], move: Move) {
   }
 }
 
-proof fn runs_tell_what_is_cut(
+// For each of the three reasons to look at a span again, the runs and the moves give the answer
+// that the rules get from the pieces and the edits.
+proof fn runs_tell_what_to_review(
   before: [Piece],
   runs: [Run],
   text: Str,
@@ -174,7 +183,7 @@ proof fn runs_tell_what_is_cut(
   require is_outcome(text, edits, order, rewritten, moves), are_runs(runs, before)
   claim edit_rules.has_text(before) == (runs.size > 0)
   claim (any change in edits { edit_rules.has_only_part(before, change.start, change.end) })
-    == any move in moves { cuts_run(move, runs) }
+    == any move in moves { has_edge_inside(runs, move) }
   claim edit_rules.has_stranded_piece(before, edits)
     == any piece in before { strands(moves, piece) }
 
@@ -184,7 +193,7 @@ proof fn runs_tell_what_is_cut(
 
   prove every run in runs { rules.covers(before, run.start) }
   prove every move in moves {
-    edit_rules.has_only_part(before, move.start, move.end) == cuts_run(move, runs)
+    edit_rules.has_only_part(before, move.start, move.end) == has_edge_inside(runs, move)
   } by {
     part_ends_inside(before, runs, move)
   }

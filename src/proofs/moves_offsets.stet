@@ -4,16 +4,16 @@ part of moves
 
 // ## What the moves say
 
-// Where the first `count` moves end, in the old text and in the new.
-spec fn old_end(moves: [Move], count: Int) -> Int { moves.get(count - 1)?.end else 0 }
-spec fn new_end(moves: [Move], count: Int) -> Int { moves.get(count - 1)?.new_end else 0 }
+// How much of the old text is read, and of the new is written, to make the first `count` moves.
+spec fn bytes_read(moves: [Move], count: Int) -> Int { moves.get(count - 1)?.end else 0 }
+spec fn bytes_written(moves: [Move], count: Int) -> Int { moves.get(count - 1)?.new_end else 0 }
 
 // The moves are in order, and the text between them keeps its size.
 pub spec fn are_in_order(moves: [Move]) -> Bool {
   every i, move in moves {
     move.start <= move.end
       and move.new_start <= move.new_end
-      and move.new_start - new_end(moves, i) == move.start - old_end(moves, i)
+      and move.new_start - bytes_written(moves, i) == move.start - bytes_read(moves, i)
       and every j in 0..i {
         moves[j].end <= move.start and moves[j].new_end <= move.new_start
       }
@@ -40,20 +40,20 @@ pub spec fn source_of(moves: [Move], count: Int, at: Int) -> Source {
 }
 
 // What `point_at` finds.
-pub spec fn new_point(moves: [Move], count: Int, offset: Int) -> Int {
+pub spec fn plain_point_at(moves: [Move], count: Int, offset: Int) -> Int {
   decreases count
 
   last = moves.get(count - 1) else return offset
-  if offset <= last.start and offset < last.end { return new_point(moves, count - 1, offset) }
+  if offset <= last.start and offset < last.end { return plain_point_at(moves, count - 1, offset) }
   last.new_end + max(offset - last.end, 0)
 }
 
 // What `end_at` finds.
-pub spec fn new_edge(moves: [Move], count: Int, offset: Int) -> Int {
+pub spec fn plain_end_at(moves: [Move], count: Int, offset: Int) -> Int {
   decreases count
 
   last = moves.get(count - 1) else return offset
-  if offset <= last.start { return new_edge(moves, count - 1, offset) }
+  if offset <= last.start { return plain_end_at(moves, count - 1, offset) }
   if offset < last.end { last.new_start } else { last.new_end + offset - last.end }
 }
 
@@ -61,8 +61,8 @@ pub spec fn new_edge(moves: [Move], count: Int, offset: Int) -> Int {
 
 pub proof fn offsets_part_sources(moves: [Move], count: Int, at: Int, offset: Int) {
   require are_in_order(moves), 0 <= count <= moves.size
-  claim (at < new_point(moves, count, offset)) == (source_of(moves, count, at).start < offset)
-  claim (at < new_edge(moves, count, offset)) == (source_of(moves, count, at).end <= offset)
+  claim (at < plain_point_at(moves, count, offset)) == (source_of(moves, count, at).start < offset)
+  claim (at < plain_end_at(moves, count, offset)) == (source_of(moves, count, at).end <= offset)
   decreases count
 
   if count > 0 { offsets_part_sources(moves, count - 1, at, offset) }
@@ -71,10 +71,10 @@ pub proof fn offsets_part_sources(moves: [Move], count: Int, at: Int, offset: In
 pub proof fn points_keep_order(moves: [Move], one: Int, other: Int) {
   require are_in_order(moves)
   claim if one <= other {
-    new_point(moves, moves.size, one) <= new_point(moves, moves.size, other)
+    plain_point_at(moves, moves.size, one) <= plain_point_at(moves, moves.size, other)
   }
 
-  spec at = new_point(moves, moves.size, other)
+  spec at = plain_point_at(moves, moves.size, other)
   offsets_part_sources(moves, moves.size, at, one)
   offsets_part_sources(moves, moves.size, at, other)
 }
@@ -93,10 +93,10 @@ proof fn source_ignores_later(moves: [Move], first: Int, count: Int, at: Int) {
 
 // Whether the old text from the end of the first `count` moves up to `end` is in the new text.
 spec fn is_copied(text: Str, rewritten: Str, moves: [Move], count: Int, end: Int) -> Bool {
-  shift = new_end(moves, count) - old_end(moves, count)
+  shift = bytes_written(moves, count) - bytes_read(moves, count)
   end <= text.size
     and end + shift <= rewritten.size
-    and every at in old_end(moves, count)..end { rewritten[at + shift] == text[at] }
+    and every at in bytes_read(moves, count)..end { rewritten[at + shift] == text[at] }
 }
 
 spec fn is_rewritten_so_far(text: Str, rewritten: Str, moves: [Move]) -> Bool {
@@ -111,7 +111,8 @@ spec fn is_rewritten_so_far(text: Str, rewritten: Str, moves: [Move]) -> Bool {
 pub spec fn is_rewritten(text: Str, rewritten: Str, moves: [Move]) -> Bool {
   is_rewritten_so_far(text, rewritten, moves)
     and is_copied(text, rewritten, moves, moves.size, text.size)
-    and rewritten.size - new_end(moves, moves.size) == text.size - old_end(moves, moves.size)
+    and rewritten.size - bytes_written(moves, moves.size)
+      == text.size - bytes_read(moves, moves.size)
 }
 
 pub proof fn boundaries_are_kept(
@@ -123,8 +124,8 @@ pub proof fn boundaries_are_kept(
 ) {
   require is_rewritten(text, rewritten, moves), text.is_boundary(offset)
   require 0 <= count <= moves.size, count == moves.size or offset <= moves[count].start
-  claim rewritten.is_boundary(new_point(moves, count, offset))
-  claim rewritten.is_boundary(new_edge(moves, count, offset))
+  claim rewritten.is_boundary(plain_point_at(moves, count, offset))
+  claim rewritten.is_boundary(plain_end_at(moves, count, offset))
   decreases count
 
   if count > 0 and offset <= moves[count - 1].start {

@@ -7,7 +7,7 @@ spec fn growth_at(edits: [Edit], index: Int) -> Int {
 }
 
 spec fn shift_after(moves: [Move], count: Int) -> Int {
-  new_end(moves, count) - old_end(moves, count)
+  bytes_written(moves, count) - bytes_read(moves, count)
 }
 
 pub spec fn is_outcome(
