@@ -1,6 +1,7 @@
 // Turns markup into a document.
 
 import scan
+import ./byte_order_mark { bom }
 import ./checking { Flaw }
 import ./document { Document }
 import ./pairing { Pairing }
@@ -95,7 +96,7 @@ fn read_all(markup: Str) -> Reading fails Finding {
   claim if fails finding { problems.is_inside(finding, markup) }
 
   var scanner = scan.new(markup), reading = Reading { pairing: Pairing.new() }
-  _ = scanner.eat(tags.bom)
+  _ = scanner.eat(bom)
   loop {
     invariant tags.is_in_place(scanner) and pairing.are_placed(reading.pairing.drafts, markup)
     invariant scanner.text == markup and pairing.fit(reading.pairing.drafts, reading.text)

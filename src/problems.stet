@@ -1,7 +1,7 @@
 // What can be wrong with markup, and where.
 
 import error
-import ./tags
+import ./byte_order_mark { bom }
 
 pub type ProblemKind =
   // A tag is malformed, or a `<` starts no tag.
@@ -94,7 +94,7 @@ fn places_of(markup: Str, offsets: [Size]) -> Map<Size, Place> {
 
     var passed =
       markup.slice(place.offset, offset) else panic("a finding is at a place in the markup")
-    if place.offset == 0 { passed = passed.trim_prefix(tags.bom) }
+    if place.offset == 0 { passed = passed.trim_prefix(bom) }
     place = match passed.cut_last('\n') {
       (_, some(last_line)) => Place {
         offset,

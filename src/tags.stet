@@ -3,6 +3,7 @@
 part proofs/tags_escaping
 
 import scan { Scanner }
+import ./byte_order_mark { bom }
 import ./document { Link, Span }
 import ./problems { Finding }
 import ./spec/grammar { PlainLabel, PlainTag }
@@ -37,9 +38,6 @@ pub Tag is Shown {
     markup
   }
 }
-
-// The byte order mark, which some editors put at the start of a file. Anywhere else, it's text.
-pub const bom = "\u{feff}"
 
 const spaces = ascii_set(" \t\r\n")
 

@@ -6,6 +6,7 @@ part proofs/writing_rebuilding
 part proofs/writing_round_trip
 part proofs/writing_growth
 
+import ./byte_order_mark { bom }
 import ./document { Document, Piece, Span }
 import ./pairing { State }
 import ./tags { Identifier, Label, Tag, TagKind }
@@ -81,7 +82,7 @@ pub fn write(document: Document) -> Text {
   proof markup_is_short(document, events, pairing_identifiers)
 
   // The parser drops one of these, which mustn't be the text's own.
-  if markup.starts_with(tags.bom) { markup.insert(0, tags.bom) }
+  if markup.starts_with(bom) { markup.insert(0, bom) }
   prove grammar.without_bom(markup) == markup_of(document, events, pairing_identifiers)
   prove every spans: List<Span> {
     if rules.is_sorted_by_start(spans, document.spans) {
