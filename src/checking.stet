@@ -44,9 +44,17 @@ pub fn find_flaws(document: Document) -> List<Flaw> {
   // Nesting has no meaning until all the pieces are sound.
   var flaws = bad_pieces(document)
   if flaws.is_empty() { flaws = crossings(document) }
+  flaws + find_id_flaws(document)
+}
+
+// Returns just the repeated ids and the broken links, which don't depend on where the spans are.
+pub fn find_id_flaws(document: Document) -> List<Flaw> {
+  claim result.is_empty()
+    == (rules.has_unique_ids(document.spans) and rules.has_sound_links(document.spans))
+  claim are_real(result, document)
 
   first_with = document.index_by_id()
-  flaws + repeated_ids(document.spans, first_with) + broken_links(document.spans, first_with)
+  repeated_ids(document.spans, first_with) + broken_links(document.spans, first_with)
 }
 
 fn bad_pieces(document: Document) -> List<Flaw> {

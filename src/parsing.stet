@@ -3,7 +3,7 @@
 import scan
 import ./byte_order_mark { bom }
 import ./checking { Flaw }
-import ./document { Document }
+import ./document { Document, Span }
 import ./pairing { Pairing }
 import ./problems { Finding, InvalidMarkup }
 import ./tags
@@ -32,6 +32,7 @@ pub fn parse(markup: Str) -> Document fails InvalidMarkup {
   finish(markup, reading)
 }
 
+// Returns the document, or fails with all its unfinished spans and its flaws together.
 fn finish(markup: Str, take reading: Reading) -> Document fails InvalidMarkup {
   proved require pairing.fit(reading.pairing.drafts, reading.text)
   proved require pairing.are_placed(reading.pairing.drafts, markup)
@@ -41,11 +42,6 @@ fn finish(markup: Str, take reading: Reading) -> Document fails InvalidMarkup {
   }
 
   claim if succeeds { rules.is_valid(result) }
-  claim if succeeds {
-    result.nested_layers == old reading.nested_layers
-      and every draft in old reading.pairing.drafts { draft.state == :closed }
-  }
-
   claim if succeeds {
     meaning.finished(plain_reading(old reading)) == PlainDocument.of(result)
   }
@@ -57,34 +53,43 @@ fn finish(markup: Str, take reading: Reading) -> Document fails InvalidMarkup {
     }
   }
 
-  spec whole = plain_reading(reading)
-  spec drafts = reading.pairing.drafts
   var findings = reading.pairing.unfinished()
+  (document, opened_at) = into_document(reading)
+  proof validity_is_plain(document)
 
   // An unfinished span has no known extent, so it could seem to cross one that it doesn't.
-  var document = Document { text: take reading.text }, opened_at = List<Size>()
-  if findings.is_empty() { document.nested_layers = take reading.nested_layers }
-  for done, draft in take reading.pairing.into_drafts() {
-    invariant opened_at.size == done and problems.are_boundaries(opened_at, markup)
-    invariant identical(document.spans, drafts[..done].map(each => each.span))
-
-    opened_at.push(draft.opened_at)
-    document.spans.push(take draft.span)
+  flaws = if findings.is_empty() {
+    checking.find_flaws(document)
+  } else {
+    checking.find_id_flaws(document)
   }
 
-  prove if findings.is_empty() { meaning.finished(whole) == PlainDocument.of(document) }
-  prove every other: Document {
-    if PlainDocument.of(other) == PlainDocument.of(document) and rules.is_valid(other) {
-      rules.is_valid(document)
-    }
-  } by {
-    meaning.plain_document_loses_nothing(other, document)
-  }
-
-  prove rules.has_sound_pieces(document)
-  for flaw in checking.find_flaws(document) { findings.push(finding_for(flaw, opened_at)) }
+  for flaw in flaws { findings.push(finding_for(flaw, opened_at)) }
   if not findings.is_empty() { fail problems.locate(markup, findings) }
   document
+}
+
+// Returns the document as far as it was read, and where each span's first tag is in the markup.
+fn into_document(take reading: Reading) -> (Document, List<Size>) {
+  spec whole = plain_reading(old reading)
+  spec drafts = old reading.pairing.drafts
+
+  proved require pairing.fit(reading.pairing.drafts, reading.text)
+  claim rules.has_sound_pieces(result.0)
+  claim if meaning.finished(whole) is some(plain) { plain == PlainDocument.of(result.0) }
+  claim result.0.spans.size == drafts.size and result.1 == drafts.map(draft => draft.opened_at)
+
+  var spans = List<Span>(), opened_at = List<Size>()
+  for done, draft in take reading.pairing.into_drafts() {
+    invariant opened_at == drafts[..done].map(each => each.opened_at)
+    invariant identical(spans, drafts[..done].map(each => each.span))
+
+    opened_at.push(draft.opened_at)
+    spans.push(take draft.span)
+  }
+
+  document = Document { text: take reading.text, spans, nested_layers: take reading.nested_layers }
+  (document, opened_at)
 }
 
 fn read_all(markup: Str) -> Reading fails Finding {
@@ -160,5 +165,16 @@ spec fn plain_reading(reading: Reading) -> PlainReading {
     text: reading.text.bytes,
     drafts: pairing.plain_drafts(reading.pairing.drafts),
     nested_layers: meaning.plain_layers(reading.nested_layers),
+  }
+}
+
+// A document is valid if any other with the same plain form is.
+proof fn validity_is_plain(document: Document) {
+  claim every other: Document {
+    if PlainDocument.of(other) == PlainDocument.of(document) and rules.is_valid(other) {
+      rules.is_valid(document)
+    }
+  } by {
+    meaning.plain_document_loses_nothing(other, document)
   }
 }
