@@ -257,7 +257,7 @@ These hold for every input. The claims are in [spanmark.stet](spanmark.stet) and
   with its spans sorted by their starts. That covers the text, offsets, names, layers, ids,
   attributes, links and nested layers. The sorting can change a span's position, so don't use
   positions from before, such as `to_review` or `emptied`, on the parsed document.
-- **Markup grows only in proportion.** Whatever markup is parsed, writing it back gives at most 30
+- **Markup grows only in proportion.** Whatever markup is parsed, writing it back gives at most 26
   times its size. The bound is that high because a `<-q>` can gain an id that takes 66 bytes in quotes.
 - **`parse` returns what the markup says.** It accepts markup exactly when a slow, plain reader finds
   a valid document in it, and returns that document. The reader is

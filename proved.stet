@@ -36,7 +36,7 @@ pub fn survives_round_trip(document: Document) -> Bool {
 // Markup that's parsed can be written back, and grows only in proportion to its size.
 pub proof fn grows_in_proportion(markup: Str) {
   claim if parse(markup) returns document {
-    write(document) returns written and written.size <= 30 * markup.size
+    write(document) returns written and written.size <= sizes.growth_factor * markup.size
   }
 
   sizes.markup_is_no_smaller(markup)

@@ -78,7 +78,7 @@ pub fn write(document: Document) -> Text fails InvalidDocument {
 
   // However many tags a span has, its id is only counted once here.
   claim if succeeds {
-    result.size <= 30 * sizes.least_size(PlainDocument.of(document))
+    result.size <= sizes.growth_factor * sizes.least_size(PlainDocument.of(document))
   }
 
   claim never panics

@@ -17,7 +17,8 @@ import ./spec/sizes
 import ./spec/spelling
 
 // A longer id is written just once. Tags at one offset may be written in another order than they
-// were read, so any number of them could need an id that the markup only had once.
+// were read, so any number of them could need an id that the markup only had once. The bound on
+// growth, `sizes.growth_factor`, depends on this.
 const longest_repeated_id = 32
 
 // A tag that has to be written at an offset in the text, for the span at a position in the list.
@@ -44,7 +45,7 @@ pub fn write(document: Document) -> Text {
     }
   }
 
-  claim result.size <= 30 * sizes.least_size(PlainDocument.of(document))
+  claim result.size <= sizes.growth_factor * sizes.least_size(PlainDocument.of(document))
 
   events = events_of(document.spans)
   is_ambiguous = find_ambiguous(document.spans, events)

@@ -1,7 +1,9 @@
-// Why the markup that's written is at most a fixed multiple of the document's least size.
+// Why the markup that's written is at most `growth_factor` times the document's least size.
 //
 // The worst case is a tag of 3 bytes that's allowed 77, since a name or an id can double in quotes,
-// and any tag may gain an identifier of 32 bytes. So each part is at most 26 times its least size.
+// and any tag may gain an id of `longest_repeated_id` bytes. So the factor is 77 / 3, rounded up,
+// and has to change if that constant does. Text at most doubles, which leaves room for a byte order
+// mark before it.
 
 part of writing
 
@@ -19,7 +21,7 @@ proof fn name_is_short(name: [u8]) {
 }
 
 proof fn declarations_are_short(layers: [List<u8>]) {
-  claim declarations(layers).size <= 26 * sizes.layers_size(layers)
+  claim declarations(layers).size <= sizes.growth_factor * sizes.layers_size(layers)
   decreases layers.size
 
   if layers.last() is some(last) {
@@ -29,8 +31,8 @@ proof fn declarations_are_short(layers: [List<u8>]) {
 }
 
 proof fn pairs_are_short(pairs: [Pair]) {
-  claim pairs.flat_map(spelling.attribute).size <= 26 * sizes.pairs_size(pairs)
-  claim pairs.flat_map(spelling.link).size <= 26 * sizes.pairs_size(pairs)
+  claim pairs.flat_map(spelling.attribute).size <= sizes.growth_factor * sizes.pairs_size(pairs)
+  claim pairs.flat_map(spelling.link).size <= sizes.growth_factor * sizes.pairs_size(pairs)
   decreases pairs.size
 
   if pairs.last() is some(last) {
@@ -40,8 +42,9 @@ proof fn pairs_are_short(pairs: [Pair]) {
   }
 }
 
+// The writer repeats no longer id than this, and a mark's digits are fewer still.
 spec fn is_short(needed: Identifier?) -> Bool {
-  if needed is some(:id(given) | :mark(given)) { given.size <= 32 }
+  if needed is some(:id(given) | :mark(given)) { given.size <= longest_repeated_id }
 }
 
 spec fn are_short(needed: Map<Size, Identifier>) -> Bool {
@@ -53,7 +56,7 @@ proof fn tag_is_short(span: Span, step: Int, needed: Identifier?) {
 
   spec plain = PlainSpan.of(span)
   claim spelling.tag(tag_at(span, step, needed)).size
-    <= 26 * (sizes.size_of_tags(plain, step + 1) - sizes.size_of_tags(plain, step))
+    <= sizes.growth_factor * (sizes.size_of_tags(plain, step + 1) - sizes.size_of_tags(plain, step))
 
   tag = tag_at(span, step, needed)
   name_is_short(tag.label.layer)
@@ -115,7 +118,8 @@ proof fn tags_are_short(
   require 0 <= count <= events.size, size_so_far(spans, events, 0, spans.size) == 0
 
   claim tagged(document, events, needed, count).size
-    <= 2 * offset_after(events, count) + 26 * size_so_far(spans, events, count, spans.size)
+    <= 2 * offset_after(events, count)
+      + sizes.growth_factor * size_so_far(spans, events, count, spans.size)
 
   decreases count
 
@@ -129,10 +133,27 @@ proof fn tags_are_short(
   }
 }
 
+proof fn only_text_starts_with_bom(
+  document: Document,
+  events: [Event],
+  needed: Map<Size, Identifier>,
+) {
+  require document.text.is_empty()
+  claim not markup_of(document, events, needed).starts_with(bom)
+
+  layers = meaning.plain_layers(document.nested_layers)
+  prove every count in 0..=layers.size { declarations(layers[..count]).first() is none | some('<') }
+  prove every count in 0..=events.size {
+    tagged(document, events, needed, count).first() is none | some('<')
+  }
+}
+
 proof fn markup_is_short(document: Document, events: [Event], needed: Map<Size, Identifier>) {
   require rules.has_sound_pieces(document), is_schedule(events, document.spans), are_short(needed)
-  claim markup_of(document, events, needed).size
-    <= 26 * sizes.least_size(PlainDocument.of(document))
+
+  spec markup = markup_of(document, events, needed)
+  claim markup.size + (if markup.starts_with(bom) { bom.size } else { 0 })
+    <= sizes.growth_factor * sizes.least_size(PlainDocument.of(document))
 
   last_text = stretch(document.text, offset_after(events, events.size), document.text.size)
   schedule_takes_all_steps(events, document.spans)
@@ -140,4 +161,5 @@ proof fn markup_is_short(document: Document, events: [Event], needed: Map<Size, 
   declarations_are_short(meaning.plain_layers(document.nested_layers))
   tags_are_short(document, events, needed, events.size)
   escaping_at_most_doubles(last_text, '<')
+  if document.text.is_empty() { only_text_starts_with_bom(document, events, needed) }
 }

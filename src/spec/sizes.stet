@@ -5,6 +5,10 @@
 import ./grammar { Pair, PlainLabel, PlainTag }
 import ./meaning { PlainDocument, PlainDraft, PlainReading, PlainSpan }
 
+// The most that markup grows by when it's parsed and written back. proofs/writing_growth.stet says
+// where the number comes from.
+pub const growth_factor = 26
+
 // This counts a span's label for each of its tags, and everything else once, including its id.
 pub spec fn least_size(document: PlainDocument) -> Int {
   document.text.size + layers_size(document.nested_layers) + document.spans.sum(span_size)
