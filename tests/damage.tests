@@ -1,5 +1,5 @@
 import spanmark { Place, Problem, parse, write }
-import ./helpers { problems_of }
+import ./helpers { boundaries_of, problems_of }
 
 const bom = "\u{feff}"
 
@@ -82,18 +82,14 @@ fn expect_sound(markup: Str) {
   expect parse(write(document)) == document
 }
 
-fn boundaries() -> List<Int> {
-  List.filled_by(sample.size + 1, at => at).filter(at => sample.is_boundary(at))
-}
-
 test "the sample, which has every part of the syntax, is parsed" {
   expect parse(sample).text == "é1<234"
 }
 
 test "any stretch of the sample can be dropped, or replaced by a piece of syntax" {
   set_time_limit(120s)
-  for start in boundaries() {
-    for end in boundaries().filter(at => at >= start) {
+  for start in boundaries_of(sample) {
+    for end in boundaries_of(sample).filter(at => at >= start) {
       expect_sound(sample[..start] + sample[end..])
       for fragment in fragments { expect_sound("{sample[..start]}{fragment}{sample[end..]}") }
     }

@@ -1,9 +1,7 @@
 // Compares editing with a slow model, which applies the rules to one byte at a time.
 
 import spanmark { Document, Edit, Edited, InvalidEdits, Piece, Span, apply_edits }
-import ./helpers { flaws_of }
-
-fn range(start: Int, end: Int) -> List<Int> { List.filled_by(end - start, at => start + at) }
+import ./helpers { all_shapes, boundaries_of, flaws_of, pieces_from, range }
 
 fn has_byte(piece: Piece, at: Int) -> Bool { piece.start <= at < piece.end }
 fn span_has(span: Span, at: Int) -> Bool { span.pieces.any(piece => has_byte(piece, at)) }
@@ -99,31 +97,16 @@ fn expect_same_as_model(document: Document, edits: [Edit]) {
   expect flaws_of(edited.document) == []
 }
 
-// Every list of up to `count` pieces that are in order, from `start` on, in a text of three bytes.
-fn shapes(start: Int, count: Int) -> List<List<Piece>> {
-  var found = List<List<Piece>>()
-  if count == 0 { return found }
-  for from in start..=3 {
-    for end in from..=3 {
-      first: List<Piece> = [Piece { start: from, end }]
-      found.push(first)
-      for rest in shapes(end, count - 1) { found.push(first + rest) }
-    }
-  }
-
-  found
-}
-
 test "any three small edits change any span of up to three pieces as the model does" {
   set_time_limit(120s)
-  document = Document { text: "abc", spans: shapes(0, 3).map(pieces => Span { name: "q", pieces }) }
-  ranges = shapes(0, 1).map(pieces => pieces[0])
+  spans = all_shapes(0, 3, count: 3).map(pieces => Span { name: "q", pieces })
+  ranges = all_shapes(0, 3, count: 1).map(pieces => pieces[0])
   edits = ["X", "é", "YZ!"].map(text => {
     replaced = each(ranges)
     Edit { start: replaced.start, end: replaced.end, text: each("", text) }
   })
 
-  expect_same_as_model(document, edits)
+  expect_same_as_model(Document { text: "abc", spans }, edits)
 }
 
 type Cuts = List<u8> where it.size <= 8
@@ -151,13 +134,12 @@ test "any edits change any spans as the model does, and keep a layer nested" (
   sketches: Sketches,
 ) {
   text = text_of(letters) + "xyz"
-  boundaries = range(0, text.size + 1).filter(at => text.is_boundary(at))
+  boundaries = boundaries_of(text)
 
   // A span that would cross an earlier one moves to a layer that isn't nested.
   var document = Document { text, nested_layers: Set.of(["v"]) }
   for index, given in all_cuts {
-    cuts = (given + [1, 2]).map(cut => boundaries[Int(cut) % boundaries.size]).sorted()
-    pieces = range(0, cuts.size / 2).map(at => Piece { start: cuts[2 * at], end: cuts[2 * at + 1] })
+    pieces = pieces_from(given + [1, 2], text)
     document.spans.push(Span { name: "q", layer: "v", id: "{index}", pieces })
     if not flaws_of(document).is_empty() { document.spans[index].layer = "free" }
   }

@@ -1,5 +1,5 @@
 import spanmark { Document, Link, Piece, Span, parse, write }
-import ./helpers { problems_of, span }
+import ./helpers { all_shapes, pieces_from, problems_of, range, span }
 
 fn written(spans: List<Span>) -> Text { write(Document { text: "abcd", spans }) }
 
@@ -53,29 +53,19 @@ test "a document with a flaw isn't written" {
   expect written([span("q", [(0, 5)])]) fails spanmark.InvalidDocument { flaws: [:bad_pieces(0)] }
 }
 
-// Every list of up to two pieces in a text of two characters, in order.
-fn small_shapes() -> List<List<(Int, Int)>> {
-  var shapes = List<List<(Int, Int)>>()
-  for a in 0..=2 {
-    for b in a..=2 {
-      shapes.push([(a, b)])
-      for c in b..=2 {
-        for d in c..=2 { shapes.push([(a, b), (c, d)]) }
-      }
-    }
-  }
-
-  shapes
+// Three spans with one name, of which the second has an id.
+fn three_spans(a: List<Piece>, b: List<Piece>, c: List<Piece>, id: Str) -> List<Span> {
+  [Span { name: "q", pieces: a }, Span { name: "q", pieces: b, id }, Span { name: "q", pieces: c }]
 }
 
 test "any three small spans with one name come back the same" {
   // One id is the same as the first mark that the writer makes up, and the other needs a mark.
   id = each("1", "x".repeat(33))
-  shapes = small_shapes()
+  shapes = all_shapes(0, 2, count: 2)
   for a in shapes {
     for b in shapes {
       for c in shapes {
-        spans: List<Span> = [span("q", a), Span { ..span("q", b), id }, span("q", c)]
+        spans = three_spans(a, b, c, id)
         expect_round_trip(Document { text: "<x", spans })
       }
     }
@@ -92,13 +82,10 @@ data Sketch {
 }
 
 fn document_from(text: Str, sketches: [Sketch]) -> Document {
-  boundaries = List.filled_by(text.size + 1, at => at).filter(at => text.is_boundary(at))
   var spans = List<Span>(), ids = List<Text>()
   for sketch in sketches {
     padding: List<u8> = if sketch.cuts.size % 2 == 0 { [1, 2] } else { [3] }
-    cuts = (sketch.cuts + padding).map(cut => boundaries[Int(cut) % boundaries.size]).sorted()
-    pieces =
-      List.filled_by(cuts.size / 2, at => Piece { start: cuts[2 * at], end: cuts[2 * at + 1] })
+    pieces = pieces_from(sketch.cuts + padding, text)
     (layer, name) = sketch.label else ("", "q")
     var made = Span { name, layer, pieces, attributes: sketch.attributes }
     if sketch.id is some(id) and not ids.has(id) {
@@ -139,11 +126,11 @@ fn expect_no_needless_identifier(document: Document) {
 }
 
 test "three small spans get no id or mark that the parser could do without" {
-  shapes = small_shapes()
+  shapes = all_shapes(0, 2, count: 2)
   for a in shapes {
     for b in shapes {
       for c in shapes {
-        spans: List<Span> = [span("q", a), Span { ..span("q", b), id: "b" }, span("q", c)]
+        spans = three_spans(a, b, c, "b")
         expect_no_needless_identifier(Document { text: "xy", spans })
       }
     }
@@ -171,9 +158,7 @@ test "no spans get an id or a mark that the parser could do without" (shapes: Sh
 
 // The plain model of nesting: the bytes that a span covers.
 fn bytes_of(found: Span) -> Set<Int> {
-  Set.of(found.pieces.flat_map(piece => {
-    List.filled_by(piece.end - piece.start, at => piece.start + at)
-  }))
+  Set.of(found.pieces.flat_map(piece => range(piece.start, piece.end)))
 }
 
 fn cross(a: Span, b: Span) -> Bool {
