@@ -4,6 +4,7 @@
 
 import spanmark
 import tasks
+import ./cases { run_case }
 
 const count = 50_000
 
@@ -16,7 +17,6 @@ data Large { name: Text, before: Text, after: Text = "</q>" }
 // Markup that's repeated while that span is open. If it has a mistake, the whole is refused.
 data Small { name: Text, markup: Text, is_valid: Bool = true }
 
-data WrongVerdict {}
 data Grew { from: Size, to: Size }
 
 fn large_parts() -> List<Large> {
@@ -75,10 +75,8 @@ fn main() {
   for large in large_parts() {
     for small in small_parts {
       markup = "<!nested>{large.before}{small.markup.repeat(count)}{large.after}"
-      Console.print("{large.name}, and many {small.name}")
-      start = Clock.monotonic()
-      if tasks.isolated(limits, () => use_markup(markup)) != small.is_valid { fail WrongVerdict {} }
-      Console.print("  {Clock.monotonic() - start}")
+      shape = "{large.name}, and many {small.name}"
+      run_case(shape, limits, () => use_markup(markup) == small.is_valid)
     }
   }
 }

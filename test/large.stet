@@ -3,50 +3,37 @@
 
 import spanmark
 import tasks
+import ./cases { run_case }
 
 const count = 200_000
 
 // The slowest shape takes about 3 s in an unoptimized build.
 const limits = tasks.Limits { cpu: :total(30s), memory: 4 << 30 }
 
-data Mismatch { shape: Text }
-
 fn repeated(tag: fn(Int) -> Text) -> Text { List.filled_by(count, n => tag(n)).join("") }
 
 fn round_trip(shape: Str, markup: Str, spans: Int) {
-  Console.print("{shape}: {markup.size} bytes")
-  tasks.isolated(limits, () => {
-    start = Clock.monotonic()
+  run_case(shape, limits, () => {
     document = spanmark.parse(markup)
-    parsed = Clock.monotonic()
-    written = spanmark.write(document)
-    Console.print("  parse {parsed - start}, write {Clock.monotonic() - parsed}")
-    if document.spans.size != spans or spanmark.parse(written) != document {
-      fail Mismatch { shape }
-    }
+    document.spans.size == spans and spanmark.parse(spanmark.write(document)) == document
   })
 }
 
 fn refuse(shape: Str, markup: Str, places: Int) {
-  Console.print("{shape}: {markup.size} bytes")
-  tasks.isolated(limits, () => {
-    start = Clock.monotonic()
+  run_case(shape, limits, () => {
     _ = spanmark.parse(markup) catch failure {
-      Console.print("  refused in {Clock.monotonic() - start}")
-      if failure.problems.sum(problem => 1 + problem.related.size) == places { return }
+      return failure.problems.sum(problem => 1 + problem.related.size) == places
     }
 
-    fail Mismatch { shape }
+    false
   })
 }
 
 // Only every other layer that's declared has a span.
 fn find_unused_layers() {
   document = spanmark.parse(repeated(n => "<!nested {n}><{2 * n}:pb/>"))
-  unused = tasks.isolated(limits, () => spanmark.unused_nested_layers(document))
-  if unused != List.filled_by(count / 2, n => "{2 * n + 1}") {
-    fail Mismatch { shape: "unused layers" }
-  }
+  unused = List.filled_by(count / 2, n => "{2 * n + 1}")
+  run_case("unused layers", limits, () => spanmark.unused_nested_layers(document) == unused)
 }
 
 fn main() {

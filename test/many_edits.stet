@@ -3,25 +3,20 @@
 
 import spanmark { Document, Edit, Piece, Span }
 import tasks
+import ./cases { run_case }
 
 const count = 200_000
 
 // The slowest case takes about 0.5 s in an unoptimized build.
 const limits = tasks.Limits { cpu: :total(10s), memory: 4 << 30 }
 
-data Mismatch { shape: Text }
-
 // `last` is the last piece of the last span, and `to_review` is how many spans are listed.
 fn expect_edited(shape: Str, document: Document, edits: [Edit], last: (Int, Int), to_review: Int) {
-  tasks.isolated(limits, () => {
-    start = Clock.monotonic()
+  run_case(shape, limits, () => {
     edited = spanmark.apply_edits(document, edits)
-    Console.print("{shape}: {edits.size} edits in {Clock.monotonic() - start}")
     spanmark.check(edited.document)
-    if edited.document.spans.last()?.pieces.last() != Piece { start: last.0, end: last.1 }
-        or edited.to_review.size != to_review {
-      fail Mismatch { shape }
-    }
+    edited.document.spans.last()?.pieces.last() == Piece { start: last.0, end: last.1 }
+      and edited.to_review.size == to_review
   })
 }
 
@@ -45,13 +40,11 @@ fn main() {
 
   // Each word is emptied, and each page break is left inside the cut.
   names = spanmark.parse("<w>Ann</w> An<pb/>nual ".repeat(count))
-  cut = tasks.isolated(limits, () => spanmark.apply_edits(names, [
-    Edit { start: 0, end: 11 * count },
-  ]))
-  if cut.to_review != List.filled_by(2 * count, n => Size(n))
-      or cut.emptied != List.filled_by(count, n => Size(2 * n)) {
-    fail Mismatch { shape: "words and points" }
-  }
+  run_case("words and points", limits, () => {
+    cut = spanmark.apply_edits(names, [Edit { start: 0, end: 11 * count }])
+    cut.to_review == List.filled_by(2 * count, n => Size(n))
+      and cut.emptied == List.filled_by(count, n => Size(2 * n))
+  })
 
   points = spanmark.parse("a<pb/>".repeat(count))
   expect_edited("points", points, replacing(points, "a", ""), (0, 0), count - 1)
@@ -66,6 +59,6 @@ fn main() {
   expect_edited("apart", apart, replacing(apart, "bc", "x"), (2 * count, 2 * count + 2), 1)
 
   // This phrase nearly matches at every offset.
-  near_misses = replacing(Document { text: "a".repeat(20 * count) }, "a".repeat(count) + "ba", "")
-  if not near_misses.is_empty() { fail Mismatch { shape: "near misses" } }
+  (long, phrase) = (Document { text: "a".repeat(20 * count) }, "a".repeat(count) + "ba")
+  run_case("near misses", limits, () => spanmark.edits_to_replace(long, phrase, "").is_empty())
 }

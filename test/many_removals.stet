@@ -3,32 +3,26 @@
 
 import spanmark { Document, InvalidRemoval, Piece, Span }
 import tasks
+import ./cases { run_case }
 
 const count = 200_000
 
 // The slowest case takes about 0.2 s in an unoptimized build.
 const limits = tasks.Limits { cpu: :total(10s), memory: 4 << 30 }
 
-data Mismatch { shape: Text }
-
 fn expect_left(shape: Str, document: Document, positions: [Int], left: List<Span>) {
-  tasks.isolated(limits, () => {
-    start = Clock.monotonic()
-    after = spanmark.remove_spans(document, positions)
-    Console.print("{shape}: {positions.size} positions in {Clock.monotonic() - start}")
-    if after != Document { ..document, spans: left } { fail Mismatch { shape } }
+  run_case(shape, limits, () => {
+    spanmark.remove_spans(document, positions) == Document { ..document, spans: left }
   })
 }
 
 fn expect_refused(shape: Str, document: Document, positions: [Int], expected: InvalidRemoval) {
-  tasks.isolated(limits, () => {
-    start = Clock.monotonic()
+  run_case(shape, limits, () => {
     _ = spanmark.remove_spans(document, positions) catch InvalidRemoval(refusal) {
-      Console.print("{shape}: refused in {Clock.monotonic() - start}")
-      if refusal == expected { return }
+      return refusal == expected
     }
 
-    fail Mismatch { shape }
+    false
   })
 }
 

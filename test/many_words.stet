@@ -3,23 +3,18 @@
 
 import spanmark { Document }
 import tasks
+import ./cases { run_case }
 
 const count = 200_000
 
 // The slowest case takes about 0.1 s in an unoptimized build.
 const limits = tasks.Limits { cpu: :total(10s), memory: 4 << 30 }
 
-data Mismatch { shape: Text }
-
 // `found` is how many edits there are, and `last` is where the last of them is.
 fn expect_found(shape: Str, document: Document, phrase: Str, found: Int, last: (Int, Int)?) {
-  tasks.isolated(limits, () => {
-    start = Clock.monotonic()
+  run_case(shape, limits, () => {
     edits = spanmark.edits_to_replace_words(document, phrase, "P1")
-    Console.print("{shape}: {edits.size} edits in {Clock.monotonic() - start}")
-    if edits.size != found or edits.last().map(change => (change.start, change.end)) != last {
-      fail Mismatch { shape }
-    }
+    edits.size == found and edits.last().map(change => (change.start, change.end)) == last
   })
 }
 
