@@ -11,12 +11,12 @@ test "a byte order mark is dropped, and a declaration after it starts its line" 
   }
 }
 
-test "it counts in a problem's offset, but not in its column" {
+test "a byte order mark counts in a problem's offset, but not in its column" {
   expect problems_of("{bom}</q>").map(problem => (problem.kind, problem.place))
     == [(:unmatched, Place { offset: 3, line: 1, column: 1 })]
 }
 
-test "any other U+FEFF is text" {
+test "a U+FEFF that isn't at the markup's very start is text" {
   expect parse("{bom}{bom}a{bom}").text == "{bom}a{bom}"
   expect parse("<!nested>\n{bom}").text == bom
   expect parse("{bom}{bom}<!nested>\n").text == "{bom}\n"
@@ -25,7 +25,7 @@ test "any other U+FEFF is text" {
   expect problems_of("<p/>{bom}</q>")[0].place == Place { offset: 7, line: 1, column: 6 }
 }
 
-test "one more is written only if the markup would start with U+FEFF" {
+test "a byte order mark is written only if the markup would start with U+FEFF" {
   text = "{bom}a"
   (document, markup) = each(
     (Document { text }, "{bom}{bom}a"),

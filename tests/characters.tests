@@ -19,7 +19,7 @@ test "a no-break space doesn't become part of an attribute's name" {
   expect_refused_for("<q who=\"A\"\u{a0}n=\"1\">x</q>", "U+00A0")
 }
 
-test "they're kept in the text and inside quotes" {
+test "curly quotes and no-break spaces are kept in the text and inside quotes" {
   attributes = Map<Text, Text>.of_pairs([("who", "“A”")])
   expect parse("<詩 who=\"“A”\">“x”\u{a0}y</詩>")
     == Document { text: "“x”\u{a0}y", spans: [Span { ..span("詩", [(0, 10)]), attributes }] }
@@ -31,7 +31,7 @@ test "mismatched quotes can swallow text into an attribute" {
     == Document { text: "Yo", spans: [Span { ..span("q", [(0, 2)]), attributes }] }
 }
 
-test "a name that has one is written in quotes" {
+test "a name that has a word processor's character is written in quotes" {
   document = Document { text: "x", spans: [Span { ..span("q", [(0, 1)]), id: "O’Brien" }] }
   expect write(document) == `<q#"O’Brien">x</q>`
   expect parse(write(document)) == document
@@ -56,7 +56,7 @@ fn is_listed(code: u32) -> Bool { ranges.any(((first, last)) => first <= code <=
 const sample =
   `<!nested v ><!nested>a<v:l#a~2 n = "1" to=#b>b<q~1>c<-q~1 ></v:l#a><"p"#b /><+q></q>`
 
-test "each is refused by name wherever it's in a tag, unless it's in quotes" {
+test "a word processor's character is refused by name anywhere in a tag, unless it's in quotes" {
   (first, last) = each(ranges)
   c = Char.of(each(first..=last)) else panic("the ranges have no surrogates")
   var is_in_tag = false, is_in_quotes = false
@@ -74,7 +74,7 @@ test "each is refused by name wherever it's in a tag, unless it's in quotes" {
   }
 }
 
-test "of all the characters beyond ASCII, just those need quotes" {
+test "of all the characters beyond ASCII, just the listed ones need quotes" {
   set_time_limit(120s)
   for code in u32(0x80)..=0x10_ffff {
     c = Char.of(code) else continue

@@ -67,7 +67,7 @@ test "an insertion is judged by the characters that were beside it" {
   expect edited("<q>a<-q>b<+q>c</q>", [(1, 2, ""), (2, 2, "X")]) == gives("<q>a<-q>X<+q>c</q>")
 }
 
-test "a span is listed once, however many edits cut it, and however many pieces it has in a cut" {
+test "a span is listed once, however many edits it had a part of, or pieces it had in a cut" {
   expect edited("a<w>bc<pb/>d</w>e", [(0, 2, "X"), (2, 3, "Y"), (3, 5, "")])
     == gives("X<w>Y</w><pb/>", [0, 1])
   expect edited("a<q><-q>b<+q></q>c", [(0, 3, "")]) == gives("<q><-q><+q></q>", [0])
@@ -83,7 +83,7 @@ test "a point in a passage that's cut is listed, whether one edit cut it or two"
     == gives(`<u>Go. !<note say="She lies"/>Now.</u>`, [1])
 }
 
-test "so is a span with an empty piece there, even if it keeps all its text" {
+test "a span with an empty piece inside a cut is listed, even if it keeps all its text" {
   expect edited("<q>a<-q>b<+q><-q>c<+q>d</q>", [(1, 3, "")])
     == gives("<q>a<-q><+q><-q><+q>d</q>", [0])
 }

@@ -14,7 +14,7 @@ test "occurrences are taken from the left, and don't overlap" {
   expect edits_to_replace(parse("aaaa"), "aa", "") == edits_of([(0, 2, ""), (2, 4, "")])
 }
 
-test "the search is byte for byte" {
+test "the exact search is byte for byte" {
   expect edits_to_replace(parse("É e\u{301} é"), "é", "x") == edits_of([(7, 9, "x")])
 }
 

@@ -26,7 +26,7 @@ test "a mark isn't a link's target" {
     == ["1:12: there is a link to #1, but no span has that id"]
 }
 
-test "a link to an unfinished span isn't reported as broken too" {
+test "a link to an unfinished span isn't reported as broken" {
   expect messages("<a#x><b to=#x/>") == ["1:1: <a#x> is never closed"]
 }
 

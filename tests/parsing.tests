@@ -52,12 +52,12 @@ test "a first tag may have an id and a mark, and a later one may give either" {
   expect write(document) == "<q#a>a<q>b</q#a>c</q>"
 }
 
-test "the id comes first, and a later tag can't give both" {
+test "an id comes before a mark, and a later tag can't give both" {
   expect problems_of(each("<q~1#a>x</q>", "<q#a~1>x</q#a~1>")).map(problem => problem.kind)
     == [:syntax]
 }
 
-test "neither the id nor the mark can be an unfinished span's" {
+test "a first tag's id or mark can't be an unfinished span's" {
   expect problems_of("<q#a~1>x<q~1>y</q></q>").map(problem => (problem.kind, problem.place.offset))
     == [(:repeated_identifier, 8)]
   expect messages("<q#a~1><q#a~1>")

@@ -96,7 +96,7 @@ test "a span isn't removed while one that stays links to it" {
   expect without(markup, [0, 1, 2]) == parse("Why? Loud. So.")
 }
 
-test "that goes for a span that editing emptied too" {
+test "a span that editing emptied isn't removed while one that stays links to it" {
   edited = apply_edits(parse("<q#a>Why?</q> <q answers=#a>So.</q>"), edits_of([(0, 5, "")]))
   expect edited.to_review == [0] and edited.emptied == [0]
   expect remove_spans(edited.document, edited.emptied) fails InvalidRemoval.still_linked([(1, 0)])

@@ -29,7 +29,7 @@ test "an occurrence doesn't count beside a letter, a mark or a number" {
   expect found("{beside}(Ann) (Ann){beside}", "(Ann)") == []
 }
 
-test "any other character ends a word" {
+test "a character that isn't a letter, a mark or a number ends a word" {
   beside = each("_", "-", "'", "$", "😀", "Ⓐ", "\u{0}", "\u{ad}", "\u{200d}", "\u{e000}")
   expect found("a{beside}Ann{beside}a", "Ann") == at([(1 + beside.size, 4 + beside.size)])
 }
