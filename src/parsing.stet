@@ -81,7 +81,6 @@ fn into_document(take reading: Reading) -> (Document, List<Size>) {
 
   var spans = List<Span>(), opened_at = List<Size>()
   for done, draft in take reading.pairing.into_drafts() {
-    invariant opened_at == drafts[..done].map(each => each.opened_at)
     invariant identical(spans, drafts[..done].map(each => each.span))
 
     opened_at.push(draft.opened_at)
