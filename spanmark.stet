@@ -69,7 +69,10 @@ pub fn parse(markup: Str) -> Document fails InvalidMarkup {
 // that start together stay in their order. It fails exactly when `check` does.
 pub fn write(document: Document) -> Text fails InvalidDocument {
   claim succeeds == rules.is_valid(document)
-  claim if fails refusal { checking.are_real(refusal.flaws, document) }
+  claim if fails refusal {
+    refusal.flaws.size > 0 and checking.are_real(refusal.flaws, document)
+  }
+
   claim every spans: List<Span> {
     if succeeds and rules.is_sorted_by_start(spans, document.spans) {
       meaning.document_in(result) == PlainDocument.of(Document { ..document, spans })
@@ -91,7 +94,10 @@ pub fn write(document: Document) -> Text fails InvalidDocument {
 // Checks a document that you built or edited, and fails with a list of its flaws.
 pub fn check(document: Document) fails InvalidDocument {
   claim succeeds == rules.is_valid(document)
-  claim if fails refusal { checking.are_real(refusal.flaws, document) }
+  claim if fails refusal {
+    refusal.flaws.size > 0 and checking.are_real(refusal.flaws, document)
+  }
+
   claim never panics
   claim terminates
 
