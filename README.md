@@ -1,10 +1,12 @@
 # spanmark
 
-A Stet package for annotations that don't nest, such as a quotation that crosses a page break and is
-interrupted by its speaker. It parses tags that may overlap, pause and resume into plain text with
-labeled spans, lets you edit the text under them, and writes any set of spans back as markup.
+spanmark is a Stet package for annotations that don't nest, such as a quotation that crosses a page
+break and is interrupted by its speaker. It's for programs that work with annotated transcripts,
+contracts or poems. It parses tags that may overlap, pause and resume into plain text with labeled
+spans, lets you edit the text under them, and writes any set of spans back as markup.
 
-Add it to your project with `stet add PATH/TO/spanmark local/spanmark`.
+Add it to your project with `stet add PATH/TO/spanmark local/spanmark`. This program parses some
+markup, reads a span, adds another and writes the result:
 
 ```stet
 import local/spanmark { Piece, Span }
@@ -22,7 +24,9 @@ fn main() {
 }
 ```
 
-[demo/main.stet](demo/main.stet) also follows links and prints errors.
+[demo/main.stet](demo/main.stet) also follows links and prints errors. Before you rely on the
+package, read its [limits](#limits), [what's proved](#whats-proved) and
+[what's only tested](#whats-only-tested). [NOTES.md](NOTES.md) has the finer rules.
 
 ## The markup
 
@@ -59,7 +63,8 @@ One U+FEFF at the very start of the markup is a byte order mark, and is dropped.
 problem's offset, but not in its column. Any other U+FEFF outside a tag is text, so `write` puts one
 more in front if its markup would start with one.
 
-In a nested layer, any two spans either share no text, or one has all of the other's.
+In a nested layer, any two spans either share no text, or one has all of the other's. Two spans that
+break this rule are said to *cross*.
 
 **A misspelled declaration checks nothing.** `parse` and `check` accept a declared layer that no span
 is in, since removing spans can leave one. So warn of them:
@@ -75,13 +80,30 @@ fn main() {
 }
 ```
 
+## Documents
+
+A `Document` is plain data that you can build and edit. It has a `text`, `spans` and `nested_layers`.
+A `Span` has a `name`, `pieces`, a `layer`, an optional `id`, `attributes` and `links`. A `Piece` runs
+from `start` up to `end`, counted in **bytes of UTF-8**. A span's *position* is its index in `spans`,
+counted from 0.
+
+A document is *valid*, and has no *flaws*, if all of these hold:
+- Every span has pieces. They're in order, don't overlap each other, and start and end inside the text
+  and between characters.
+- No two spans have the same id, and every link reaches a span.
+- No two spans cross in a layer that's in `nested_layers`. To require nesting that the markup doesn't
+  declare, add the layer there and call `check`.
+
+Parsing what `write` returned gives an equal document, with its spans sorted by their starts. Spans
+that start together keep their order, so list the outer one first if you want its tag outside.
+
 ## The calls
 
 | Call | What it does |
 |-|-|
 | `parse(markup)` | Returns a `Document`, or fails with `InvalidMarkup`. Each of its `problems` has a `kind`, a `message`, a `place` with a line and a column, and the places of `related` tags. |
 | `write(document)` | Returns markup. It adds a mark, or repeats an id, only where a tag would be ambiguous. An id of more than 32 bytes is never repeated, and its span gets a mark instead. It fails as `check` does. |
-| `check(document)` | Fails with `InvalidDocument` if a document has `flaws`: bad pieces, a repeated id, a broken link, or spans that cross in a nested layer. |
+| `check(document)` | Fails with an `InvalidDocument` that lists the `flaws`, if the document isn't valid. It lists at most one crossing for each layer, and none while any span has bad pieces. |
 | `unused_nested_layers(document)` | Returns the `nested_layers` that no span is in, once each and in the document's order. A point is in its layer like any span. It works on a document that has flaws. |
 | `apply_edits(document, edits)` | Returns an `Edited`, which has the new `document`, the positions of the spans `to_review`, and those of the spans that were `emptied`. It fails as `check` does, or with `InvalidEdits`. See [Editing](#editing). |
 | `edits_to_replace_words(document, phrase, new_text)` | Returns an `Edit` for each place where the phrase stands as whole words. See [Replacing names](#replacing-names). |
@@ -92,22 +114,8 @@ fn main() {
 | `span.is_point()` | Says whether the span is one empty piece. |
 | `span.start()` | Returns where its first piece starts. It panics if there are no pieces. |
 
-A `Document` is plain data that you can build and edit: its `text`, `spans` and `nested_layers`. A
-`Span` has a `name`, `pieces`, a `layer`, an optional `id`, `attributes` and `links`. A `Piece` runs
-from `start` up to `end`, counted in **bytes of UTF-8**. A span's pieces are in order, and don't
-overlap each other. To require nesting that the markup doesn't declare, add the layer to
-`nested_layers` and call `check`.
-
-Parsing what `write` returned gives an equal document, with its spans sorted by their starts. Spans
-that start together keep their order, so list the outer one first if you want its tag outside.
-
-There are no limits on size or depth. A transcript of 18 MB with 800,000 spans took about 0.6 s to
-parse and 0.5 s to write. Making 200,000 edits among as many spans took about 0.2 s. Searching
-100 MB for whole words took about 1.5 s, and 13 bytes of memory for each character.
-
-Markup that's parsed and written back can grow, since tags at one offset may change order and then
-need a mark or a short id, but only in proportion to its size. For a document that you built, what
-`write` returns can be far larger than the document, since each tag repeats its span's name and layer.
+Each failure prints as a message. A problem or a flaw takes one line, with any control characters
+escaped.
 
 ## Editing
 
@@ -152,21 +160,18 @@ each span that:
 - has an empty piece, as a point does, and the characters on both sides of that piece were replaced
   or deleted, by one edit or by two
 
-**A point at the edge of a cut isn't listed,** and nor is one at the very start or end of the text. So
-if you cut `Hush` from `Go. Hush<note say="She lies"/>. Now.`, look for the note yourself.
+A *cut* is a passage that's deleted. **A point at the edge of a cut isn't listed,** and nor is one at
+the very start or end of the text. So if you cut `Hush` from `Go. Hush<note say="She lies"/>. Now.`,
+look for the note yourself.
 
 `emptied` lists just the first kind, which had text and now have none, ascending and once each. They're
-in `to_review` too.
+in `to_review` too. Both lists count in `edited.document` alone, so see
+[Positions and ids](#positions-and-ids) before you keep one.
 
-**Positions don't survive saving, and ids do.** Both lists count in `edited.document` alone. Editing
-can leave the spans out of the order of their starts, and writing and parsing sorts them again. To
-come back to a span later, give it an `id` before you save, and keep that.
-
-A refusal prints as a message, and is the first of these that applies:
+If the document is valid, a refusal is the first of these that applies:
 
 | Failure | When |
 |-|-|
-| `InvalidDocument { flaws }` | The document has flaws, which are given as `check` gives them. |
 | `InvalidEdits.bad_offsets(positions)` | These edits are backwards, outside the text or inside a character. |
 | `InvalidEdits.overlap(one, other)` | These two edits replace the same byte, or one inserts strictly inside what the other replaces. |
 
@@ -194,11 +199,13 @@ for whole words differs from it in just these ways:
   gives no edits. Each run of it inside the phrase matches any run of it in the text, and the edit
   replaces that too. So `Mary Ann` is found across a line break or a no-break space.
 
-**Read the result before you share it.** The search doesn't find a name:
+**Read the result before you share it.** Neither search finds a name:
 - in other capitals, such as `ANN`
 - in other spellings, such as `Anne`, or a `Zoë` whose accent is a character of its own
 - in attributes or ids, such as `<u#Ann who="Ann">`
-- among other words in a script without spaces, such as `王明` in `我见到王明了`
+
+Nor does the search for whole words find one among other words in a script without spaces, such as
+`王明` in `我见到王明了`.
 
 ## Removing spans
 
@@ -215,129 +222,120 @@ fn main() {
 }
 ```
 
-Positions count from 0 in the given document. They may come in any order, and one that's repeated
-counts once.
+The [positions](#positions-and-ids) count in the given document. They may come in any order, and one
+that's repeated counts once.
 
 Removing `emptied` never takes a span off any text. **Don't remove `to_review` unread,** since it also
 lists spans that may still be right, such as the first sentence above. But do read it, before you
 remove anything: a note that was a point inside a cut is only in `to_review`, so removing `emptied`
 leaves it in the document.
 
-**Positions don't survive saving, and ids do.** Deleting bytes 0 to 2 of `<q>a<-q> <n>b</n><+q>c</q>`
-lists span 0, which is `q`. Once that's written and parsed again, span 0 is `n`, and removing it loses
-`n` with no warning. So keep ids, and look them up with `index_by_id` in the document that you remove
-from. That goes for after a removal too, since the later spans move up.
-
 A span is removed whole, with all its pieces, attributes and links. **Its text stays,** and so do any
 spans inside it, so delete a private note's words with `apply_edits`. The other spans stay as they
 are, in their order, and a layer that's declared nested stays declared.
 
-A refusal prints as a message, and is the first of these that applies:
+If the document is valid, a refusal is the first of these that applies:
 
 | Failure | When |
 |-|-|
-| `InvalidDocument { flaws }` | The document has flaws, which are given as `check` gives them. |
 | `InvalidRemoval.bad_positions(positions)` | These positions name no span. |
 | `InvalidRemoval.still_linked(pairs)` | In each pair of positions, the first span would stay, and links to the second, which would be removed. Remove both, keep both, or take the link off first. |
 
 The positions or the pairs are all given, ascending and once each.
 
+## Limits
+
+### Positions and ids
+
+**Positions don't survive saving, and ids do.** Editing can leave the spans out of the order of their
+starts, and writing and parsing sorts them again. Deleting bytes 0 to 2 of `<q>a<-q> <n>b</n><+q>c</q>`
+lists span 0, which is `q`. Once that's written and parsed again, span 0 is `n`, and removing it loses
+`n` with no warning. A removal changes positions too, since the later spans move up. So to come back
+to a span later, give it an `id` before you save, and look that up with `index_by_id` in the document
+that you then have.
+
+### Other things to watch for
+
+- **Mismatched quotes can swallow text into an attribute.**
+  `<q who="Ann”>Hi</q> he said. <q who=“Bo">Yo</q>` parses to the text `Yo` and one span, whose `who`
+  has everything between the two straight quotes.
+- **Saving can move a point's tag across a span's edge,** since only offsets are kept, and tags at one
+  offset may be written in another order than they were read. `<u#a>Bye.<laugh in=#a/></u>` is written
+  as `<u#a>Bye.</u><laugh in=#a/>`. So tie a point to a span by a link, as there, or by an attribute.
+- **Correct a word by one replacement,** since a deletion and an insertion empty its span. In
+  `<w>cat</w>`, replacing `cat` by `dog` gives `<w>dog</w>`, but deleting it and inserting `dog` gives
+  `dog<w/>`.
+- **Edits from two searches can overlap,** as those for `Mary Ann` and `Ann` do, and are then refused.
+  So replace the longer name first, and then search the result for the shorter one.
+
+### Time and memory
+
+The package sets no limit on size or depth. **Parsing takes about 500 bytes of memory for each span,**
+so limit the size of markup that comes from other people. A transcript of 18 MB with 800,000 spans
+took about 0.6 s to parse and 0.5 s to write. Making 200,000 edits among as many spans took about
+0.2 s. Searching 100 MB for whole words took about 1.5 s, and 13 bytes of memory for each character.
+
+Markup that's parsed and written back can grow, since a tag that changes order may need a mark or a
+short id. It's never more than 26 times as large, and that bound is so high because a `<-q>` can gain
+an id that takes 66 bytes in quotes. For a document that you built, what `write` returns can be far
+larger than the document, since each tag repeats its span's name and layer.
+
 ## What's proved
 
-A document is *valid* if ([src/spec/rules.stet](src/spec/rules.stet)):
-- every span has pieces, and they're in order, inside the text and between characters
-- no two spans have the same id, and every link reaches a span
-- in a layer that's in its `nested_layers`, no two spans *cross*, which is to share text while each
-  also has text that the other lacks
+Stet's prover has checked these for every input, relying on the claims of its standard library. The
+package's claims are in [spanmark.stet](spanmark.stet) and [proved.stet](proved.stet).
 
-These hold for every input. The claims are in [spanmark.stet](spanmark.stet) and
-[proved.stet](proved.stet).
-
-- **The round trip.** Any valid document can be written, and its markup parses to an equal document,
-  with its spans sorted by their starts. That covers the text, offsets, names, layers, ids,
-  attributes, links and nested layers. The sorting can change a span's position, so don't use
-  positions from before, such as `to_review` or `emptied`, on the parsed document.
-- **Markup grows only in proportion.** Whatever markup is parsed, writing it back gives at most 26
-  times its size. The bound is that high because a `<-q>` can gain an id that takes 66 bytes in quotes.
-- **`parse` returns what the markup says.** It accepts markup exactly when a slow, plain reader finds
-  a valid document in it, and returns that document. The reader is
-  [src/spec/grammar.stet](src/spec/grammar.stet) for the syntax, and [src/spec/meaning.stet](src/spec/meaning.stet) for
-  pairing and offsets. Text that has no `<` is kept as it is, apart from a byte order mark.
-- **`parse` never guesses.** A closing tag, a pause or a resumption is accepted exactly when there is
-  one span that it could belong to, and changes no other span.
-- **Unfinished spans are reported.** Markup that leaves a span open or paused is refused. Unless a bad
-  tag stopped the parser first, there are as many `never_closed` problems as open spans, and as many
-  `never_resumed` ones as paused spans. Which tags they point to is only tested.
-- **`check` and `write` accept exactly the valid documents.** Each flaw that they report is real.
-- **`unused_nested_layers` has exactly the declared layers that no span is in,** even if the document
-  has flaws. That they come once each and in order is only tested.
-- **Editing never moves an annotation onto other text.** Each byte that's kept is shifted by just the
-  edits before it, and is in exactly the spans that it was in. Each edit's text is in its place, and
-  in exactly the spans that should get it. Nothing else is in the text, and nothing changes but the
-  text and the pieces. The rules are in [src/spec/edit_rules.stet](src/spec/edit_rules.stet). Where a point
-  goes, and how a span's text is divided into pieces, are only tested.
-- **An edited document is valid,** so it passes `check` and can be written.
-- **`to_review` has exactly the three kinds of span that [Editing](#editing) lists,** ascending and
-  once each. So a span that's strictly inside what one edit replaced or deleted is always listed,
-  even if it's a point. Other spans whose text changed aren't listed.
-- **`emptied` has exactly the spans that had text and now have none,** ascending and once each. So
-  removing them never takes a span off any text.
-- **`apply_edits` refuses just what it should.** It succeeds exactly when the document is valid, and
-  the edits fit and don't overlap. A refusal is the first that applies, and has real flaws, exactly
-  the edits that don't fit, or two edits that do overlap.
-- **`edits_to_replace` misses no exact match in the bare text.** Each edit replaces a match by the new
-  text, they're in order and don't overlap, and any other match starts inside one of them. It doesn't
-  find a phrase in attributes or ids, in other capitals, or with its accents encoded another way.
-- **`edits_to_replace_words` never replaces a part of a longer word,** which is to say that no edit
-  starts or ends between two letters, marks or numbers. Each edit replaces an occurrence that counts
-  by the new text, they're in order and don't overlap, and any other that counts starts inside an
-  earlier one of them. The rules are in [src/spec/word_search_rules.stet](src/spec/word_search_rules.stet). Which characters
-  are letters, marks, numbers and white space comes from Stet's tables, and is only tested.
-- **Removing spans never changes the text, or which text another span has.** Just the spans that you
-  named are gone. The others are unchanged and in their order, and the nested layers are the same.
-  What's left is valid, so every link still reaches a span. The rules are in
-  [src/spec/removal_rules.stet](src/spec/removal_rules.stet).
-- **`remove_spans` refuses just what it should.** It succeeds exactly when the document is valid, each
-  position names a span, and no span that stays links to a removed one. A refusal is the first that
-  applies, and has real flaws, or exactly the bad positions or linked pairs, ascending and once each.
-- **`parse`, `check`, `write`, `unused_nested_layers`, `apply_edits`, both searches and `remove_spans`
-  never panic,** and always end, though they can run out of memory.
-- **A parsed document is safe to use.** You can call `excerpts` and `start` on its spans, and follow
-  every link, without a panic. On any other span, `excerpts` panics if a piece doesn't fit the text,
-  and `start` if there are no pieces.
-- **An `InvalidMarkup` has at least one problem,** and you can slice the markup at its offsets.
-
-The proofs rely on the claims of Stet's standard library.
+- **Saving loses nothing.** Any valid document can be written, and parses back as
+  [Documents](#documents) says. Parsed markup that's written back keeps to the
+  [bound on growth](#time-and-memory).
+- **`parse` never guesses.** It accepts markup exactly when a slow, plain reader finds a valid document
+  in it, and returns that document. That reader refuses a tag that could belong to two spans, and
+  keeps text that has no `<` as it is, apart from a byte order mark.
+- **A refusal of markup has at least one problem,** and you can slice the markup at its offsets. Unless
+  a bad tag stopped the parser, there are as many `never_closed` problems as open spans, and as many
+  `never_resumed` ones as paused spans.
+- **`check`, `write`, `apply_edits` and `remove_spans` refuse just what this page says.** A refusal is
+  the first that applies. It has at least one flaw and only real ones, or two edits that do overlap, or
+  exactly the bad edits, positions or linked pairs.
+- **Editing never moves an annotation onto other text.** The text is changed by just the edits, each
+  character is in exactly the spans that [Editing](#editing) gives it to, and `to_review` and `emptied`
+  are exactly as described there. Only the text and the pieces change, and the result is valid.
+- **Removing spans takes out just those that you named,** changes nothing else, and leaves a valid
+  document. Removing `emptied` leaves every span that has text.
+- **Each search replaces only matches, in order and without overlaps.** It misses none, except one that
+  starts inside an earlier one that's replaced. The search for whole words never starts or ends an
+  edit inside a word.
+- **`unused_nested_layers` has exactly the declared layers that no span is in.**
+- **All eight of those calls end, and never panic,** though they can run out of memory. On a parsed
+  document, you can also call `excerpts` and `start` and follow every link without a panic.
 
 ## What's only tested
 
-- **That the plain reader has the syntax that's described above.** It's proved to agree with `parse`,
-  so a mistake in both would pass. The tests have examples of each rule, and a second model of
-  pairing. That's compared on every list of up to five tags from a choice of 20, on every list of up
-  to four from 50 that have layers and ids, and on longer lists that are generated.
-- **The details of a problem:** its message, which tags it points to, its line and column, the order
-  of the problems, and any kind but those of the unfinished spans. A problem or a flaw prints as one
-  line, with any control characters escaped.
-- **That every flaw is listed,** apart from crossings. A layer gets at most one of those, and none
-  while any span has bad pieces. It's proved that an invalid document gets at least one flaw.
-- **That the markup is tidy,** with no id or mark that the parser could do without, and inner spans
-  closed first. Also how marks are numbered, that an id of up to 32 bytes is used in place of one, and
-  that a byte order mark is only written where it's needed.
-- **What editing does to pieces and points:** which piece new text joins, which pieces are dropped,
-  and where a point, an empty piece or an emptied span goes. A slow model of the rules is compared on
-  every three edits of a text of three bytes, with every span of up to three pieces, and on larger
-  documents that are generated. A refusal's message, and which overlapping pair it names, have examples.
-- **Which characters a search for whole words takes for letters, marks, numbers and white space.** The
-  tests have one from each category in L, M and N, and all of White_Space. A slow model of the search
-  is compared on every phrase of up to three characters in every text of up to five, from a choice of
-  four characters, and on larger ones that are generated.
-- **The message of an `InvalidRemoval`.**
-- **`is_point`, and the value that `start` returns.**
-- **That time doesn't grow quadratically,** with 200,000 spans, layers or errors
-  ([test/large.stet](test/large.stet)), or with one very large tag among many small ones
-  ([test/growth.stet](test/growth.stet)), or with 200,000 edits among as many spans or pieces
-  ([test/many_edits.stet](test/many_edits.stet)), or with as many positions to remove
-  ([test/many_removals.stet](test/many_removals.stet)), or with a long phrase that keeps occurring
-  inside words ([test/many_words.stet](test/many_words.stet)).
+- It's only tested that the plain reader has the syntax that's described above, so a mistake in both it
+  and `parse` would pass the proofs. The tests have examples of each rule, and a second model of how
+  tags pair.
+- The tests alone check the messages, a problem's line and column, which tags it points to, the order
+  of the problems, and their kinds other than those of unfinished spans. They also check that every
+  flaw is listed, and which pair of overlapping edits is named.
+- They check that written markup is tidy, with inner spans closed first, and with no id, mark or byte
+  order mark that the parser could do without. They check when an id is repeated, and how marks are
+  numbered.
+- They compare editing with a slow model to check where a point, an empty piece or an emptied span
+  goes, which piece new text joins, and which pieces are dropped.
+- They check which characters are letters, marks, numbers and white space, which comes from Stet's
+  tables, and compare the search for whole words with a slow model.
+- They check `is_point`, the value that `start` returns, and that unused layers come once each and in
+  order.
+- The scripts in [test/](test) check that time doesn't grow quadratically, with up to 200,000 spans,
+  layers, errors, edits or positions, with one very large tag among many small ones, and with a long
+  phrase that keeps occurring inside words.
+
+## Working on the package
+
+[spanmark.stet](spanmark.stet) has the public calls, and [src/](src) has the code that they run.
+[src/spec/](src/spec) has the plain reader and the rules, which only claims use. Each file in
+[src/proofs/](src/proofs) is named after the module that it proves. The tests are in [tests/](tests)
+and beside their modules. To check a change, run `stet prove --thorough` and then
+`stet test --thorough --scripts`.
 
 The package has no licence file, since its owner wants none for now.
